@@ -1,0 +1,1 @@
+// Finds fixations in an eye tracker's samples.
