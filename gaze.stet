@@ -1,1 +1,47 @@
 // Finds fixations in an eye tracker's samples.
+
+// A panic would abort the experiment program.
+must not panic
+
+import ./src/problem { Problem }
+import ./src/recording { Recording }
+import ./src/settings { Settings }
+import ./src/trial { Trial }
+
+// What was found in one trial. Times are in microseconds.
+pub data Analysis {
+  // False if too much of the trial is missing. The rest is still filled in, for inspection.
+  is_usable: Bool,
+  length: Int,
+  // The time that has no position, whether the tracker sent empty samples or none.
+  missing_time: Int,
+}
+
+export fn default_settings() -> Settings { Settings {} }
+
+// Analyzes one trial. The arrays are only read, and aren't kept after the call.
+export fn analyze(trial: Trial, settings: Settings) -> Analysis fails Problem {
+  // Only bad input is refused.
+  claim succeeds == (trial.is_well_formed() and settings.are_in_range())
+
+  // A trial is unusable exactly when too much of it is missing.
+  claim if succeeds {
+    result.length == trial.end - trial.times[0]
+      and result.missing_time == trial.missing_before(trial.times.size)
+      and result.is_usable
+        == (100 * result.missing_time <= settings.max_missing_percent * result.length)
+  }
+
+  settings.check()
+  recording = Recording.new(trial)
+  length = recording.duration(0, recording.size())
+  missing_time = recording.missing_time()
+  Analysis {
+    is_usable: 100 * i128(missing_time) <= i128(settings.max_missing_percent) * i128(length),
+    length,
+    missing_time,
+  }
+}
+
+// Says what was wrong, in English.
+export fn explain(problem: Problem) -> Text { "{problem}" }

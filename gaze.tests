@@ -1,0 +1,51 @@
+import ./src/screen { Screen }
+import ./src/sketch { monitor, sketch }
+
+fn analyzed(line: Str, settings: Settings = Settings {}) -> Analysis {
+  analyze(sketch(line).trial(), settings)
+}
+
+test "empty samples and dropped ones both count as missing" {
+  analysis = analyzed("11..11___1")
+  expect analysis.length == 100_000 and analysis.missing_time == 50_000
+}
+
+test "a sample that's up to half a period late is only jitter" {
+  var samples = sketch("1")
+  samples.end = 15_000
+  expect analyze(samples.trial(), Settings {}).missing_time == 0
+  samples.end = 15_001
+  expect analyze(samples.trial(), Settings {}).missing_time == 5_001
+}
+
+test "a trial is unusable once more than the limit is missing" {
+  expect analyzed("111..111").is_usable
+  expect not analyzed("111..11").is_usable
+  expect not analyzed("11111___").is_usable
+  expect not analyzed("....").is_usable
+  expect not analyzed("1111111.", Settings { max_missing_percent: 0 }).is_usable
+}
+
+test "a malformed trial is refused with its reason" {
+  samples = sketch("111")
+  good = samples.trial()
+  expect analyzed("") fails :no_samples
+  expect analyze(Trial { ..good, xs: good.xs[1..] }, Settings {}) fails :sizes_differ
+  expect analyze(Trial { ..good, ys: good.ys[1..] }, Settings {}) fails :sizes_differ
+  expect analyze(Trial { ..good, times: [0, 5, 5] }, Settings {}) fails :time_not_increasing(2)
+  expect analyze(Trial { ..good, times: [5, 0, 9] }, Settings {}) fails :time_not_increasing(1)
+  expect analyze(Trial { ..good, end: 20_000 }, Settings {}) fails :ends_too_early
+  expect analyze(Trial { ..good, times: [Int.min_value(), 0, 1] }, Settings {}) fails :too_long
+  expect analyze(Trial { ..good, sample_period: 0 }, Settings {}) fails :bad_sample_period
+
+  in_meters = Trial { ..good, screen: Screen { ..monitor, distance_mm: 0.6 } }
+  expect analyze(in_meters, Settings {}) fails :bad_screen
+}
+
+test "a setting that's out of range is named" {
+  expect analyzed("1", Settings { max_missing_percent: each(-1, 101) }) fails :bad_setting(
+    :max_missing_percent
+  )
+}
+
+expect explain(:time_not_increasing(7)) == "sample 7 isn't later than the one before it"

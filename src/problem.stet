@@ -1,0 +1,27 @@
+// Why a call was refused. A number is the position of the item at fault, counted from 0.
+pub type Problem =
+  | no_samples
+  | sizes_differ
+  | time_not_increasing(Size)
+  | ends_too_early
+  | too_long
+  | bad_sample_period
+  | bad_screen
+  | bad_setting(Setting)
+
+pub type Setting = max_missing_percent
+
+Problem is Shown {
+  fn text(self) -> Text {
+    match self {
+      :no_samples => "the trial has no samples"
+      :sizes_differ => "times, xs and ys differ in size"
+      :time_not_increasing(index) => "sample {index} isn't later than the one before it"
+      :ends_too_early => "the trial must end after its last sample's time"
+      :too_long => "the trial's length doesn't fit in 64 bits"
+      :bad_sample_period => "the sample period must be positive"
+      :bad_screen => "the screen needs positive pixel counts, and lengths from 1 mm to 1 km"
+      :bad_setting(setting) => "the setting {setting.name} is out of range"
+    }
+  }
+}

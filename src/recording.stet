@@ -1,0 +1,83 @@
+// A trial that has been checked, which is what the rest of the library works on.
+import ./problem { Problem }
+import ./screen { Point }
+import ./trial { Trial }
+
+pub type Recording { pub readonly trial: Trial }
+  claim @trial.is_well_formed()
+  claim every i in 0..=@trial.times.size {
+    every j in 0..i { @trial.time_at(j) < @trial.time_at(i) }
+  }
+
+pub fn Recording.new(trial: Trial) -> Recording fails Problem {
+  claim succeeds == trial.is_well_formed()
+  claim if succeeds { identical(result.trial, trial) }
+
+  times = trial.times
+  if trial.xs.size != times.size or trial.ys.size != times.size { fail :sizes_differ }
+  if times.is_empty() { fail :no_samples }
+  for i in 1..times.size {
+    invariant every b in 0..i {
+      every a in 0..b { times[a] < times[b] }
+    }
+
+    if times[i] <= times[i - 1] { fail :time_not_increasing(i) }
+  }
+
+  if trial.end <= times[times.size - 1] { fail :ends_too_early }
+  if trial.end.checked_sub(times[0]) is none { fail :too_long }
+  if trial.sample_period <= 0 { fail :bad_sample_period }
+  if not trial.screen.is_valid() { fail :bad_screen }
+  Recording { trial }
+}
+
+pub fn Recording.size(self) -> Size { @trial.times.size }
+
+// Returns how long the samples in `first..end` last.
+pub fn Recording.duration(self, first: Size, end: Size) -> Int {
+  require first <= end <= @size()
+  claim result == @trial.time_at(end) - @trial.time_at(first)
+
+  @time_at(end) - @time_at(first)
+}
+
+pub fn Recording.time_at(self, i: Size) -> Int {
+  require i <= @size()
+
+  if i == @size() { @trial.end } else { @trial.times[i] }
+}
+
+pub fn Recording.position(self, i: Size) -> Point? {
+  require i < @size()
+  claim (result is not none) == @trial.has_position(i)
+
+  point = Point { x: @trial.xs[i], y: @trial.ys[i] }
+  if @trial.screen.is_plausible(point) { point } else { none }
+}
+
+// Returns how much of sample `i`'s time has no data.
+pub fn Recording.missing_in(self, i: Size) -> Int {
+  require i < @size()
+  claim result == @trial.missing_in(i)
+  claim 0 <= result <= @trial.time_at(i + 1) - @trial.time_at(i)
+
+  duration = @duration(i, i + 1)
+  if @position(i) is none { return duration }
+  delay = duration - @trial.sample_period
+  if delay > @trial.sample_period / 2 { delay } else { 0 }
+}
+
+pub fn Recording.missing_time(self) -> Int {
+  claim result == @trial.missing_before(@size())
+
+  var total = 0
+  for i in 0..@size() {
+    invariant total == @trial.missing_before(i)
+    invariant 0 <= total <= @trial.time_at(i) - @trial.time_at(0)
+
+    prove @trial.time_at(i + 1) <= @trial.time_at(@size())
+    total += @missing_in(i)
+  }
+
+  total
+}

@@ -1,0 +1,50 @@
+// Builds small trials for tests from a line of text, with a character for each 10 ms.
+import ./recording { Recording }
+import ./screen { Screen }
+import ./trial { Trial }
+
+pub const monitor = Screen {
+  width_px: 1920,
+  height_px: 1080,
+  width_mm: 528.0,
+  height_mm: 297.0,
+  distance_mm: 600.0,
+}
+
+pub data Samples {
+  times: List<Int> = [],
+  xs: List<F64> = [],
+  ys: List<F64> = [],
+  end: Int = 0,
+  period: Int,
+}
+
+// A digit is a look at 100 times that x, `.` is a sample with no position, and `_` is a sample that
+// the tracker dropped.
+pub fn sketch(line: Str) -> Samples {
+  var samples = Samples { period: 10_000 }
+  for mark in line.bytes {
+    match mark {
+      '_' => samples.skip()
+      '.' => samples.add(F64.nan(), F64.nan())
+      else => samples.add(100.0 * F64(mark - '0'), 540.0)
+    }
+  }
+
+  samples
+}
+
+pub fn Samples.add(edit self, x: F64, y: F64) {
+  @times.push(@end)
+  @xs.push(x)
+  @ys.push(y)
+  @end += @period
+}
+
+pub fn Samples.skip(edit self) { @end += @period }
+
+pub fn Samples.trial(self) -> Trial {
+  Trial { times: @times, xs: @xs, ys: @ys, end: @end, sample_period: @period, screen: monitor }
+}
+
+pub fn Samples.recording(self) -> Recording { Recording.new(@trial()) }

@@ -1,0 +1,46 @@
+// A trial as the caller passes it, and what the rules mean by its times and its missing data.
+import ./screen { Point, Screen }
+
+// The samples of one trial. All times are in microseconds, from any origin. The trial begins at its
+// first sample, and each sample lasts until the next one, or until `end`.
+pub data Trial {
+  // When each sample was taken, in increasing order.
+  times: [Int],
+  // Where the eye looked, in pixels, or NaN where the tracker lost it.
+  xs: [F64],
+  ys: [F64],
+  end: Int,
+  // The tracker's usual time between samples, such as 2000 at 500 Hz.
+  sample_period: Int,
+  screen: Screen,
+}
+
+pub spec fn Trial.is_well_formed(self) -> Bool {
+  @times.size > 0
+    and @xs.size == @times.size
+    and @ys.size == @times.size
+    and (every i in 0..@times.size { @times[i] < @time_at(i + 1) })
+    and @end - @times[0] <= Int.max_value()
+    and @sample_period > 0
+    and @screen.is_valid()
+}
+
+// When sample `i` begins. Past the last sample, that's the trial's end.
+pub spec fn Trial.time_at(self, i: Int) -> Int { @times.get(i) else @end }
+
+pub spec fn Trial.has_position(self, i: Int) -> Bool {
+  @xs.get(i) is some(x) and @ys.get(i) is some(y) and @screen.is_plausible(Point { x, y })
+}
+
+// How much of sample `i`'s time has no data. If the next sample is over half a period late, the
+// tracker dropped some, and all but one period is missing.
+pub spec fn Trial.missing_in(self, i: Int) -> Int {
+  duration = @time_at(i + 1) - @time_at(i)
+  if not @has_position(i) { return duration }
+  if 2 * duration > 3 * @sample_period { duration - @sample_period } else { 0 }
+}
+
+// The missing time in the first `count` samples.
+pub spec fn Trial.missing_before(self, count: Int) -> Int {
+  range_list(0, count).sum(i => @missing_in(i))
+}
