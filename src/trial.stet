@@ -44,3 +44,10 @@ pub spec fn Trial.missing_in(self, i: Int) -> Int {
 pub spec fn Trial.missing_before(self, count: Int) -> Int {
   range_list(0, count).sum(i => @missing_in(i))
 }
+
+// Whether there's no data for longer than `max_gap`, from where sample `first`'s data runs out to
+// the end of sample `last`.
+pub spec fn Trial.is_long_loss(self, first: Int, last: Int, max_gap: Int) -> Bool {
+  (every i in first + 1..=last { not @has_position(i) })
+    and @missing_in(first) + @time_at(last + 1) - @time_at(first + 1) > max_gap
+}
