@@ -1,0 +1,92 @@
+// Measures how fast the eye turns, in degrees per second.
+import ./recording { Recording }
+import ./runs { run_end }
+import ./screen { Point, Screen }
+
+// A position, and a time on a clock that stops while tracking is lost. By the real time, a jump
+// that hides in a short loss would look slow, and would join two fixations.
+type Sighting { point: Point, tracked_time: Int } where tracked_time >= 0
+
+// Returns each sample's speed, measured over about `window` microseconds, and never across lost
+// samples. A sample in a short loss gets the speed of the next position. The speed is none for a
+// lost sample, or where there's no second position to compare with.
+pub fn measure_speeds(recording: Recording, is_lost: [Bool], window: Int) -> List<F64?> {
+  require is_lost.size == recording.size(), window >= 0
+  claim result.size == recording.size()
+  claim every i in 0..result.size {
+    if is_lost[i] { result[i] is none }
+  }
+
+  reach = max(1, window / recording.trial.sample_period / 2)
+  var speeds = List<F64?>()
+  while speeds.size < recording.size() {
+    invariant speeds.size <= recording.size()
+    invariant every i in 0..speeds.size {
+      if is_lost[i] { speeds[i] is none }
+    }
+
+    first = speeds.size
+    end = run_end(is_lost, first)
+    if is_lost[first] {
+      speeds.grow_to(end, none)
+    } else {
+      speeds.append(measure_stretch(recording, first, end, reach))
+    }
+  }
+
+  speeds
+}
+
+// Measures the samples in `first..end`, of which none is lost.
+fn measure_stretch(recording: Recording, first: Size, end: Size, reach: Int) -> List<F64?> {
+  require first <= end <= recording.size(), 1 <= reach <= Int.max_value() / 2
+  claim result.size == end - first
+
+  track = sightings(recording, first, end)
+  sustained = without_spikes(window_speeds(recording.trial.screen, track, reach))
+  var speeds = List<F64?>(), passed = 0
+  for i in first..end {
+    speeds.push(sustained.get(passed))
+    if recording.position(i) is not none { passed += 1 }
+  }
+
+  speeds
+}
+
+fn sightings(recording: Recording, first: Size, end: Size) -> List<Sighting> {
+  require first <= end <= recording.size()
+
+  var track = List<Sighting>(), tracked_time = 0
+  for i in first..end {
+    invariant 0 <= tracked_time <= recording.duration(0, i)
+
+    if recording.position(i) is some(point) { track.push(Sighting { point, tracked_time }) }
+    tracked_time += recording.duration(i, i + 1) - recording.missing_in(i)
+  }
+
+  track
+}
+
+// Compares the positions `reach` before and after each one. Near an end the window slides inward,
+// since a narrower one would be noisier than the threshold allows for.
+fn window_speeds(screen: Screen, track: [Sighting], reach: Int) -> List<F64> {
+  require 1 <= reach <= Int.max_value() / 2
+
+  if track.size < 2 { return [] }
+  width = min(2 * reach, track.size - 1)
+  List.filled_by(track.size, i => {
+    start = (i - reach).clamp(0, track.size - 1 - width)
+    (from, to) = (track[start], track[start + width])
+    screen.degrees_between(from.point, to.point) * 1e6 / F64(to.tracked_time - from.tracked_time)
+  })
+}
+
+// Holds each speed down to its faster neighbor's. A real jump is inside two windows in a row,
+// while one stray position only touches windows that aren't neighbors.
+fn without_spikes(speeds: [F64]) -> List<F64> {
+  List.filled_by(speeds.size, i => {
+    before = if i > 0 { speeds[i - 1] } else { 0.0 }
+    after = if i + 1 < speeds.size { speeds[i + 1] } else { 0.0 }
+    min(speeds[i], max(before, after))
+  })
+}
