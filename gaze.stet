@@ -3,9 +3,12 @@
 // A panic would abort the experiment program.
 must not panic
 
+import ./src/losses { find_lost }
+import ./src/noise { Noise, learn_noise }
 import ./src/problem { Problem }
 import ./src/recording { Recording }
 import ./src/settings { Settings }
+import ./src/speeds { measure_speeds, speeds_at_positions }
 import ./src/trial { Trial }
 
 // What was found in one trial. Times are in microseconds.
@@ -15,6 +18,7 @@ pub data Analysis {
   length: Int,
   // The time that has no position, whether the tracker sent empty samples or none.
   missing_time: Int,
+  noise: Noise,
 }
 
 export fn default_settings() -> Settings { Settings {} }
@@ -34,12 +38,21 @@ export fn analyze(trial: Trial, settings: Settings) -> Analysis fails Problem {
 
   settings.check()
   recording = Recording.new(trial)
+  is_lost = find_lost(recording, settings.max_gap)
+  speeds = measure_speeds(recording, is_lost, settings.speed_window)
+  noise = learn_noise(
+    speeds_at_positions(recording, speeds),
+    settings.noise_factor,
+    settings.min_threshold,
+  )
+
   length = recording.duration(0, recording.size())
   missing_time = recording.missing_time()
   Analysis {
     is_usable: 100 * i128(missing_time) <= i128(settings.max_missing_percent) * i128(length),
     length,
     missing_time,
+    noise,
   }
 }
 

@@ -42,10 +42,21 @@ test "a malformed trial is refused with its reason" {
   expect analyze(in_meters, Settings {}) fails :bad_screen
 }
 
+test "the noise is learned from the samples that have a position" {
+  noise = analyzed("111..111........1").noise
+  expect noise == Noise { speed_count: 6, median_speed: 0.0, spread: 0.0, threshold: 10.0 }
+}
+
 test "a setting that's out of range is named" {
+  expect analyzed("1", Settings { max_gap: -1 }) fails :bad_setting(:max_gap)
+  expect analyzed("1", Settings { speed_window: -1 }) fails :bad_setting(:speed_window)
   expect analyzed("1", Settings { max_missing_percent: each(-1, 101) }) fails :bad_setting(
     :max_missing_percent
   )
+
+  bad = each(-1.0, F64.nan(), F64.infinity())
+  expect analyzed("1", Settings { noise_factor: bad }) fails :bad_setting(:noise_factor)
+  expect analyzed("1", Settings { min_threshold: bad }) fails :bad_setting(:min_threshold)
 }
 
 expect explain(:time_not_increasing(7)) == "sample 7 isn't later than the one before it"

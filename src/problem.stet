@@ -9,7 +9,7 @@ pub type Problem =
   | bad_screen
   | bad_setting(Setting)
 
-pub type Setting = max_missing_percent
+pub type Setting = max_gap | max_missing_percent | speed_window | noise_factor | min_threshold
 
 Problem is Shown {
   fn text(self) -> Text {

@@ -5,6 +5,7 @@ import ./trial { Trial }
 
 pub type Recording { pub readonly trial: Trial }
   claim @trial.is_well_formed()
+  claim every i in 0..=@trial.times.size { @trial.times[0] <= @trial.time_at(i) <= @trial.end }
   claim every i in 0..=@trial.times.size {
     every j in 0..i { @trial.time_at(j) < @trial.time_at(i) }
   }
@@ -75,7 +76,6 @@ pub fn Recording.missing_time(self) -> Int {
     invariant total == @trial.missing_before(i)
     invariant 0 <= total <= @trial.time_at(i) - @trial.time_at(0)
 
-    prove @trial.time_at(i + 1) <= @trial.time_at(@size())
     total += @missing_in(i)
   }
 

@@ -1,15 +1,36 @@
 import ./problem { Problem }
 
-// The lab's choices. Start from `default_settings`. Times are in microseconds.
+// The lab's choices. Start from `default_settings`. Times are in microseconds. No setting may be
+// negative, infinite or NaN.
 pub data Settings {
+  // The longest loss of tracking that a fixation may bridge.
+  max_gap: Int = 75_000,
   // A trial that's missing more than this share of its time is unusable. From 0 to 100.
   max_missing_percent: Int = 25,
+  // The time that each speed is measured over. A wider one has less noise, but blurs the jumps.
+  // It's rounded down to an even number of sample periods, and is at least two.
+  speed_window: Int = 10_000,
+  // How many spreads above the median speed the threshold is.
+  noise_factor: F64 = 6.0,
+  // The lowest that the threshold may be, in degrees per second.
+  min_threshold: F64 = 10.0,
 }
 
-pub spec fn Settings.are_in_range(self) -> Bool { 0 <= @max_missing_percent <= 100 }
+pub spec fn Settings.are_in_range(self) -> Bool {
+  @max_gap >= 0
+    and 0 <= @max_missing_percent <= 100
+    and @speed_window >= 0
+    and [@noise_factor, @min_threshold].all(number => number.is_finite() and number >= 0.0)
+}
 
 pub fn Settings.check(self) fails Problem {
   claim succeeds == @are_in_range()
 
+  if @max_gap < 0 { fail :bad_setting(:max_gap) }
   if not 0 <= @max_missing_percent <= 100 { fail :bad_setting(:max_missing_percent) }
+  if @speed_window < 0 { fail :bad_setting(:speed_window) }
+  if not is_amount(@noise_factor) { fail :bad_setting(:noise_factor) }
+  if not is_amount(@min_threshold) { fail :bad_setting(:min_threshold) }
 }
+
+fn is_amount(number: F64) -> Bool { number.is_finite() and number >= 0.0 }

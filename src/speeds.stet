@@ -37,6 +37,18 @@ pub fn measure_speeds(recording: Recording, is_lost: [Bool], window: Int) -> Lis
   speeds
 }
 
+// Leaves out the speeds that samples in short losses borrowed, so that none counts twice as noise.
+pub fn speeds_at_positions(recording: Recording, speeds: [F64?]) -> List<F64> {
+  require speeds.size == recording.size()
+
+  var measured = List<F64>()
+  for i, speed in speeds {
+    if speed is some(known) and recording.position(i) is not none { measured.push(known) }
+  }
+
+  measured
+}
+
 // Measures the samples in `first..end`, of which none is lost.
 fn measure_stretch(recording: Recording, first: Size, end: Size, reach: Int) -> List<F64?> {
   require first <= end <= recording.size(), 1 <= reach <= Int.max_value() / 2
