@@ -3,7 +3,9 @@
 // A panic would abort the experiment program.
 must not panic
 
+import ./src/labels { Label, LabelTimes, label_samples, time_labeled, total_by_label }
 import ./src/losses { find_lost }
+import ./src/motion { classify }
 import ./src/noise { Noise, learn_noise }
 import ./src/problem { Problem }
 import ./src/recording { Recording }
@@ -19,6 +21,9 @@ pub data Analysis {
   // The time that has no position, whether the tracker sent empty samples or none.
   missing_time: Int,
   noise: Noise,
+  // One for each sample.
+  labels: List<Label>,
+  label_times: LabelTimes,
 }
 
 export fn default_settings() -> Settings { Settings {} }
@@ -27,6 +32,16 @@ export fn default_settings() -> Settings { Settings {} }
 export fn analyze(trial: Trial, settings: Settings) -> Analysis fails Problem {
   // Only bad input is refused.
   claim succeeds == (trial.is_well_formed() and settings.are_in_range())
+
+  // Every sample gets one label, and the labeled durations add up to the trial's length.
+  claim if succeeds { result.labels.size == trial.times.size }
+  claim if succeeds {
+    (times, count) = (result.label_times, trial.times.size)
+    times.fixation == time_labeled(trial, result.labels, :fixation, count)
+      and times.saccade == time_labeled(trial, result.labels, :saccade, count)
+      and times.blink == time_labeled(trial, result.labels, :blink, count)
+      and times.fixation + times.saccade + times.blink == trial.end - trial.times[0]
+  }
 
   // A trial is unusable exactly when too much of it is missing.
   claim if succeeds {
@@ -46,6 +61,10 @@ export fn analyze(trial: Trial, settings: Settings) -> Analysis fails Problem {
     settings.min_threshold,
   )
 
+  motions = classify(recording, speeds, noise.threshold)
+  labels = label_samples(recording, motions, settings.min_fixation)
+  label_times = total_by_label(recording, labels)
+
   length = recording.duration(0, recording.size())
   missing_time = recording.missing_time()
   Analysis {
@@ -53,6 +72,8 @@ export fn analyze(trial: Trial, settings: Settings) -> Analysis fails Problem {
     length,
     missing_time,
     noise,
+    labels,
+    label_times,
   }
 }
 

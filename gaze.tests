@@ -5,6 +5,46 @@ fn analyzed(line: Str, settings: Settings = Settings {}) -> Analysis {
   analyze(sketch(line).trial(), settings)
 }
 
+// Spells the labels by their first letters.
+fn labels_of(line: Str, settings: Settings = Settings {}) -> Text {
+  analyzed(line, settings).labels.map(label => label.name[..1]).join("")
+}
+
+test "a jump separates two fixations" {
+  expect labels_of("11111113555555555") == "ffffffsssffffffff"
+  expect analyzed("11111113555555555").label_times
+    == LabelTimes { fixation: 140_000, saccade: 30_000, blink: 0 }
+}
+
+test "a rest is a fixation once it lasts the minimum" {
+  expect labels_of("111111") == "ffffff"
+  expect labels_of("11111") == "sssss"
+  expect labels_of("11111", Settings { min_fixation: 50_000 }) == "fffff"
+  expect labels_of("1111111333355555555") == "ffffffssssssfffffff"
+}
+
+test "a fixation bridges a short loss, but not a long one" {
+  expect labels_of("111111.......111111") == "fffffffffffffffffff"
+  expect labels_of("111111........111111") == "ffffffbbbbbbbbffffff"
+  expect labels_of("1111111_______111111") == "fffffffffffff"
+  expect labels_of("1111111________111111") == "ffffffbffffff"
+  expect labels_of("111111.111111", Settings { max_gap: 0 }) == "ffffffbffffff"
+}
+
+test "a short loss doesn't join fixations in different places" {
+  expect labels_of("1111111...2222222") == "ffffffsssssffffff"
+}
+
+test "a short loss doesn't begin or end a fixation" {
+  expect labels_of("..111111..") == "bbffffffbb"
+  expect labels_of("1111111..1________1") == "fffffffbbbb"
+}
+
+test "the eyelid's movement and a glimpse between losses belong to the blink" {
+  expect labels_of("111111135........531111111") == "ffffffbbbbbbbbbbbbbbffffff"
+  expect labels_of("........111........") == "bbbbbbbbbbbbbbbbbbb"
+}
+
 test "empty samples and dropped ones both count as missing" {
   analysis = analyzed("11..11___1")
   expect analysis.length == 100_000 and analysis.missing_time == 50_000
@@ -48,6 +88,7 @@ test "the noise is learned from the samples that have a position" {
 }
 
 test "a setting that's out of range is named" {
+  expect analyzed("1", Settings { min_fixation: -1 }) fails :bad_setting(:min_fixation)
   expect analyzed("1", Settings { max_gap: -1 }) fails :bad_setting(:max_gap)
   expect analyzed("1", Settings { speed_window: -1 }) fails :bad_setting(:speed_window)
   expect analyzed("1", Settings { max_missing_percent: each(-1, 101) }) fails :bad_setting(

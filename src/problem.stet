@@ -9,7 +9,13 @@ pub type Problem =
   | bad_screen
   | bad_setting(Setting)
 
-pub type Setting = max_gap | max_missing_percent | speed_window | noise_factor | min_threshold
+pub type Setting =
+  | min_fixation
+  | max_gap
+  | max_missing_percent
+  | speed_window
+  | noise_factor
+  | min_threshold
 
 Problem is Shown {
   fn text(self) -> Text {

@@ -3,6 +3,8 @@ import ./problem { Problem }
 // The lab's choices. Start from `default_settings`. Times are in microseconds. No setting may be
 // negative, infinite or NaN.
 pub data Settings {
+  // The shortest rest that counts as a fixation.
+  min_fixation: Int = 60_000,
   // The longest loss of tracking that a fixation may bridge.
   max_gap: Int = 75_000,
   // A trial that's missing more than this share of its time is unusable. From 0 to 100.
@@ -17,7 +19,8 @@ pub data Settings {
 }
 
 pub spec fn Settings.are_in_range(self) -> Bool {
-  @max_gap >= 0
+  @min_fixation >= 0
+    and @max_gap >= 0
     and 0 <= @max_missing_percent <= 100
     and @speed_window >= 0
     and [@noise_factor, @min_threshold].all(number => number.is_finite() and number >= 0.0)
@@ -26,6 +29,7 @@ pub spec fn Settings.are_in_range(self) -> Bool {
 pub fn Settings.check(self) fails Problem {
   claim succeeds == @are_in_range()
 
+  if @min_fixation < 0 { fail :bad_setting(:min_fixation) }
   if @max_gap < 0 { fail :bad_setting(:max_gap) }
   if not 0 <= @max_missing_percent <= 100 { fail :bad_setting(:max_missing_percent) }
   if @speed_window < 0 { fail :bad_setting(:speed_window) }

@@ -35,6 +35,7 @@ void a_trial_with_too_much_missing_is_unusable() {
   gaze_AnalysisOrProblem result = gaze_analyze(&half_missing, &settings);
   EXPECT(result.kind == gaze_AnalysisOrProblem_ok);
   EXPECT(!result.ok.is_usable && result.ok.length == 40'000 && result.ok.missing_time == 20'000);
+  gaze_drop_Analysis(&result.ok);
 }
 
 void a_bad_trial_is_refused_with_its_reason() {

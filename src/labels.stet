@@ -1,0 +1,77 @@
+// Gives each sample its label, a run of like motion at a time.
+import ./motion { Motion }
+import ./recording { Recording }
+import ./runs { run_end }
+import ./trial { Trial }
+
+// A saccade is a rapid jump.
+pub type Label = fixation | saccade | blink
+
+// The time that has each label, in microseconds.
+pub data LabelTimes { fixation: Int, saccade: Int, blink: Int }
+
+pub fn label_samples(recording: Recording, motions: [Motion], min_fixation: Int) -> List<Label> {
+  require motions.size == recording.size()
+  claim result.size == motions.size
+  claim every i in 0..result.size {
+    if motions[i] == :lost { result[i] == :blink }
+  }
+
+  var labels = List<Label>()
+  while labels.size < motions.size {
+    invariant labels.size <= motions.size
+    invariant every i in 0..labels.size {
+      if motions[i] == :lost { labels[i] == :blink }
+    }
+
+    first = labels.size
+    end = run_end(motions, first)
+    is_long = recording.duration(first, end) >= min_fixation
+    touches_loss = motions.get(first - 1) == :lost or motions.get(end) == :lost
+    labels.grow_to(end, label_for(motions[first], is_long, touches_loss))
+  }
+
+  labels
+}
+
+// A closing or opening eyelid drags the measured position, so what's next to a loss is part of the
+// blink, unless it's a whole fixation.
+table label_for(motion: Motion, is_long: Bool, touches_loss: Bool) -> Label {
+  :lost    | _    | _     => :blink
+  :resting | true | _     => :fixation
+  _        | _    | true  => :blink
+  _        | _    | false => :saccade
+}
+
+// The time that has one label, among the first `count` samples.
+pub spec fn time_labeled(trial: Trial, labels: [Label], label: Label, count: Int) -> Int {
+  range_list(0, count)
+    .sum(i => if labels.get(i) == label { trial.time_at(i + 1) - trial.time_at(i) } else { 0 })
+}
+
+pub fn total_by_label(recording: Recording, labels: [Label]) -> LabelTimes {
+  spec trial = recording.trial
+
+  require labels.size == recording.size()
+  claim result.fixation == time_labeled(trial, labels, :fixation, labels.size)
+  claim result.saccade == time_labeled(trial, labels, :saccade, labels.size)
+  claim result.blink == time_labeled(trial, labels, :blink, labels.size)
+  claim result.fixation + result.saccade + result.blink == trial.end - trial.times[0]
+
+  var times = LabelTimes { fixation: 0, saccade: 0, blink: 0 }
+  for i, label in labels {
+    invariant 0 <= times.fixation == time_labeled(trial, labels, :fixation, i)
+    invariant 0 <= times.saccade == time_labeled(trial, labels, :saccade, i)
+    invariant 0 <= times.blink == time_labeled(trial, labels, :blink, i)
+    invariant times.fixation + times.saccade + times.blink == trial.time_at(i) - trial.times[0]
+
+    duration = recording.duration(i, i + 1)
+    match label {
+      :fixation => times.fixation += duration
+      :saccade => times.saccade += duration
+      :blink => times.blink += duration
+    }
+  }
+
+  times
+}

@@ -1,0 +1,36 @@
+// Decides, for each sample alone, whether the eye is at rest.
+import ./recording { Recording }
+
+pub type Motion = lost | moving | resting
+
+pub fn classify(recording: Recording, speeds: [F64?], threshold: F64) -> List<Motion> {
+  require speeds.size == recording.size()
+  claim result.size == speeds.size
+  claim every i in 0..result.size { (result[i] == :lost) == (speeds[i] is none) }
+  claim rests_begin_at_positions(recording, result)
+
+  var motions = List<Motion>()
+  for i, speed in speeds {
+    invariant motions.size == i
+    invariant every k in 0..i { (motions[k] == :lost) == (speeds[k] is none) }
+    invariant rests_begin_at_positions(recording, motions)
+
+    // A short loss has the speed of the position after it, so this checks the one before it.
+    may_rest = recording.position(i) is not none or (i > 0 and motions[i - 1] == :resting)
+    motions.push(match speed {
+      none => :lost
+      some(known) if known <= threshold and may_rest => :resting
+      some(_) => :moving
+    })
+  }
+
+  motions
+}
+
+pub spec fn rests_begin_at_positions(recording: Recording, motions: [Motion]) -> Bool {
+  every i in 0..motions.size {
+    if motions[i] == :resting {
+      recording.trial.has_position(i) or (i > 0 and motions[i - 1] == :resting)
+    }
+  }
+}
