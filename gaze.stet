@@ -3,6 +3,7 @@
 // A panic would abort the experiment program.
 must not panic
 
+import ./src/fixations { Fixation, are_in_order, is_row_for, list_fixations }
 import ./src/labels { Label, LabelTimes, label_samples, time_labeled, total_by_label }
 import ./src/losses { find_lost }
 import ./src/motion { classify }
@@ -24,6 +25,8 @@ pub data Analysis {
   // One for each sample.
   labels: List<Label>,
   label_times: LabelTimes,
+  // In order of time.
+  fixations: List<Fixation>,
 }
 
 export fn default_settings() -> Settings { Settings {} }
@@ -41,6 +44,42 @@ export fn analyze(trial: Trial, settings: Settings) -> Analysis fails Problem {
       and times.saccade == time_labeled(trial, result.labels, :saccade, count)
       and times.blink == time_labeled(trial, result.labels, :blink, count)
       and times.fixation + times.saccade + times.blink == trial.end - trial.times[0]
+  }
+
+  // The table has each run of fixation labels once.
+  claim if succeeds {
+    (every row in result.fixations { is_row_for(trial, result.labels, row) })
+      and are_in_order(result.fixations)
+      and result.fixations.sum(row => row.duration) == result.label_times.fixation
+  }
+
+  // No fixation is shorter than the minimum.
+  claim if succeeds {
+    every row in result.fixations { row.duration >= settings.min_fixation }
+  }
+
+  // No fixation bridges a long loss of tracking.
+  claim if succeeds {
+    every row in result.fixations {
+      every last in row.first_sample..row.end_sample {
+        every first in 0..=last { not trial.is_long_loss(first, last, settings.max_gap) }
+      }
+    }
+  }
+
+  // The same from the raw times alone: a fixation never waits much longer than `max_gap` for its
+  // next position.
+  claim if succeeds {
+    every row in result.fixations {
+      every from in row.first_sample..row.end_sample {
+        every to in from + 1..=row.end_sample {
+          if every i in from + 1..to { not trial.has_position(i) } {
+            trial.time_at(to) - trial.time_at(from)
+              <= settings.max_gap + 3 * trial.sample_period / 2
+          }
+        }
+      }
+    }
   }
 
   // A trial is unusable exactly when too much of it is missing.
@@ -64,6 +103,7 @@ export fn analyze(trial: Trial, settings: Settings) -> Analysis fails Problem {
   motions = classify(recording, speeds, noise.threshold)
   labels = label_samples(recording, motions, settings.min_fixation)
   label_times = total_by_label(recording, labels)
+  fixations = list_fixations(recording, labels)
 
   length = recording.duration(0, recording.size())
   missing_time = recording.missing_time()
@@ -74,6 +114,7 @@ export fn analyze(trial: Trial, settings: Settings) -> Analysis fails Problem {
     noise,
     labels,
     label_times,
+    fixations,
   }
 }
 

@@ -1,4 +1,4 @@
-import ./src/screen { Screen }
+import ./src/screen { Point, Screen }
 import ./src/sketch { monitor, sketch }
 
 fn analyzed(line: Str, settings: Settings = Settings {}) -> Analysis {
@@ -43,6 +43,30 @@ test "a short loss doesn't begin or end a fixation" {
 test "the eyelid's movement and a glimpse between losses belong to the blink" {
   expect labels_of("111111135........531111111") == "ffffffbbbbbbbbbbbbbbffffff"
   expect labels_of("........111........") == "bbbbbbbbbbbbbbbbbbb"
+}
+
+test "the table has each fixation's samples, times and center" {
+  expect analyzed("..1111111555..5__55").fixations == [
+    Fixation {
+      first_sample: 2,
+      end_sample: 8,
+      start: 20_000,
+      duration: 60_000,
+      center: Point { x: 100.0, y: 540.0 },
+    },
+    Fixation {
+      first_sample: 10,
+      end_sample: 17,
+      start: 100_000,
+      duration: 90_000,
+      center: Point { x: 500.0, y: 540.0 },
+    },
+  ]
+}
+
+test "a stray position neither splits a fixation nor moves it" {
+  rows = analyzed("111191111").fixations
+  expect rows.map(row => (row.duration, row.center.x)) == [(90_000, 100.0)]
 }
 
 test "empty samples and dropped ones both count as missing" {

@@ -1,5 +1,5 @@
 // Gives each sample its label, a run of like motion at a time.
-import ./motion { Motion }
+import ./motion { Motion, rests_begin_at_positions }
 import ./recording { Recording }
 import ./runs { run_end }
 import ./trial { Trial }
@@ -10,9 +10,29 @@ pub type Label = fixation | saccade | blink
 // The time that has each label, in microseconds.
 pub data LabelTimes { fixation: Int, saccade: Int, blink: Int }
 
+// Whether `first..end` is a whole run of fixation labels.
+pub spec fn is_fixation_run(labels: [Label], first: Int, end: Int) -> Bool {
+  0 <= first < end <= labels.size
+    and (every i in first..end { labels[i] == :fixation })
+    and labels.get(first - 1) != :fixation
+    and labels.get(end) != :fixation
+}
+
+spec fn are_fixations_whole(trial: Trial, labels: [Label], min_fixation: Int) -> Bool {
+  every first in 0..labels.size {
+    every end in 0..=labels.size {
+      if is_fixation_run(labels, first, end) {
+        trial.has_position(first) and trial.time_at(end) - trial.time_at(first) >= min_fixation
+      }
+    }
+  }
+}
+
 pub fn label_samples(recording: Recording, motions: [Motion], min_fixation: Int) -> List<Label> {
   require motions.size == recording.size()
+  proved require rests_begin_at_positions(recording, motions)
   claim result.size == motions.size
+  claim are_fixations_whole(recording.trial, result, min_fixation)
   claim every i in 0..result.size {
     if motions[i] == :lost { result[i] == :blink }
   }
@@ -20,6 +40,9 @@ pub fn label_samples(recording: Recording, motions: [Motion], min_fixation: Int)
   var labels = List<Label>()
   while labels.size < motions.size {
     invariant labels.size <= motions.size
+    invariant labels.size == 0 or motions.get(labels.size - 1) != motions.get(labels.size)
+    invariant if labels.last() == :fixation { motions[labels.size - 1] == :resting }
+    invariant are_fixations_whole(recording.trial, labels, min_fixation)
     invariant every i in 0..labels.size {
       if motions[i] == :lost { labels[i] == :blink }
     }

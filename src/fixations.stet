@@ -1,0 +1,97 @@
+// Builds the fixation table from the labels, so that the two can't disagree.
+import ./labels { Label, is_fixation_run, time_labeled }
+import ./median { median }
+import ./recording { Recording }
+import ./runs { run_end }
+import ./screen { Point }
+import ./trial { Trial }
+
+// One row of the fixation table. Times are in microseconds.
+pub data Fixation {
+  first_sample: Size,
+  // One past its last sample.
+  end_sample: Size,
+  start: Int,
+  duration: Int,
+  // The median x and median y of its positions, in pixels.
+  center: Point,
+}
+
+// Whether a row covers one whole run of fixation labels, and has that run's times.
+pub spec fn is_row_for(trial: Trial, labels: [Label], row: Fixation) -> Bool {
+  is_fixation_run(labels, row.first_sample, row.end_sample)
+    and row.start == trial.time_at(row.first_sample)
+    and row.duration == trial.time_at(row.end_sample) - row.start
+}
+
+pub spec fn are_in_order(rows: [Fixation]) -> Bool {
+  every k in 1..rows.size { rows[k - 1].end_sample <= rows[k].first_sample }
+}
+
+pub fn list_fixations(recording: Recording, labels: [Label]) -> List<Fixation> {
+  spec trial = recording.trial
+
+  require labels.size == recording.size()
+  proved require every first in 0..labels.size {
+    every end in 0..=labels.size {
+      if is_fixation_run(labels, first, end) { trial.has_position(first) }
+    }
+  }
+
+  claim every row in result { is_row_for(trial, labels, row) }
+  claim are_in_order(result)
+  claim result.sum(row => row.duration) == time_labeled(trial, labels, :fixation, labels.size)
+
+  var rows = List<Fixation>(), first = 0
+  while first < labels.size {
+    invariant 0 <= first <= labels.size
+    invariant first == 0 or first == labels.size or labels[first - 1] != labels[first]
+    invariant every row in rows { is_row_for(trial, labels, row) and row.end_sample <= first }
+    invariant are_in_order(rows)
+    invariant rows.sum(row => row.duration) == time_labeled(trial, labels, :fixation, first)
+
+    end = run_end(labels, first)
+    proof fixation_time_of_run(trial, labels, first, end)
+    if labels[first] == :fixation {
+      prove is_fixation_run(labels, first, end)
+      rows.push(Fixation {
+        first_sample: first,
+        end_sample: end,
+        start: recording.time_at(first),
+        duration: recording.duration(first, end),
+        center: center_of(recording, first, end),
+      })
+    }
+
+    first = end
+  }
+
+  rows
+}
+
+// With a mean, one stray position could pull a fixation into the next region.
+fn center_of(recording: Recording, first: Size, end: Size) -> Point {
+  require first < end <= recording.size()
+  proved require recording.trial.has_position(first)
+
+  var xs = List<F64>(), ys = List<F64>()
+  for i in first..end {
+    invariant i == first or (xs.size > 0 and ys.size > 0)
+
+    point = recording.position(i) else continue
+    xs.push(point.x)
+    ys.push(point.y)
+  }
+
+  Point { x: median(edit xs), y: median(edit ys) }
+}
+
+// A run of one label adds either all of its time to the fixation time, or none.
+proof fn fixation_time_of_run(trial: Trial, labels: [Label], first: Int, end: Int) {
+  require 0 <= first <= end <= labels.size, first < labels.size
+  require every i in first..end { labels[i] == labels[first] }
+  claim time_labeled(trial, labels, :fixation, end) - time_labeled(trial, labels, :fixation, first)
+    == if labels[first] == :fixation { trial.time_at(end) - trial.time_at(first) } else { 0 }
+
+  if first < end { fixation_time_of_run(trial, labels, first, end - 1) }
+}
