@@ -5,11 +5,13 @@ must not panic
 
 import ./src/fixations { Fixation, are_in_order, is_row_for, list_fixations }
 import ./src/labels { Label, LabelTimes, label_samples, time_labeled, total_by_label }
+import ./src/looking { LookingTimes, time_in, total_by_region }
 import ./src/losses { find_lost }
 import ./src/motion { classify }
 import ./src/noise { Noise, learn_noise }
 import ./src/problem { Problem }
 import ./src/recording { Recording }
+import ./src/regions { Region, check_regions, is_region_of }
 import ./src/settings { Settings }
 import ./src/speeds { measure_speeds, speeds_at_positions }
 import ./src/trial { Trial }
@@ -27,14 +29,18 @@ pub data Analysis {
   label_times: LabelTimes,
   // In order of time.
   fixations: List<Fixation>,
+  looking_times: LookingTimes,
 }
 
 export fn default_settings() -> Settings { Settings {} }
 
 // Analyzes one trial. The arrays are only read, and aren't kept after the call.
-export fn analyze(trial: Trial, settings: Settings) -> Analysis fails Problem {
+export fn analyze(trial: Trial, regions: [Region], settings: Settings) -> Analysis fails Problem {
   // Only bad input is refused.
-  claim succeeds == (trial.is_well_formed() and settings.are_in_range())
+  claim succeeds
+    == (trial.is_well_formed()
+      and settings.are_in_range()
+      and every region in regions { region.left < region.right and region.top < region.bottom })
 
   // Every sample gets one label, and the labeled durations add up to the trial's length.
   claim if succeeds { result.labels.size == trial.times.size }
@@ -82,6 +88,16 @@ export fn analyze(trial: Trial, settings: Settings) -> Analysis fails Problem {
     }
   }
 
+  // Each fixation's time goes to the region that it's in, so none is lost or counted twice.
+  claim if succeeds {
+    (rows, looking) = (result.fixations, result.looking_times)
+    looking.by_region.size == regions.size
+      and (every row in rows { is_region_of(regions, row.center, row.region) })
+      and (every i, time in looking.by_region { time == time_in(rows, i) })
+      and looking.elsewhere == time_in(rows, none)
+      and looking.by_region.sum() + looking.elsewhere == result.label_times.fixation
+  }
+
   // A trial is unusable exactly when too much of it is missing.
   claim if succeeds {
     result.length == trial.end - trial.times[0]
@@ -91,6 +107,7 @@ export fn analyze(trial: Trial, settings: Settings) -> Analysis fails Problem {
   }
 
   settings.check()
+  check_regions(regions)
   recording = Recording.new(trial)
   is_lost = find_lost(recording, settings.max_gap)
   speeds = measure_speeds(recording, is_lost, settings.speed_window)
@@ -103,7 +120,8 @@ export fn analyze(trial: Trial, settings: Settings) -> Analysis fails Problem {
   motions = classify(recording, speeds, noise.threshold)
   labels = label_samples(recording, motions, settings.min_fixation)
   label_times = total_by_label(recording, labels)
-  fixations = list_fixations(recording, labels)
+  fixations = list_fixations(recording, labels, regions)
+  looking_times = total_by_region(fixations, regions.size)
 
   length = recording.duration(0, recording.size())
   missing_time = recording.missing_time()
@@ -115,6 +133,7 @@ export fn analyze(trial: Trial, settings: Settings) -> Analysis fails Problem {
     labels,
     label_times,
     fixations,
+    looking_times,
   }
 }
 

@@ -2,7 +2,7 @@ import ./src/screen { Point, Screen }
 import ./src/sketch { monitor, sketch }
 
 fn analyzed(line: Str, settings: Settings = Settings {}) -> Analysis {
-  analyze(sketch(line).trial(), settings)
+  analyze(sketch(line).trial(), [], settings)
 }
 
 // Spells the labels by their first letters.
@@ -53,6 +53,7 @@ test "the table has each fixation's samples, times and center" {
       start: 20_000,
       duration: 60_000,
       center: Point { x: 100.0, y: 540.0 },
+      region: none,
     },
     Fixation {
       first_sample: 10,
@@ -60,6 +61,7 @@ test "the table has each fixation's samples, times and center" {
       start: 100_000,
       duration: 90_000,
       center: Point { x: 500.0, y: 540.0 },
+      region: none,
     },
   ]
 }
@@ -67,6 +69,15 @@ test "the table has each fixation's samples, times and center" {
 test "a stray position neither splits a fixation nor moves it" {
   rows = analyzed("111191111").fixations
   expect rows.map(row => (row.duration, row.center.x)) == [(90_000, 100.0)]
+}
+
+test "looking time is totaled by region, over every visit" {
+  regions =
+    [0.0, 300.0, 600.0].map(left => Region { left, top: 0.0, right: left + 300.0, bottom: 1080.0 })
+  analysis = analyze(sketch("1111111777777779999999922222222").trial(), regions, Settings {})
+  expect analysis.fixations.map(row => row.region) == [some(0), some(2), none, some(0)]
+  expect analysis.looking_times
+    == LookingTimes { by_region: [130_000, 0, 60_000], elsewhere: 60_000 }
 }
 
 test "empty samples and dropped ones both count as missing" {
@@ -77,9 +88,9 @@ test "empty samples and dropped ones both count as missing" {
 test "a sample that's up to half a period late is only jitter" {
   var samples = sketch("1")
   samples.end = 15_000
-  expect analyze(samples.trial(), Settings {}).missing_time == 0
+  expect analyze(samples.trial(), [], Settings {}).missing_time == 0
   samples.end = 15_001
-  expect analyze(samples.trial(), Settings {}).missing_time == 5_001
+  expect analyze(samples.trial(), [], Settings {}).missing_time == 5_001
 }
 
 test "a trial is unusable once more than the limit is missing" {
@@ -94,16 +105,16 @@ test "a malformed trial is refused with its reason" {
   samples = sketch("111")
   good = samples.trial()
   expect analyzed("") fails :no_samples
-  expect analyze(Trial { ..good, xs: good.xs[1..] }, Settings {}) fails :sizes_differ
-  expect analyze(Trial { ..good, ys: good.ys[1..] }, Settings {}) fails :sizes_differ
-  expect analyze(Trial { ..good, times: [0, 5, 5] }, Settings {}) fails :time_not_increasing(2)
-  expect analyze(Trial { ..good, times: [5, 0, 9] }, Settings {}) fails :time_not_increasing(1)
-  expect analyze(Trial { ..good, end: 20_000 }, Settings {}) fails :ends_too_early
-  expect analyze(Trial { ..good, times: [Int.min_value(), 0, 1] }, Settings {}) fails :too_long
-  expect analyze(Trial { ..good, sample_period: 0 }, Settings {}) fails :bad_sample_period
+  expect analyze(Trial { ..good, xs: good.xs[1..] }, [], Settings {}) fails :sizes_differ
+  expect analyze(Trial { ..good, ys: good.ys[1..] }, [], Settings {}) fails :sizes_differ
+  expect analyze(Trial { ..good, times: [0, 5, 5] }, [], Settings {}) fails :time_not_increasing(2)
+  expect analyze(Trial { ..good, times: [5, 0, 9] }, [], Settings {}) fails :time_not_increasing(1)
+  expect analyze(Trial { ..good, end: 20_000 }, [], Settings {}) fails :ends_too_early
+  expect analyze(Trial { ..good, times: [Int.min_value(), 0, 1] }, [], Settings {}) fails :too_long
+  expect analyze(Trial { ..good, sample_period: 0 }, [], Settings {}) fails :bad_sample_period
 
   in_meters = Trial { ..good, screen: Screen { ..monitor, distance_mm: 0.6 } }
-  expect analyze(in_meters, Settings {}) fails :bad_screen
+  expect analyze(in_meters, [], Settings {}) fails :bad_screen
 }
 
 test "the noise is learned from the samples that have a position" {

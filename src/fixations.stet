@@ -2,6 +2,7 @@
 import ./labels { Label, is_fixation_run, time_labeled }
 import ./median { median }
 import ./recording { Recording }
+import ./regions { Region, find_region, is_region_of }
 import ./runs { run_end }
 import ./screen { Point }
 import ./trial { Trial }
@@ -15,6 +16,8 @@ pub data Fixation {
   duration: Int,
   // The median x and median y of its positions, in pixels.
   center: Point,
+  // The first region that holds its center, counted from 0.
+  region: Size?,
 }
 
 // Whether a row covers one whole run of fixation labels, and has that run's times.
@@ -28,7 +31,7 @@ pub spec fn are_in_order(rows: [Fixation]) -> Bool {
   every k in 1..rows.size { rows[k - 1].end_sample <= rows[k].first_sample }
 }
 
-pub fn list_fixations(recording: Recording, labels: [Label]) -> List<Fixation> {
+pub fn list_fixations(recording: Recording, labels: [Label], regions: [Region]) -> List<Fixation> {
   spec trial = recording.trial
 
   require labels.size == recording.size()
@@ -39,6 +42,7 @@ pub fn list_fixations(recording: Recording, labels: [Label]) -> List<Fixation> {
   }
 
   claim every row in result { is_row_for(trial, labels, row) }
+  claim every row in result { is_region_of(regions, row.center, row.region) }
   claim are_in_order(result)
   claim result.sum(row => row.duration) == time_labeled(trial, labels, :fixation, labels.size)
 
@@ -47,6 +51,7 @@ pub fn list_fixations(recording: Recording, labels: [Label]) -> List<Fixation> {
     invariant 0 <= first <= labels.size
     invariant first == 0 or first == labels.size or labels[first - 1] != labels[first]
     invariant every row in rows { is_row_for(trial, labels, row) and row.end_sample <= first }
+    invariant every row in rows { is_region_of(regions, row.center, row.region) }
     invariant are_in_order(rows)
     invariant rows.sum(row => row.duration) == time_labeled(trial, labels, :fixation, first)
 
@@ -54,12 +59,14 @@ pub fn list_fixations(recording: Recording, labels: [Label]) -> List<Fixation> {
     proof fixation_time_of_run(trial, labels, first, end)
     if labels[first] == :fixation {
       prove is_fixation_run(labels, first, end)
+      center = center_of(recording, first, end)
       rows.push(Fixation {
         first_sample: first,
         end_sample: end,
         start: recording.time_at(first),
         duration: recording.duration(first, end),
-        center: center_of(recording, first, end),
+        center,
+        region: find_region(regions, center),
       })
     }
 

@@ -7,6 +7,7 @@ pub type Problem =
   | too_long
   | bad_sample_period
   | bad_screen
+  | bad_region(Size)
   | bad_setting(Setting)
 
 pub type Setting =
@@ -27,6 +28,7 @@ Problem is Shown {
       :too_long => "the trial's length doesn't fit in 64 bits"
       :bad_sample_period => "the sample period must be positive"
       :bad_screen => "the screen needs positive pixel counts, and lengths from 1 mm to 1 km"
+      :bad_region(index) => "region {index} needs left < right and top < bottom"
       :bad_setting(setting) => "the setting {setting.name} is out of range"
     }
   }

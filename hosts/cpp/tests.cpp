@@ -32,7 +32,7 @@ const gaze_Trial half_missing = {
 
 void a_trial_with_too_much_missing_is_unusable() {
   gaze_Settings settings = gaze_default_settings();
-  gaze_AnalysisOrProblem result = gaze_analyze(&half_missing, &settings);
+  gaze_AnalysisOrProblem result = gaze_analyze(&half_missing, {}, &settings);
   EXPECT(result.kind == gaze_AnalysisOrProblem_ok);
   EXPECT(!result.ok.is_usable && result.ok.length == 40'000 && result.ok.missing_time == 20'000);
   gaze_drop_Analysis(&result.ok);
@@ -42,7 +42,7 @@ void a_bad_trial_is_refused_with_its_reason() {
   gaze_Trial trial = half_missing;
   trial.xs.size = 3;
   gaze_Settings settings = gaze_default_settings();
-  gaze_AnalysisOrProblem result = gaze_analyze(&trial, &settings);
+  gaze_AnalysisOrProblem result = gaze_analyze(&trial, {}, &settings);
   EXPECT(result.kind == gaze_AnalysisOrProblem_failed);
   EXPECT(result.failed.kind == gaze_Problem_sizes_differ);
 
