@@ -1,0 +1,117 @@
+// Makes up recordings of someone reading a menu, and checks that what was planted is found.
+import random
+import ../gaze { analyze }
+import ../src/regions { Region }
+import ../src/screen { Point }
+import ../src/settings { Settings }
+import ../src/sketch { Samples }
+
+const pixels_per_degree = 38.0
+
+// Six items in two columns.
+const menu = List.filled_by(6, item => {
+  (left, top) = (460.0 + 500.0 * F64(item / 3), 240.0 + 200.0 * F64(item % 3))
+  Region { left, top, right: left + 500.0, bottom: top + 200.0 }
+})
+
+type Look { item: Int, point: Point, start: Int, end: Int }
+
+// `noise` is the standard deviation on each axis, in degrees.
+type Reader {
+  rng: random.Rng,
+  noise: F64,
+  samples: Samples,
+  looks: List<Look> = [],
+  blinks: List<Int> = [],
+}
+
+// The tracker loses one sample in 200, and drops another.
+fn Reader.record(edit self, point: Point) {
+  wobble = @noise * pixels_per_degree
+  match @rng.below(200) {
+    0 => @samples.add(F64.nan(), F64.nan())
+    1 => @samples.skip()
+    else => @samples.add(point.x + wobble * @rng.normal(), point.y + wobble * @rng.normal())
+  }
+}
+
+// Speeds up and slows down smoothly, as an eye does.
+fn Reader.glide(edit self, from: Point, to: Point, duration: Int) {
+  start = @samples.end
+  while @samples.end < start + duration {
+    t = F64(@samples.end - start) / F64(duration)
+    done = t * t * (3.0 - 2.0 * t)
+    @record(Point { x: from.x + done * (to.x - from.x), y: from.y + done * (to.y - from.y) })
+  }
+}
+
+// A saccade takes about 21 ms, and 2.2 ms more for each degree.
+fn Reader.jump(edit self, from: Point, to: Point) {
+  degrees = (to.x - from.x).hypot(to.y - from.y) / pixels_per_degree
+  @glide(from, to, (21_000.0 + 2_200.0 * degrees).to_int() else panic("points are finite"))
+}
+
+// The eyelid drags the position down before tracking is lost, and back up after it.
+fn Reader.blink(edit self, from: Point, to: Point) {
+  @glide(from, Point { ..from, y: from.y + 200.0 }, 30_000)
+  @blinks.push(@samples.times.size)
+  end = @samples.end + @rng.between(100_000, 250_000)
+  while @samples.end < end { @samples.add(F64.nan(), F64.nan()) }
+  @glide(Point { ..to, y: to.y + 200.0 }, to, 30_000)
+}
+
+fn read_menu(seed: Int, period: Int, noise: F64) -> Reader {
+  var reader = Reader { rng: random.new(seed), noise, samples: Samples { period } }, item = 0
+  for _ in 0..20 {
+    item = (item + 1 + reader.rng.below(5)) % 6
+    point = Point {
+      x: menu[item].left + 100.0 + 300.0 * reader.rng.float(),
+      y: menu[item].top + 80.0 + 40.0 * reader.rng.float(),
+    }
+
+    if reader.looks.last()?.point is some(from) {
+      if reader.rng.chance(0.2) { reader.blink(from, point) } else { reader.jump(from, point) }
+    }
+
+    start = reader.samples.end
+    reader.glide(point, point, reader.rng.between(180_000, 450_000))
+    reader.looks.push(Look { item, point, start, end: reader.samples.end })
+  }
+
+  reader
+}
+
+test "each planted fixation and blink is found, at any sample rate and noise" {
+  set_time_limit(120s)
+  period = each(16_667, 4000, 2000, 1000)
+  reader = read_menu(each(0..5), period, noise: each(0.0, 0.02, 0.1))
+  analysis = analyze(reader.samples.trial(), menu, Settings {})
+  expect analysis.is_usable and analysis.fixations.size == reader.looks.size
+
+  // The window blurs an edge by half its width, and a sample there may have been lost.
+  blur = 5_000 + 3 * period
+  for i, look in reader.looks {
+    row = analysis.fixations[i]
+    expect row.region == look.item
+    expect (row.center.x - look.point.x).hypot(row.center.y - look.point.y)
+      < 0.15 * pixels_per_degree
+    expect (row.start - look.start).abs() <= blur
+    expect (row.start + row.duration - look.end).abs() <= blur
+  }
+
+  for sample in reader.blinks { expect analysis.labels[sample] == :blink }
+}
+
+fn threshold_for(noise: F64) -> F64 {
+  analyze(read_menu(1, 2000, noise).samples.trial(), menu, Settings {}).noise.threshold
+}
+
+test "the threshold grows in step with the noise" {
+  expect (threshold_for(0.1) / threshold_for(0.05)).is_near(2.0, 0.1)
+}
+
+test "a noisy trial falls apart under a quiet trial's threshold" {
+  fixed = Settings { noise_factor: 0.0, min_threshold: threshold_for(0.02) }
+  analysis = analyze(read_menu(1, 2000, 0.1).samples.trial(), menu, fixed)
+  expect analysis.label_times.fixation < analysis.length / 10
+}
