@@ -11,7 +11,7 @@ pub data Settings {
   max_missing_percent: Int = 25,
   // The time that each speed is measured over. A wider one has less noise, but blurs the jumps.
   // It's rounded down to an even number of sample periods, and is at least two.
-  speed_window: Int = 10_000,
+  speed_window: Int = 20_000,
   // How many spreads above the median speed the threshold is.
   noise_factor: F64 = 6.0,
   // The lowest that the threshold may be, in degrees per second.

@@ -54,11 +54,11 @@ fn measure_stretch(recording: Recording, first: Size, end: Size, reach: Int) -> 
   require first <= end <= recording.size(), 1 <= reach <= Int.max_value() / 2
   claim result.size == end - first
 
-  track = sightings(recording, first, end)
-  sustained = without_spikes(window_speeds(recording.trial.screen, track, reach))
+  track = without_strays(sightings(recording, first, end))
+  at_positions = window_speeds(recording.trial.screen, track, reach)
   var speeds = List<F64?>(), passed = 0
   for i in first..end {
-    speeds.push(sustained.get(passed))
+    speeds.push(at_positions.get(passed))
     if recording.position(i) is not none { passed += 1 }
   }
 
@@ -79,6 +79,18 @@ fn sightings(recording: Recording, first: Size, end: Size) -> List<Sighting> {
   track
 }
 
+// Replaces each position by the median of it and its two neighbors. That removes one stray
+// position, and leaves a jump as sharp as it was.
+fn without_strays(track: [Sighting]) -> List<Sighting> {
+  List.filled_by(track.size, i => {
+    if i == 0 or i == track.size - 1 { return track[i] }
+    (a, b, c) = (track[i - 1].point, track[i].point, track[i + 1].point)
+    Sighting { ..track[i], point: Point { x: middle(a.x, b.x, c.x), y: middle(a.y, b.y, c.y) } }
+  })
+}
+
+fn middle(a: F64, b: F64, c: F64) -> F64 { max(min(a, b), min(max(a, b), c)) }
+
 // Compares the positions `reach` before and after each one. Near an end the window slides inward,
 // since a narrower one would be noisier than the threshold allows for.
 fn window_speeds(screen: Screen, track: [Sighting], reach: Int) -> List<F64> {
@@ -90,15 +102,5 @@ fn window_speeds(screen: Screen, track: [Sighting], reach: Int) -> List<F64> {
     start = (i - reach).clamp(0, track.size - 1 - width)
     (from, to) = (track[start], track[start + width])
     screen.degrees_between(from.point, to.point) * 1e6 / F64(to.tracked_time - from.tracked_time)
-  })
-}
-
-// Holds each speed down to its faster neighbor's. A real jump is inside two windows in a row,
-// while one stray position only touches windows that aren't neighbors.
-fn without_spikes(speeds: [F64]) -> List<F64> {
-  List.filled_by(speeds.size, i => {
-    before = if i > 0 { speeds[i - 1] } else { 0.0 }
-    after = if i + 1 < speeds.size { speeds[i + 1] } else { 0.0 }
-    min(speeds[i], max(before, after))
   })
 }

@@ -89,7 +89,7 @@ test "each planted fixation and blink is found, at any sample rate and noise" {
   expect analysis.is_usable and analysis.fixations.size == reader.looks.size
 
   // The window blurs an edge by half its width, and a sample there may have been lost.
-  blur = 5_000 + 3 * period
+  blur = 10_000 + 3 * period
   for i, look in reader.looks {
     row = analysis.fixations[i]
     expect row.region == look.item
@@ -102,6 +102,21 @@ test "each planted fixation and blink is found, at any sample rate and noise" {
   for sample in reader.blinks { expect analysis.labels[sample] == :blink }
 }
 
+test "a jump of ten times the noise separates two fixations" {
+  var reader = Reader {
+    rng: random.new(each(0..5)),
+    noise: each(0.1, 0.4),
+    samples: Samples { period: each(16_667, 4000, 2000, 1000) },
+  }
+
+  from = Point { x: 960.0, y: 540.0 }
+  to = Point { ..from, y: from.y + 10.0 * reader.noise * pixels_per_degree }
+  reader.glide(from, from, 300_000)
+  reader.jump(from, to)
+  reader.glide(to, to, 300_000)
+  expect analyze(reader.samples.trial(), [], Settings {}).fixations.size == 2
+}
+
 fn threshold_for(noise: F64) -> F64 {
   analyze(read_menu(1, 2000, noise).samples.trial(), menu, Settings {}).noise.threshold
 }
@@ -112,6 +127,9 @@ test "the threshold grows in step with the noise" {
 
 test "a noisy trial falls apart under a quiet trial's threshold" {
   fixed = Settings { noise_factor: 0.0, min_threshold: threshold_for(0.02) }
-  analysis = analyze(read_menu(1, 2000, 0.1).samples.trial(), menu, fixed)
+  noisy = read_menu(1, 2000, 0.3).samples
+  expect analyze(noisy.trial(), menu, Settings {}).fixations.size == 20
+
+  analysis = analyze(noisy.trial(), menu, fixed)
   expect analysis.label_times.fixation < analysis.length / 10
 }

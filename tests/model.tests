@@ -39,14 +39,12 @@ fn run_around<T: Equal>(items: [T], i: Int) -> (Int, Int) {
   (first, end)
 }
 
-// The line of sight, with a length of 1.
-fn Model.sight(self, i: Int) -> List<F64> {
+// The line of sight at the `k`th of the samples in `seen`, with a length of 1.
+fn Model.sight(self, seen: [Int], k: Int) -> List<F64> {
+  nearby = if 0 < k < seen.size - 1 { seen[k - 1..k + 2] } else { seen[k..k + 1] }
+  (x, y) = (middle(nearby.map(i => @samples.xs[i])), middle(nearby.map(i => @samples.ys[i])))
   pixel_mm = monitor.width_mm / F64(monitor.width_px)
-  parts = [
-    (@samples.xs[i] - 960.0) * pixel_mm,
-    (@samples.ys[i] - 540.0) * pixel_mm,
-    monitor.distance_mm,
-  ]
+  parts = [(x - 960.0) * pixel_mm, (y - 540.0) * pixel_mm, monitor.distance_mm]
   length = parts.sum(part => part * part).sqrt()
   parts.map(part => part / length)
 }
@@ -57,7 +55,7 @@ fn Model.window_speed(self, seen: [Int], k: Int) -> F64 {
   while low < 0 { (low, high) = (low + 1, high + 1) }
   while high >= seen.size { (low, high) = (max(low - 1, 0), high - 1) }
 
-  (a, b) = (@sight(seen[low]), @sight(seen[high]))
+  (a, b) = (@sight(seen, low), @sight(seen, high))
   chord = [0, 1, 2].sum(axis => (a[axis] - b[axis]).powi(2)).sqrt()
   seconds = F64(indexes(seen[low], seen[high]).sum(i => @seen_for(i))) / 1e6
   (2.0 * (chord / 2.0).asin()).to_degrees() / seconds
@@ -68,9 +66,7 @@ fn Model.speed(self, lost: [Bool], i: Int) -> F64? {
   seen = indexes(first, end).filter(k => @is_seen(k))
   if lost[i] or seen.size < 2 { return none }
 
-  k = try seen.find_where(sample => sample >= i)
-  neighbors = [k - 1, k + 1].filter(n => 0 <= n < seen.size).map(n => @window_speed(seen, n))
-  min(@window_speed(seen, k), try neighbors.max())
+  @window_speed(seen, try seen.find_where(sample => sample >= i))
 }
 
 fn middle(values: [F64]) -> F64 {
