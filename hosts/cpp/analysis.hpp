@@ -1,0 +1,41 @@
+// Owns the result of gaze_analyze, so that C++ needn't free it by hand.
+#pragma once
+#include <span>
+#include <stdexcept>
+#include <string>
+
+#include "gaze.h"
+
+class Analysis {
+ public:
+  // Throws std::invalid_argument, with the library's reason, if the input is refused.
+  Analysis(const gaze_Trial& trial, std::span<const gaze_Region> regions,
+           const gaze_Settings& settings = gaze_default_settings()) {
+    gaze_AnalysisOrProblem result = gaze_analyze(&trial, {regions.data(), regions.size()}, &settings);
+    if (result.kind == gaze_AnalysisOrProblem_failed) throw std::invalid_argument(explain(result.failed));
+    value_ = result.ok;
+  }
+
+  ~Analysis() { gaze_drop_Analysis(&value_); }
+  Analysis(const Analysis&) = delete;
+  Analysis& operator=(const Analysis&) = delete;
+
+  const gaze_Analysis* operator->() const { return &value_; }
+
+  // These are valid for as long as this object is.
+  std::span<const gaze_Label> labels() const { return {value_.labels.data, value_.labels.size}; }
+  std::span<const gaze_Fixation> fixations() const { return {value_.fixations.data, value_.fixations.size}; }
+  std::span<const int64_t> region_times() const {
+    return {value_.looking_times.by_region.data, value_.looking_times.by_region.size};
+  }
+
+ private:
+  static std::string explain(const gaze_Problem& problem) {
+    gaze_Text text = gaze_explain(&problem);
+    std::string reason(text.data, text.size);
+    gaze_drop_Text(&text);
+    return reason;
+  }
+
+  gaze_Analysis value_;
+};

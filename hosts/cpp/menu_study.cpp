@@ -1,0 +1,63 @@
+// A small experiment program. It records two made-up readers of a menu, and reports on each.
+#include <cstdio>
+
+#include "analysis.hpp"
+#include "made_up_tracker.hpp"
+
+namespace {
+
+const char* const names[] = {"starters", "mains", "desserts"};
+const gaze_Region menu[] = {
+    {.left = 560, .top = 150, .right = 1360, .bottom = 400},
+    {.left = 560, .top = 400, .right = 1360, .bottom = 700},
+    {.left = 560, .top = 700, .right = 1360, .bottom = 950},
+};
+
+double ms(int64_t microseconds) { return microseconds / 1000.0; }
+
+void report(const char* title, const gaze_Trial& trial) {
+  Analysis analysis(trial, menu);
+  std::printf("%s: %.0f ms, with %.0f ms missing\n", title, ms(analysis->length), ms(analysis->missing_time));
+  if (!analysis->is_usable) {
+    std::puts("  unusable");
+    return;
+  }
+
+  const gaze_LabelTimes& times = analysis->label_times;
+  std::printf("  threshold %.1f deg/s\n", analysis->noise.threshold);
+  std::printf("  fixations %.0f ms, saccades %.0f ms, blinks %.0f ms\n", ms(times.fixation),
+              ms(times.saccade), ms(times.blink));
+
+  std::puts("\n  start  duration      x      y  region");
+  for (const gaze_Fixation& row : analysis.fixations()) {
+    std::printf("  %5.0f  %8.0f  %5.0f  %5.0f  %s\n", ms(row.start), ms(row.duration), row.center.x,
+                row.center.y, row.region.is_some ? names[row.region.value] : "-");
+  }
+
+  std::puts("");
+  for (size_t i = 0; i < std::size(menu); i++) {
+    std::printf("  %-9s  %4.0f ms\n", names[i], ms(analysis.region_times()[i]));
+  }
+  std::printf("  elsewhere  %4.0f ms\n\n", ms(analysis->looking_times.elsewhere));
+}
+
+}  // namespace
+
+int main() {
+  MadeUpTracker attentive(3);
+  attentive.look_at({700, 250}, 300);
+  attentive.look_at({750, 500}, 250);
+  attentive.lose_tracking(30);  // Short enough to bridge.
+  attentive.look_at({750, 500}, 150);
+  attentive.look_at({1200, 520}, 350);
+  attentive.lose_tracking(150);  // A blink.
+  attentive.look_at({800, 820}, 280);
+  attentive.look_at({1700, 100}, 200);
+  report("Trial 1", attentive.trial());
+
+  MadeUpTracker distracted(3);
+  distracted.look_at({700, 250}, 400);
+  distracted.lose_tracking(900);
+  distracted.look_at({750, 500}, 300);
+  report("Trial 2", distracted.trial());
+}
