@@ -1,18 +1,22 @@
 // Checks that trials, results and refusals cross between C++ and the library intact.
+#include <algorithm>
+#include <chrono>
 #include <cmath>
 #include <cstdio>
 #include <cstdlib>
 #include <string>
+#include <thread>
 #include <vector>
 
-#include "gaze.h"
+#include "analysis.hpp"
+#include "made_up_tracker.hpp"
 
-#define EXPECT(condition)                                            \
-  do {                                                               \
-    if (!(condition)) {                                              \
+#define EXPECT(condition)                                                 \
+  do {                                                                    \
+    if (!(condition)) {                                                   \
       std::printf("%s:%d: failed: %s\n", __FILE__, __LINE__, #condition); \
-      std::exit(1);                                                  \
-    }                                                                \
+      std::exit(1);                                                       \
+    }                                                                     \
   } while (false)
 
 namespace {
@@ -51,10 +55,114 @@ void a_bad_trial_is_refused_with_its_reason() {
   gaze_drop_Text(&reason);
 }
 
+const gaze_Region halves[] = {
+    {.left = 0, .top = 0, .right = 960, .bottom = 1080},
+    {.left = 960, .top = 0, .right = 1920, .bottom = 1080},
+};
+
+std::string refusal(const gaze_Trial& trial, std::span<const gaze_Region> regions,
+                    const gaze_Settings& settings = gaze_default_settings()) {
+  try {
+    Analysis analysis(trial, regions, settings);
+    return "accepted";
+  } catch (const std::invalid_argument& error) {
+    return error.what();
+  }
+}
+
+void the_wrapper_throws_the_reason() {
+  EXPECT(refusal(gaze_Trial{}, halves) == "the trial has no samples");
+
+  const gaze_Region flat[] = {halves[0], {}};
+  EXPECT(refusal(half_missing, flat) == "region 1 needs left < right and top < bottom");
+
+  gaze_Settings settings = gaze_default_settings();
+  settings.noise_factor = NAN;
+  EXPECT(refusal(half_missing, halves, settings) == "the setting noise_factor is out of range");
+}
+
+void times_may_span_the_whole_range() {
+  const int64_t far_apart[] = {INT64_MIN, INT64_MIN + 1, -3, -2};
+  gaze_Trial trial = half_missing;
+  trial.times = {far_apart, 4};
+  trial.end = -1;
+  Analysis analysis(trial, halves);
+  EXPECT(analysis->length == INT64_MAX && !analysis->is_usable && analysis.fixations().empty());
+
+  trial.end = 0;
+  EXPECT(refusal(trial, halves) == "the trial's length doesn't fit in 64 bits");
+}
+
+// Each second has a look at the left, a longer one at the right, and a blink.
+MadeUpTracker back_and_forth(int seconds) {
+  MadeUpTracker tracker(3);
+  for (int i = 0; i < seconds; i++) {
+    tracker.look_at({500, 540}, i == 0 ? 340 : 300);
+    tracker.look_at({1400, 540}, 500);
+    tracker.lose_tracking(120);
+  }
+  return tracker;
+}
+
+// Works the rules out again from the arrays, as C++ sees them.
+void check_back_and_forth(const gaze_Trial& trial, const Analysis& analysis, int seconds) {
+  EXPECT(analysis->is_usable && analysis->length == seconds * int64_t{1'000'000});
+  EXPECT(analysis.labels().size() == trial.times.size);
+
+  auto time_of = [&](gaze_Label label) { return 1000 * std::ranges::count(analysis.labels(), label); };
+  const gaze_LabelTimes& totals = analysis->label_times;
+  EXPECT(totals.fixation == time_of(gaze_Label_fixation));
+  EXPECT(totals.saccade == time_of(gaze_Label_saccade));
+  EXPECT(totals.blink == time_of(gaze_Label_blink));
+  EXPECT(totals.fixation + totals.saccade + totals.blink == analysis->length);
+
+  int64_t by_half[2] = {};
+  for (const gaze_Fixation& row : analysis.fixations()) {
+    EXPECT(row.duration >= 60'000 && row.start == trial.times.data[row.first_sample]);
+    EXPECT(std::none_of(trial.xs.data + row.first_sample, trial.xs.data + row.end_sample,
+                        [](double x) { return std::isnan(x); }));
+    EXPECT(row.region.is_some && row.region.value == (row.center.x >= 960));
+    by_half[row.region.value] += row.duration;
+  }
+
+  EXPECT(std::ranges::equal(analysis.region_times(), by_half) && analysis->looking_times.elsewhere == 0);
+
+  // An edge that's beside a jump is blurred by up to 10 ms.
+  EXPECT(std::abs(by_half[0] / seconds - 300'000) <= 20'000);
+  EXPECT(std::abs(by_half[1] / seconds - 500'000) <= 10'000);
+}
+
+void an_hour_at_1000_hz_is_one_trial() {
+  MadeUpTracker tracker = back_and_forth(3600);
+  auto start = std::chrono::steady_clock::now();
+  Analysis analysis(tracker.trial(), halves);
+  std::chrono::duration<double> taken = std::chrono::steady_clock::now() - start;
+
+  check_back_and_forth(tracker.trial(), analysis, 3600);
+  std::printf("An hour gave %zu fixations in %.2f s.\n", analysis.fixations().size(), taken.count());
+}
+
+void several_threads_may_analyze_one_trial() {
+  MadeUpTracker tracker = back_and_forth(60);
+  Analysis alone(tracker.trial(), halves);
+  std::vector<std::jthread> threads;
+  for (int i = 0; i < 4; i++) {
+    threads.emplace_back([&] {
+      Analysis analysis(tracker.trial(), halves);
+      check_back_and_forth(tracker.trial(), analysis, 60);
+      EXPECT(std::ranges::equal(analysis.labels(), alone.labels()));
+    });
+  }
+}
+
 }  // namespace
 
 int main() {
   a_trial_with_too_much_missing_is_unusable();
   a_bad_trial_is_refused_with_its_reason();
+  the_wrapper_throws_the_reason();
+  times_may_span_the_whole_range();
+  an_hour_at_1000_hz_is_one_trial();
+  several_threads_may_analyze_one_trial();
   std::puts("The C++ tests passed.");
 }
