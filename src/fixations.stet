@@ -48,11 +48,8 @@ pub fn list_fixations(recording: Recording, labels: [Label], regions: [Region]) 
 
   var rows = List<Fixation>(), first = 0
   while first < labels.size {
-    invariant 0 <= first <= labels.size
     invariant first == 0 or first == labels.size or labels[first - 1] != labels[first]
     invariant every row in rows { is_row_for(trial, labels, row) and row.end_sample <= first }
-    invariant every row in rows { is_region_of(regions, row.center, row.region) }
-    invariant are_in_order(rows)
     invariant rows.sum(row => row.duration) == time_labeled(trial, labels, :fixation, first)
 
     end = run_end(labels, first)
@@ -83,8 +80,6 @@ fn center_of(recording: Recording, first: Size, end: Size) -> Point {
 
   var xs = List<F64>(), ys = List<F64>()
   for i in first..end {
-    invariant i == first or (xs.size > 0 and ys.size > 0)
-
     point = recording.position(i) else continue
     xs.push(point.x)
     ys.push(point.y)

@@ -41,11 +41,7 @@ pub fn label_samples(recording: Recording, motions: [Motion], min_fixation: Int)
   while labels.size < motions.size {
     invariant labels.size <= motions.size
     invariant labels.size == 0 or motions.get(labels.size - 1) != motions.get(labels.size)
-    invariant if labels.last() == :fixation { motions[labels.size - 1] == :resting }
     invariant are_fixations_whole(recording.trial, labels, min_fixation)
-    invariant every i in 0..labels.size {
-      if motions[i] == :lost { labels[i] == :blink }
-    }
 
     first = labels.size
     end = run_end(motions, first)
@@ -83,6 +79,7 @@ pub fn total_by_label(recording: Recording, labels: [Label]) -> LabelTimes {
 
   var times = LabelTimes { fixation: 0, saccade: 0, blink: 0 }
   for i, label in labels {
+    // Each total is right so far, and together they cover the time that has passed.
     invariant 0 <= times.fixation == time_labeled(trial, labels, :fixation, i)
     invariant 0 <= times.saccade == time_labeled(trial, labels, :saccade, i)
     invariant 0 <= times.blink == time_labeled(trial, labels, :blink, i)

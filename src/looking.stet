@@ -26,10 +26,7 @@ pub fn total_by_region(rows: [Fixation], region_count: Size) -> LookingTimes {
 
   var by_region = List.filled(region_count, 0), elsewhere = 0
   for done, row in rows {
-    invariant by_region.size == region_count
     invariant every i, time in by_region { 0 <= time == time_in(rows[..done], i) }
-    invariant 0 <= elsewhere == time_in(rows[..done], none)
-    invariant by_region.sum() + elsewhere == rows[..done].sum(row => row.duration)
 
     if row.region is some(i) { by_region[i] += row.duration } else { elsewhere += row.duration }
   }

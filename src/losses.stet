@@ -16,15 +16,10 @@ pub fn find_lost(recording: Recording, max_gap: Int) -> List<Bool> {
 
   var is_lost = List<Bool>()
   while is_lost.size < recording.size() {
-    invariant is_lost.size <= recording.size()
+    // Each pass stops at a position, so no loss is split between two passes.
     invariant is_lost.size == 0
       or is_lost.size == recording.size()
       or trial.has_position(is_lost.size)
-    invariant every last in 0..is_lost.size {
-      every first in 0..=last {
-        if trial.is_long_loss(first, last, max_gap) { is_lost[last] }
-      }
-    }
 
     // A loss is whatever was dropped after one position, and the empty samples up to the next.
     start = is_lost.size

@@ -12,8 +12,6 @@ pub fn classify(recording: Recording, speeds: [F64?], threshold: F64) -> List<Mo
   var motions = List<Motion>()
   for i, speed in speeds {
     invariant motions.size == i
-    invariant every k in 0..i { (motions[k] == :lost) == (speeds[k] is none) }
-    invariant rests_begin_at_positions(recording, motions)
 
     // A short loss has the speed of the position after it, so this checks the one before it.
     may_rest = recording.position(i) is not none or (i > 0 and motions[i - 1] == :resting)

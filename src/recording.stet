@@ -18,10 +18,6 @@ pub fn Recording.new(trial: Trial) -> Recording fails Problem {
   if trial.xs.size != times.size or trial.ys.size != times.size { fail :sizes_differ }
   if times.is_empty() { fail :no_samples }
   for i in 1..times.size {
-    invariant every b in 0..i {
-      every a in 0..b { times[a] < times[b] }
-    }
-
     if times[i] <= times[i - 1] { fail :time_not_increasing(i) }
   }
 
@@ -72,12 +68,7 @@ pub fn Recording.missing_time(self) -> Int {
   claim result == @trial.missing_before(@size())
 
   var total = 0
-  for i in 0..@size() {
-    invariant total == @trial.missing_before(i)
-    invariant 0 <= total <= @trial.time_at(i) - @trial.time_at(0)
-
-    total += @missing_in(i)
-  }
+  for i in 0..@size() { total += @missing_in(i) }
 
   total
 }

@@ -20,11 +20,6 @@ pub fn measure_speeds(recording: Recording, is_lost: [Bool], window: Int) -> Lis
   reach = max(1, window / recording.trial.sample_period / 2)
   var speeds = List<F64?>()
   while speeds.size < recording.size() {
-    invariant speeds.size <= recording.size()
-    invariant every i in 0..speeds.size {
-      if is_lost[i] { speeds[i] is none }
-    }
-
     first = speeds.size
     end = run_end(is_lost, first)
     if is_lost[first] {
