@@ -17,3 +17,21 @@
 5. A trial is marked unusable exactly when too much of its time is missing.
 6. No looking time is lost or counted twice: the labels, the fixation table and the regions agree.
 7. Bad input is refused with a reason, and never crashes the experiment.
+
+## Other rules that a user would notice
+- A trial begins at its first sample. To begin it earlier, pass a NaN sample at that time.
+- A trial is refused, and not repaired, if it has no samples, if a time repeats or goes back, or if
+  it doesn't end after its last sample's time. So is a screen with a length under 1 mm or over 1 km.
+- A position that's NaN, or more than a whole screen past an edge, is missing. A tracker that reports
+  a loss as (0, 0), or by repeating its last position, needs those turned into NaN first.
+- Samples were dropped if the next one is over half a period late. All but one period of that time is
+  missing. If it's part of a blink, the sample before it is labeled a blink.
+- A loss at either end of a trial is a blink, however short. So is a lone position between blinks.
+- A fixation begins and ends with a position. A short loss inside it counts toward its duration, and
+  also toward the trial's missing time. A short loss in a jump is part of that jump.
+- Movement that stays under the threshold, such as slow drift, is one fixation.
+- A limit itself is allowed: a fixation of exactly the minimum, a bridged loss of exactly `max_gap`,
+  and a usable trial with exactly the allowed share missing.
+- An unusable trial still gets its labels, table and totals.
+- A region has its left and top edges, but not its right and bottom ones. An empty one is refused.
+- The eye is taken to face the center of the screen, from one distance for the whole trial.

@@ -1,7 +1,8 @@
 # gaze
 
-A library for C++ that labels eye tracker samples as fixations, jumps or blinks, and totals looking
-time by screen region. SPEC.md has the brief, and NOTES.md the rules.
+A library for C++ that labels eye tracker samples as fixations, saccades (rapid jumps) or blinks,
+with a speed threshold that it learns from each trial's noise. One call gives a label for each
+sample, a fixation table, the looking time in each screen region, and whether the trial is usable.
 
 ## Try it
 
@@ -30,3 +31,85 @@ Trial 1: 1910 ms, with 180 ms missing
 Trial 2: 1640 ms, with 900 ms missing
   unusable
 ```
+
+## Call it
+
+gaze.h is the C interface, and hosts/cpp/analysis.hpp wraps it in a class that frees the result and
+throws `std::invalid_argument` for bad input. Times are in **microseconds**, and positions in pixels
+from the top left. Build this as you did the demo, adding `-Ihosts/cpp`.
+
+```cpp
+#include <cstdio>
+#include <vector>
+
+#include "analysis.hpp"
+
+int main() {
+  std::vector<int64_t> times = {0, 20'000, 40'000, 60'000, 80'000};
+  std::vector<double> xs = {500, 501, 499, 500, 502}, ys = {300, 299, 301, 300, 300};
+  gaze_Trial trial = {
+      .times = {times.data(), times.size()},
+      .xs = {xs.data(), xs.size()},  // NaN where the tracker lost the eye.
+      .ys = {ys.data(), ys.size()},
+      .end = 100'000,                // When the last sample ends.
+      .sample_period = 20'000,       // The tracker runs at 50 Hz.
+      .screen = {.width_px = 1920, .height_px = 1080,
+                 .width_mm = 528, .height_mm = 297, .distance_mm = 600},
+  };
+  gaze_Region regions[] = {{.left = 400, .top = 200, .right = 800, .bottom = 400}};
+  gaze_Settings settings = gaze_default_settings();
+  settings.min_fixation = 80'000;
+
+  Analysis analysis(trial, regions, settings);
+  if (analysis->is_usable) std::printf("%.0f ms\n", analysis.region_times()[0] / 1e3);  // 100 ms
+}
+```
+
+| Setting | Default | Meaning |
+|-|-|-|
+| `min_fixation` | 60 ms | The shortest rest that's a fixation |
+| `max_gap` | 75 ms | The longest loss of tracking that a fixation may bridge |
+| `max_missing_percent` | 25 | A trial that's missing more of its time is unusable |
+| `speed_window` | 20 ms | The time that each speed is measured over |
+| `noise_factor` | 6 | How many spreads above the median speed the threshold is |
+| `min_threshold` | 10 deg/s | The lowest threshold, for recordings with almost no noise |
+
+The library keeps no state, so threads may call it at once. An hour at 1000 Hz takes about 0.3 s.
+
+## How it decides
+
+1. A sample lasts until the next one. Time is missing where a sample has no position, or where the
+   times show that the tracker dropped some. A loss that's longer than `max_gap` is a blink.
+2. A median of three removes stray positions. Speed is the angle between the lines of sight at the
+   two ends of `speed_window`, over the time that was tracked between them.
+3. The threshold is the trial's median speed plus `noise_factor` spreads, where a spread is 1.4826
+   median absolute deviations. This assumes that the eye rests for most of the trial.
+4. A run of samples at or below the threshold is a fixation if it lasts `min_fixation`. Any other
+   run is a saccade, or part of a blink if it touches one.
+5. A fixation's whole duration counts for the first region that holds its median position.
+
+The window can take up to half its width from each end of a fixation. Jumps of ten times the noise's
+standard deviation are found in the tests, but much smaller ones can't be told from noise. So if a
+trial's `noise.threshold` is high, neighboring fixations may have merged.
+
+## What's proved
+
+For every input to `gaze_analyze`:
+
+- Every sample gets exactly one label. Each label's total is the time of its samples, and the three
+  totals add up to the trial's length.
+- The fixation table has each run of fixation labels once, in order, with that run's times.
+- No fixation is shorter than `min_fixation`, or bridges a loss that's longer than `max_gap`.
+- A trial is unusable exactly when more than `max_missing_percent` of its time is missing.
+- A region's time is that of the fixations whose centers it's the first to hold. With the time
+  elsewhere, those add up to the fixation time.
+- Only malformed input is refused, and the library never panics. Running out of memory still aborts
+  the process, unless the call is inside `gaze_TRY`, and the arrays' sizes have to be true.
+
+## What's only tested
+
+That the real fixations are found is only tested. That covers the angles, speeds, threshold and
+centers, which label a sample gets, which coordinates count as "no position", and which screens are
+valid. The tests compare the library with a slow model on generated trials, and with made-up
+recordings from 60 to 1000 Hz whose fixations are known. No real recording has been tried. The C++
+side is tested by test/hosts.sh.
