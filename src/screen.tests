@@ -37,6 +37,34 @@ test "a look past the edge is a position" {
   expect wide.is_plausible(Point { x: 2000.0, y: -400.0 })
 }
 
+test "a position is at most one whole screen past each edge" {
+  expect not wide.is_plausible(Point { x: each(-1000.001, 2000.001), y: 0.0 })
+  expect not wide.is_plausible(Point { x: 0.0, y: each(-400.001, 800.001) })
+}
+
+test "a screen's lengths run from 1 mm to 1 km" {
+  (mm, is_allowed) = each((0.999, false), (1.0, true), (1e6, true), (1_000_000.001, false))
+  expect Screen { ..wide, width_mm: mm }.is_valid() == is_allowed
+  expect Screen { ..wide, height_mm: mm }.is_valid() == is_allowed
+  expect Screen { ..wide, distance_mm: mm }.is_valid() == is_allowed
+}
+
+test "the widest angle is a number, on the most extreme screens that are allowed" {
+  pixels = each(1, Int.max_value())
+  screen = Screen {
+    width_px: pixels,
+    height_px: pixels,
+    width_mm: each(1.0, 1e6),
+    height_mm: each(1.0, 1e6),
+    distance_mm: each(1.0, 1e6),
+  }
+
+  (low, high) = (-F64(pixels), 2.0 * F64(pixels))
+  expect screen.is_valid()
+  expect 0.0 < screen.degrees_between(Point { x: low, y: low }, Point { x: high, y: high }) < 180.0
+  expect 0.0 < screen.degrees_between(Point { x: low, y: high }, Point { x: high, y: high }) < 180.0
+}
+
 test "a screen needs real sizes" {
   bad = each(0.0, -1.0, 0.6, 1e300, F64.nan())
   expect wide.is_valid()

@@ -1,5 +1,5 @@
 // A trial as the caller passes it, and what the rules mean by its times and its missing data.
-import ./screen { Point, Screen }
+import ./screen { Screen }
 
 // The samples of one trial. All times are in microseconds, from any origin. The trial begins at its
 // first sample, and each sample lasts until the next one, or until `end`.
@@ -15,6 +15,8 @@ pub data Trial {
   screen: Screen,
 }
 
+// This and `has_position` spell out the screen's limits. If they called the code that tests those,
+// a limit could move and every claim would move with it.
 pub spec fn Trial.is_well_formed(self) -> Bool {
   @times.size > 0
     and @xs.size == @times.size
@@ -22,14 +24,24 @@ pub spec fn Trial.is_well_formed(self) -> Bool {
     and (every i in 0..@times.size { @times[i] < @time_at(i + 1) })
     and @end - @times[0] <= Int.max_value()
     and @sample_period > 0
-    and @screen.is_valid()
+    and @screen.width_px > 0
+    and @screen.height_px > 0
+    and 1.0 <= @screen.width_mm <= 1e6
+    and 1.0 <= @screen.height_mm <= 1e6
+    and 1.0 <= @screen.distance_mm <= 1e6
 }
 
 // When sample `i` begins. Past the last sample, that's the trial's end.
 pub spec fn Trial.time_at(self, i: Int) -> Int { @times.get(i) else @end }
 
+// Whether both of sample `i`'s coordinates are numbers, at most a whole screen past an edge.
 pub spec fn Trial.has_position(self, i: Int) -> Bool {
-  @xs.get(i) is some(x) and @ys.get(i) is some(y) and @screen.is_plausible(Point { x, y })
+  is_within_a_screen(@xs.get(i), F64(@screen.width_px))
+    and is_within_a_screen(@ys.get(i), F64(@screen.height_px))
+}
+
+spec fn is_within_a_screen(coordinate: F64?, pixels: F64) -> Bool {
+  coordinate is some(at) and -pixels <= at <= 2.0 * pixels
 }
 
 // How much of sample `i`'s time has no data. If the next sample is over half a period late, the
