@@ -32,7 +32,19 @@ pub data Analysis {
   looking_times: LookingTimes,
 }
 
-export fn default_settings() -> Settings { Settings {} }
+export fn default_settings() -> Settings {
+  // These are README.md's. A change to one would silently change the results of a study.
+  claim result == Settings {
+    min_fixation: 60_000,
+    max_gap: 75_000,
+    max_missing_percent: 25,
+    speed_window: 20_000,
+    noise_factor: 6.0,
+    min_threshold: 10.0,
+  }
+
+  Settings {}
+}
 
 // Analyzes one trial. The arrays are only read, and aren't kept after the call.
 export fn analyze(trial: Trial, regions: [Region], settings: Settings) -> Analysis fails Problem {

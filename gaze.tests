@@ -10,6 +10,9 @@ fn labels_of(line: Str, settings: Settings = Settings {}) -> Text {
   analyzed(line, settings).labels.map(label => label.name[..1]).join("")
 }
 
+// The other tests use `Settings {}`, which C++ can't.
+expect default_settings() == Settings {}
+
 test "a jump separates two fixations" {
   expect labels_of("11111113555555555") == "ffffffsssffffffff"
   expect analyzed("11111113555555555").label_times

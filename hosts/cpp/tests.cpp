@@ -34,6 +34,16 @@ const gaze_Trial half_missing = {
     .screen = {.width_px = 1920, .height_px = 1080, .width_mm = 528, .height_mm = 297, .distance_mm = 600},
 };
 
+void the_defaults_are_those_in_the_readme() {
+  gaze_Settings settings = gaze_default_settings();
+  EXPECT(settings.min_fixation == 60'000);
+  EXPECT(settings.max_gap == 75'000);
+  EXPECT(settings.max_missing_percent == 25);
+  EXPECT(settings.speed_window == 20'000);
+  EXPECT(settings.noise_factor == 6);
+  EXPECT(settings.min_threshold == 10);
+}
+
 void a_trial_with_too_much_missing_is_unusable() {
   gaze_Settings settings = gaze_default_settings();
   gaze_AnalysisOrProblem result = gaze_analyze(&half_missing, {}, &settings);
@@ -158,6 +168,7 @@ void several_threads_may_analyze_one_trial() {
 }  // namespace
 
 int main() {
+  the_defaults_are_those_in_the_readme();
   a_trial_with_too_much_missing_is_unusable();
   a_bad_trial_is_refused_with_its_reason();
   the_wrapper_throws_the_reason();
