@@ -1,11 +1,13 @@
 // Checks that trials, results and refusals cross between C++ and the library intact.
 #include <algorithm>
+#include <atomic>
 #include <chrono>
 #include <cmath>
 #include <cstdio>
 #include <cstdlib>
 #include <string>
 #include <thread>
+#include <type_traits>
 #include <vector>
 
 #include "analysis.hpp"
@@ -20,6 +22,24 @@
   } while (false)
 
 namespace {
+
+// How many of the library's blocks haven't been freed.
+std::atomic<int64_t> live_blocks;
+
+void* counted(void* block) {
+  if (block) live_blocks++;
+  return block;
+}
+
+const gaze_Allocator counting_allocator = {
+    .allocate = [](size_t size) { return counted(std::malloc(size)); },
+    .allocate_zeros = [](size_t size) { return counted(std::calloc(1, size)); },
+    .resize = [](void* block, size_t size) { return block ? std::realloc(block, size) : counted(std::malloc(size)); },
+    .release = [](void* block) {
+      if (block) live_blocks--;
+      std::free(block);
+    },
+};
 
 const int64_t times[] = {0, 10'000, 20'000, 30'000};
 const double xs[] = {100, NAN, NAN, 100};
@@ -165,9 +185,30 @@ void several_threads_may_analyze_one_trial() {
   }
 }
 
+// A copy would free the same result twice.
+static_assert(!std::is_copy_constructible_v<Analysis> && !std::is_copy_assignable_v<Analysis>);
+
+void the_wrapper_frees_its_result() {
+  MadeUpTracker tracker = back_and_forth(2);
+  {
+    Analysis analysis(tracker.trial(), halves);
+    EXPECT(live_blocks > 0);
+  }
+  EXPECT(live_blocks == 0);
+}
+
+void the_wrapper_frees_the_reason_for_a_refusal() {
+  const gaze_Region flat[] = {{}};
+  EXPECT(refusal(half_missing, flat) != "accepted");
+  EXPECT(live_blocks == 0);
+}
+
 }  // namespace
 
 int main() {
+  gaze_use_allocator(&counting_allocator);
+  the_wrapper_frees_its_result();
+  the_wrapper_frees_the_reason_for_a_refusal();
   the_defaults_are_those_in_the_readme();
   a_trial_with_too_much_missing_is_unusable();
   a_bad_trial_is_refused_with_its_reason();
@@ -175,5 +216,6 @@ int main() {
   times_may_span_the_whole_range();
   an_hour_at_1000_hz_is_one_trial();
   several_threads_may_analyze_one_trial();
+  EXPECT(live_blocks == 0);
   std::puts("The C++ tests passed.");
 }
