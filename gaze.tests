@@ -1,5 +1,5 @@
 import ./src/screen { Point, Screen }
-import ./src/sketch { monitor, sketch }
+import ./src/sketch { Samples, monitor, sketch }
 
 fn analyzed(line: Str, settings: Settings = Settings {}) -> Analysis {
   analyze(sketch(line).trial(), [], settings)
@@ -72,6 +72,18 @@ test "the table has each fixation's samples, times and center" {
 test "a stray position neither splits a fixation nor moves it" {
   rows = analyzed("111191111").fixations
   expect rows.map(row => (row.duration, row.center.x)) == [(90_000, 100.0)]
+}
+
+test "a tracker's code for no data doesn't move a fixation's center" {
+  code = each(-32768.0, 1e8, F64.infinity(), F64.nan())
+  (x, y) = each((code, code), (code, 900.0), (900.0, code))
+  var samples = Samples { period: 10_000 }
+  samples.add(100.0, 540.0)
+  for _ in 0..5 { samples.add(x, y) }
+  samples.add(101.0, 541.0)
+
+  rows = analyze(samples.trial(), [], Settings {}).fixations
+  expect rows.map(row => (row.duration, row.center)) == [(70_000, Point { x: 100.5, y: 540.5 })]
 }
 
 test "looking time is totaled by region, over every visit" {

@@ -1,15 +1,25 @@
 // Compares the library with a slow version that decides each sample on its own, and that calls none
 // of the library's code.
 import ../gaze { analyze }
+import ../src/fixations { Fixation }
 import ../src/labels { Label }
+import ../src/noise { Noise }
+import ../src/regions { Region }
+import ../src/screen { Point, Screen }
 import ../src/settings { Settings }
 import ../src/sketch { Samples, monitor }
+import ../src/trial { Trial }
 
-type Model { samples: Samples, settings: Settings }
+type Model { samples: Samples, screen: Screen, regions: List<Region>, settings: Settings }
 
 fn Model.size(self) -> Int { @samples.times.size }
 fn Model.time(self, i: Int) -> Int { @samples.times.get(i) else @samples.end }
-fn Model.is_seen(self, i: Int) -> Bool { not @samples.xs[i].is_nan() }
+
+fn Model.is_seen(self, i: Int) -> Bool {
+  [(@samples.xs[i], F64(@screen.width_px)), (@samples.ys[i], F64(@screen.height_px))].all(
+    ((at, pixels)) => not at.is_nan() and (at - at.clamp(0.0, pixels)).abs() <= pixels
+  )
+}
 
 fn Model.seen_for(self, i: Int) -> Int {
   duration = @time(i + 1) - @time(i)
@@ -43,8 +53,12 @@ fn run_around<T: Equal>(items: [T], i: Int) -> (Int, Int) {
 fn Model.sight(self, seen: [Int], k: Int) -> List<F64> {
   nearby = if 0 < k < seen.size - 1 { seen[k - 1..k + 2] } else { seen[k..k + 1] }
   (x, y) = (middle(nearby.map(i => @samples.xs[i])), middle(nearby.map(i => @samples.ys[i])))
-  pixel_mm = monitor.width_mm / F64(monitor.width_px)
-  parts = [(x - 960.0) * pixel_mm, (y - 540.0) * pixel_mm, monitor.distance_mm]
+  parts = [
+    x * @screen.width_mm / F64(@screen.width_px) - @screen.width_mm / 2.0,
+    y * @screen.height_mm / F64(@screen.height_px) - @screen.height_mm / 2.0,
+    @screen.distance_mm,
+  ]
+
   length = parts.sum(part => part * part).sqrt()
   parts.map(part => part / length)
 }
@@ -74,12 +88,21 @@ fn middle(values: [F64]) -> F64 {
   (in_order[(values.size - 1) / 2] + in_order[values.size / 2]) / 2.0
 }
 
-fn Model.threshold(self, speeds: [F64?]) -> F64 {
+fn Model.noise(self, speeds: [F64?]) -> Noise {
   measured = indexes(0, @size()).filter(i => @is_seen(i)).filter_map(i => speeds[i])
-  if measured.is_empty() { return @settings.min_threshold }
+  if measured.is_empty() {
+    return Noise {
+      speed_count: 0,
+      median_speed: 0.0,
+      spread: 0.0,
+      threshold: @settings.min_threshold,
+    }
+  }
+
   typical = middle(measured)
   spread = 1.4826 * middle(measured.map(speed => (speed - typical).abs()))
-  max(@settings.min_threshold, typical + @settings.noise_factor * spread)
+  threshold = max(@settings.min_threshold, typical + @settings.noise_factor * spread)
+  Noise { speed_count: measured.size, median_speed: typical, spread, threshold }
 }
 
 type State = gone | fast | slow
@@ -106,57 +129,172 @@ fn Model.labels(self, speeds: [F64?], threshold: F64) -> List<Label> {
   })
 }
 
-type Count = Int where 1 <= it <= 12
-type Step = rest(Count) | jump(i8, i8) | lose(Count) | drop(Count) | late(Count)
+fn Model.fixations(self, labels: [Label]) -> List<Fixation> {
+  indexes(0, @size()).filter_map(i => {
+    (first, end) = run_around(labels, i)
+    if labels[i] != :fixation or i != first { return none }
+    seen = indexes(first, end).filter(k => @is_seen(k))
+    (x, y) = (middle(seen.map(k => @samples.xs[k])), middle(seen.map(k => @samples.ys[k])))
+    Fixation {
+      first_sample: first,
+      end_sample: end,
+      start: @time(first),
+      duration: @time(end) - @time(first),
+      center: Point { x, y },
+      region: @regions.find_where(box => box.left <= x < box.right and box.top <= y < box.bottom),
+    }
+  })
+}
 
-// Plays the steps at 100 Hz, with a wobble that never repeats.
-fn play(steps: [Step]) -> Samples {
-  var samples = Samples { period: 10_000 }, x = 960.0, y = 540.0
+type Count = Int where 1 <= it <= 12
+type Axes = x | y | both
+type Code = nan | infinity | lowest_i16 | just_too_low | just_too_high
+
+// `glance` looks exactly a screen past the top left or bottom right corner, which is still allowed.
+type Step =
+  | rest(Count)
+  | jump(i8, i8)
+  | glance(Count, Bool)
+  | lose(Count, Axes, Code)
+  | drop(Count)
+  | late(Count)
+
+// What a tracker sends for no data, on an axis that has this many pixels.
+table Code.value(self, pixels: F64) -> F64 {
+  :nan           | _ => F64.nan()
+  :infinity      | _ => F64.infinity()
+  :lowest_i16    | _ => -32768.0
+  :just_too_low  | _ => -pixels - 0.5
+  :just_too_high | _ => 2.0 * pixels + 0.5
+}
+
+// The second has pixels that aren't square, and the third is upright.
+const screens = [
+  monitor,
+  Screen {
+    width_px: 1024,
+    height_px: 768,
+    width_mm: 2400.0,
+    height_mm: 1350.0,
+    distance_mm: 2000.0,
+  },
+  Screen { width_px: 750, height_px: 1334, width_mm: 58.0, height_mm: 104.0, distance_mm: 300.0 },
+]
+
+type ScreenIndex = Int where 0 <= it < 3
+
+table Rate | period: Int {
+  hz_100   | 10_000
+  hz_60    | 16_667
+  hz_1000  | 1000
+}
+
+// Plays the steps, with a wobble that never repeats.
+fn play(steps: [Step], screen: Screen, period: Int, start: Int) -> Samples {
+  (width, height) = (F64(screen.width_px), F64(screen.height_px))
+  var samples = Samples { period, end: start }, x = width / 2.0, y = height / 2.0
   for step in steps {
     match step {
       :rest(count) => for _ in 0..count {
         phase = F64(samples.times.size).powi(2)
         samples.add(x + 3.0 * phase.sin(), y + 3.0 * (1.7 * phase).cos())
       }
-      :jump(to_x, to_y) => (x, y) = (960.0 + 8.0 * F64(to_x), 540.0 + 5.0 * F64(to_y))
-      :lose(count) => for _ in 0..count { samples.add(F64.nan(), F64.nan()) }
+      :jump(to_x, to_y) => {
+        (x, y) = (width * (0.5 + F64(to_x) / 240.0), height * (0.5 + F64(to_y) / 216.0))
+      }
+      :glance(count, is_low) => for _ in 0..count {
+        screens_away = if is_low { -1.0 } else { 2.0 }
+        samples.add(screens_away * width, screens_away * height)
+      }
+      :lose(count, axes, code) => for _ in 0..count {
+        samples.add(
+          if axes == :y { x } else { code.value(width) },
+          if axes == :x { y } else { code.value(height) },
+        )
+      }
       :drop(count) => for _ in 0..count { samples.skip() }
-      :late(ms) => samples.end += 1000 * ms
+      :late(tenths) => samples.end += period * tenths / 10
     }
   }
 
   samples
 }
 
-test "the library agrees with the model" (
-  steps: List<Step>,
+// A region's edges are at quarters of the screen, so regions often touch or overlap.
+type Quarter = Int where 0 <= it <= 3
+type Patch { left: Quarter, top: Quarter, wider: Quarter, taller: Quarter }
+
+fn Patch.on(self, screen: Screen) -> Region {
+  (across, down) = (F64(screen.width_px) / 4.0, F64(screen.height_px) / 4.0)
+  Region {
+    left: across * F64(@left),
+    top: down * F64(@top),
+    right: across * F64(@left + 1 + @wider),
+    bottom: down * F64(@top + 1 + @taller),
+  }
+}
+
+type Percent = Int where 0 <= it <= 100
+
+type Choices {
   shortest: Count,
   gap: Count,
   window: Count,
-) {
-  samples = play(steps)
-  settings = Settings {
-    min_fixation: 10_000 * (shortest - 1),
-    max_gap: 10_000 * (gap - 1),
-    speed_window: 5_000 * window,
-  }
+  missing: Percent,
+  factor: Count,
+  lowest: u8,
+}
 
+fn Choices.settings(self, period: Int) -> Settings {
+  Settings {
+    min_fixation: period * (@shortest - 1),
+    max_gap: period * (@gap - 1),
+    max_missing_percent: @missing,
+    speed_window: period * @window / 2,
+    noise_factor: 0.75 * F64(@factor - 1),
+    min_threshold: F64(@lowest),
+  }
+}
+
+test "the library agrees with the model" (
+  steps: List<Step>,
+  screen_index: ScreenIndex,
+  rate: Rate,
+  start: i32,
+  patches: List<Patch>,
+  choices: Choices,
+) {
+  screen = screens[screen_index]
+  samples = play(steps, screen, rate.period, start)
+  trial = Trial { ..samples.trial(), screen }
+  regions = patches.map(patch => patch.on(screen))
+  settings = choices.settings(rate.period)
   if samples.times.is_empty() {
-    expect analyze(samples.trial(), [], settings) fails :no_samples
+    expect analyze(trial, regions, settings) fails :no_samples
     return
   }
 
-  analysis = analyze(samples.trial(), [], settings)
-  model = Model { samples, settings }
+  analysis = analyze(trial, regions, settings)
+  model = Model { samples, screen, regions, settings }
   lost = List.filled_by(model.size(), i => model.is_lost(i))
   speeds = List.filled_by(model.size(), i => model.speed(lost, i))
-  threshold = model.threshold(speeds)
-  expect analysis.noise.threshold.is_near(threshold, 1e-6)
-  expect analysis.labels == model.labels(speeds, threshold)
+  noise = model.noise(speeds)
+  expect analysis.noise.speed_count == noise.speed_count
+  expect analysis.noise.median_speed.is_near(noise.median_speed, 1e-6)
+  expect analysis.noise.spread.is_near(noise.spread, 1e-6)
+  expect analysis.noise.threshold.is_near(noise.threshold, 1e-6)
 
-  for row in analysis.fixations {
-    seen = indexes(row.first_sample, row.end_sample).filter(i => model.is_seen(i))
-    expect row.center.x == middle(seen.map(i => samples.xs[i]))
-    expect row.center.y == middle(seen.map(i => samples.ys[i]))
-  }
+  labels = model.labels(speeds, noise.threshold)
+  rows = model.fixations(labels)
+  expect analysis.labels == labels
+  expect analysis.fixations == rows
+
+  time_by_region =
+    indexes(0, regions.size).map(i => rows.filter(row => row.region == i).sum(row => row.duration))
+  expect analysis.looking_times.by_region == time_by_region
+
+  length = samples.end - samples.times[0]
+  missing = length - indexes(0, model.size()).sum(i => model.seen_for(i))
+  expect analysis.missing_time == missing
+  expect analysis.is_usable == (100 * missing <= choices.missing * length)
 }
