@@ -100,6 +100,13 @@ export fn analyze(trial: Trial, regions: [Region], settings: Settings) -> Analys
     }
   }
 
+  // A loss that's long, or at either end of the trial, is a blink.
+  claim if succeeds {
+    every i, label in result.labels {
+      if trial.is_lost(i, settings.max_gap) { label == :blink }
+    }
+  }
+
   // Each fixation's time goes to the region that it's in, so none is lost or counted twice.
   claim if succeeds {
     (rows, looking) = (result.fixations, result.looking_times)

@@ -63,3 +63,19 @@ pub spec fn Trial.is_long_loss(self, first: Int, last: Int, max_gap: Int) -> Boo
   (every i in first + 1..=last { not @has_position(i) })
     and @missing_in(first) + @time_at(last + 1) - @time_at(first + 1) > max_gap
 }
+
+// Whether two samples are neighboring positions, with at most `max_gap` missing between them.
+pub spec fn Trial.is_bridge(self, from: Int, to: Int, max_gap: Int) -> Bool {
+  @has_position(from)
+    and @has_position(to)
+    and (every i in from + 1..to { not @has_position(i) })
+    and @missing_in(from) + @time_at(to) - @time_at(from + 1) <= max_gap
+}
+
+// Whether sample `i` is in a loss that can't be bridged, because it's long or at an end of the
+// trial.
+pub spec fn Trial.is_lost(self, i: Int, max_gap: Int) -> Bool {
+  @missing_in(i) > 0 and every from in 0..=i {
+    every to in i + 1..@times.size { not @is_bridge(from, to, max_gap) }
+  }
+}
