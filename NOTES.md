@@ -27,6 +27,7 @@
 - Samples were dropped if the next one is over half a period late. All but one period of that time is
   missing. If it's part of a blink, the sample before it is labeled a blink.
 - A loss at either end of a trial is a blink, however short. So is a lone position between blinks.
+- A trial of just one position has no speed, so it is labeled a saccade, like any other short rest.
 - A fixation begins and ends with a position. A short loss inside it counts toward its duration, and
   also toward the trial's missing time. A short loss in a jump is part of that jump.
 - Movement that stays under the threshold, such as slow drift, is one fixation.

@@ -4,7 +4,7 @@
 must not panic
 
 import ./src/fixations { Fixation, are_in_order, is_row_for, list_fixations }
-import ./src/labels { Label, LabelTimes, label_samples, time_labeled, total_by_label }
+import ./src/labels { Label, LabelTimes, is_run, label_samples, time_labeled, total_by_label }
 import ./src/looking { LookingTimes, time_in, total_by_region }
 import ./src/losses { find_lost }
 import ./src/motion { classify }
@@ -107,6 +107,17 @@ export fn analyze(trial: Trial, regions: [Region], settings: Settings) -> Analys
     }
   }
 
+  // Every blink has such a loss in it.
+  claim if succeeds {
+    every first in 0..result.labels.size {
+      every end in first + 1..=result.labels.size {
+        if is_run(result.labels, :blink, first, end) {
+          any i in first..end { trial.is_lost(i, settings.max_gap) }
+        }
+      }
+    }
+  }
+
   // Each fixation's time goes to the region that it's in, so none is lost or counted twice.
   claim if succeeds {
     (rows, looking) = (result.fixations, result.looking_times)
@@ -138,6 +149,21 @@ export fn analyze(trial: Trial, regions: [Region], settings: Settings) -> Analys
 
   motions = classify(recording, speeds, noise.threshold)
   labels = label_samples(recording, motions, settings.min_fixation)
+  prove every first in 0..labels.size {
+    every end in first + 1..=labels.size {
+      if is_run(labels, :blink, first, end) {
+        any i in first..end { is_lost[i] }
+      }
+    }
+  } by {
+    spec from = max(first - 1, 0)
+    spec to = min(end, labels.size - 1)
+    prove any i in first..end { motions[i] == :lost }
+    prove is_lost[from] or trial.has_position(from) or speeds[from] is not none
+    prove is_lost[to] or trial.has_position(to) or speeds[to] is not none
+    prove any i in from..=to { is_lost[i] }
+  }
+
   label_times = total_by_label(recording, labels)
   fixations = list_fixations(recording, labels, regions)
   looking_times = total_by_region(fixations, regions.size)

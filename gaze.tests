@@ -48,6 +48,13 @@ test "the eyelid's movement and a glimpse between losses belong to the blink" {
   expect labels_of("........111........") == "bbbbbbbbbbbbbbbbbbb"
 }
 
+test "a trial of one position has no speed, but is no blink unless some of it is missing" {
+  expect labels_of("1") == "s"
+  expect labels_of("1", Settings { min_fixation: 0 }) == "s"
+  expect labels_of("1_") == "b"
+  expect labels_of(".") == "b"
+}
+
 test "the table has each fixation's samples, times and center" {
   expect analyzed("..1111111555..5__55").fixations == [
     Fixation {

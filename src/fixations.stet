@@ -1,5 +1,5 @@
 // Builds the fixation table from the labels, so that the two can't disagree.
-import ./labels { Label, is_fixation_run, time_labeled }
+import ./labels { Label, is_run, time_labeled }
 import ./median { median }
 import ./recording { Recording }
 import ./regions { Region, find_region, is_region_of }
@@ -22,7 +22,7 @@ pub data Fixation {
 
 // Whether a row covers one whole run of fixation labels, and has that run's times.
 pub spec fn is_row_for(trial: Trial, labels: [Label], row: Fixation) -> Bool {
-  is_fixation_run(labels, row.first_sample, row.end_sample)
+  is_run(labels, :fixation, row.first_sample, row.end_sample)
     and row.start == trial.time_at(row.first_sample)
     and row.duration == trial.time_at(row.end_sample) - row.start
 }
@@ -37,7 +37,7 @@ pub fn list_fixations(recording: Recording, labels: [Label], regions: [Region]) 
   require labels.size == recording.size()
   proved require every first in 0..labels.size {
     every end in 0..=labels.size {
-      if is_fixation_run(labels, first, end) { trial.has_position(first) }
+      if is_run(labels, :fixation, first, end) { trial.has_position(first) }
     }
   }
 
@@ -55,7 +55,7 @@ pub fn list_fixations(recording: Recording, labels: [Label], regions: [Region]) 
     end = run_end(labels, first)
     proof fixation_time_of_run(trial, labels, first, end)
     if labels[first] == :fixation {
-      prove is_fixation_run(labels, first, end)
+      prove is_run(labels, :fixation, first, end)
       center = center_of(recording, first, end)
       rows.push(Fixation {
         first_sample: first,

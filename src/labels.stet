@@ -10,19 +10,30 @@ pub type Label = fixation | saccade | blink
 // The time that has each label, in microseconds.
 pub data LabelTimes { fixation: Int, saccade: Int, blink: Int }
 
-// Whether `first..end` is a whole run of fixation labels.
-pub spec fn is_fixation_run(labels: [Label], first: Int, end: Int) -> Bool {
+// Whether `first..end` is a whole run of one label.
+pub spec fn is_run(labels: [Label], label: Label, first: Int, end: Int) -> Bool {
   0 <= first < end <= labels.size
-    and (every i in first..end { labels[i] == :fixation })
-    and labels.get(first - 1) != :fixation
-    and labels.get(end) != :fixation
+    and (every i in first..end { labels[i] == label })
+    and labels.get(first - 1) != label
+    and labels.get(end) != label
 }
 
 spec fn are_fixations_whole(trial: Trial, labels: [Label], min_fixation: Int) -> Bool {
   every first in 0..labels.size {
     every end in 0..=labels.size {
-      if is_fixation_run(labels, first, end) {
+      if is_run(labels, :fixation, first, end) {
         trial.has_position(first) and trial.time_at(end) - trial.time_at(first) >= min_fixation
+      }
+    }
+  }
+}
+
+// Whether each run of blink labels has a lost sample in it.
+spec fn do_blinks_reach_losses(motions: [Motion], labels: [Label]) -> Bool {
+  every first in 0..labels.size {
+    every end in first + 1..=labels.size {
+      if is_run(labels, :blink, first, end) {
+        any i in first..=end { motions.get(i) == :lost }
       }
     }
   }
@@ -37,11 +48,18 @@ pub fn label_samples(recording: Recording, motions: [Motion], min_fixation: Int)
     if motions[i] == :lost { result[i] == :blink }
   }
 
+  claim do_blinks_reach_losses(motions, result)
+
   var labels = List<Label>()
   while labels.size < motions.size {
     invariant labels.size <= motions.size
     invariant labels.size == 0 or motions.get(labels.size - 1) != motions.get(labels.size)
     invariant are_fixations_whole(recording.trial, labels, min_fixation)
+    invariant every i in 0..labels.size {
+      if motions[i] == :lost { labels[i] == :blink }
+    }
+
+    invariant do_blinks_reach_losses(motions, labels)
 
     first = labels.size
     end = run_end(motions, first)

@@ -5,9 +5,17 @@ pub type Motion = lost | moving | resting
 
 pub fn classify(recording: Recording, speeds: [F64?], threshold: F64) -> List<Motion> {
   require speeds.size == recording.size()
+  spec is_lone_position = speeds.size == 1 and recording.trial.missing_in(0) == 0
+
   claim result.size == speeds.size
-  claim every i in 0..result.size { (result[i] == :lost) == (speeds[i] is none) }
+  claim every i in 0..result.size {
+    (result[i] == :lost) == (speeds[i] is none and not is_lone_position)
+  }
+
   claim rests_begin_at_positions(recording, result)
+
+  // A position with no speed is beside a loss, and so part of a blink, unless it's the whole trial.
+  if speeds is [none] and recording.missing_in(0) == 0 { return [:moving] }
 
   var motions = List<Motion>()
   for i, speed in speeds {

@@ -2,10 +2,25 @@
 import ./recording { Recording }
 import ./runs { run_end }
 import ./screen { Point, Screen }
+import ./trial { Trial }
 
 // A position, and a time on a clock that stops while tracking is lost. By the real time, a jump
 // that hides in a short loss would look slow, and would join two fixations.
 type Sighting { point: Point, tracked_time: Int } where tracked_time >= 0
+
+// Whether every sample has a speed from one that has a position or a speed to another that does, so
+// long as none of them is lost.
+pub spec fn are_measured(trial: Trial, is_lost: [Bool], speeds: [F64?]) -> Bool {
+  speeds.size <= is_lost.size and every to in 0..speeds.size {
+    every from in 0..to {
+      if (trial.has_position(from) or speeds[from] is not none)
+          and (trial.has_position(to) or speeds[to] is not none)
+          and (every i in from..=to { not is_lost[i] }) {
+        every i in from..=to { speeds[i] is not none }
+      }
+    }
+  }
+}
 
 // Returns each sample's speed, measured over about `window` microseconds, and never across lost
 // samples. A sample in a short loss gets the speed of the next position. The speed is none for a
@@ -17,9 +32,15 @@ pub fn measure_speeds(recording: Recording, is_lost: [Bool], window: Int) -> Lis
     if is_lost[i] { result[i] is none }
   }
 
+  claim are_measured(recording.trial, is_lost, result)
+
   reach = max(1, window / recording.trial.sample_period / 2)
   var speeds = List<F64?>()
   while speeds.size < recording.size() {
+    invariant speeds.size <= is_lost.size
+    invariant speeds.size == 0 or is_lost.get(speeds.size - 1) != is_lost.get(speeds.size)
+    invariant are_measured(recording.trial, is_lost, speeds)
+
     first = speeds.size
     end = run_end(is_lost, first)
     if is_lost[first] {
@@ -47,21 +68,49 @@ pub fn speeds_at_positions(recording: Recording, speeds: [F64?]) -> List<F64> {
 // Measures the samples in `first..end`, of which none is lost.
 fn measure_stretch(recording: Recording, first: Size, end: Size, reach: Int) -> List<F64?> {
   require first <= end <= recording.size(), 1 <= reach <= Int.max_value() / 2
+  spec trial = recording.trial
+
   claim result.size == end - first
+  claim every to in first..end {
+    every from in first..to {
+      if (trial.has_position(from) or result[from - first] is not none)
+          and (trial.has_position(to) or result[to - first] is not none) {
+        every i in from..=to { result[i - first] is not none }
+      }
+    }
+  }
 
   track = without_strays(sightings(recording, first, end))
   at_positions = window_speeds(recording.trial.screen, track, reach)
   var speeds = List<F64?>(), passed = 0
   for i in first..end {
+    invariant speeds.size == i - first
+    invariant passed == count_positions(trial, first, i)
+    invariant every k in first..i {
+      (speeds[k - first] is not none) == (count_positions(trial, first, k) < at_positions.size)
+    }
+
     speeds.push(at_positions.get(passed))
     if recording.position(i) is not none { passed += 1 }
+  }
+
+  prove every to in first..=end {
+    every from in first..to {
+      count_positions(trial, first, from) + Int(trial.has_position(from))
+        <= count_positions(trial, first, to)
+    }
   }
 
   speeds
 }
 
+spec fn count_positions(trial: Trial, first: Int, end: Int) -> Int {
+  range_list(first, end).count(i => trial.has_position(i))
+}
+
 fn sightings(recording: Recording, first: Size, end: Size) -> List<Sighting> {
   require first <= end <= recording.size()
+  claim result.size == count_positions(recording.trial, first, end)
 
   var track = List<Sighting>(), tracked_time = 0
   for i in first..end {

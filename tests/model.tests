@@ -109,7 +109,8 @@ type State = gone | fast | slow
 
 fn Model.labels(self, speeds: [F64?], threshold: F64) -> List<Label> {
   states = List.filled_by(@size(), i => {
-    speed = speeds[i] else return State.gone
+    is_alone = @size() == 1 and not @is_lost(0)
+    speed = speeds[i] else return if is_alone { State.fast } else { State.gone }
     before = indexes(0, i + 1).last_where(k => @is_seen(k)) else panic("a speed has a position")
     was_slow = speeds[before] is some(earlier) and earlier <= threshold
     if was_slow and speed <= threshold { State.slow } else { State.fast }
