@@ -7,7 +7,7 @@ import ./src/fixations { Fixation, are_in_order, is_row_for, list_fixations }
 import ./src/labels { Label, LabelTimes, is_run, label_samples, time_labeled, total_by_label }
 import ./src/looking { LookingTimes, time_in, total_by_region }
 import ./src/losses { find_lost }
-import ./src/motion { classify }
+import ./src/motion { classify, is_rest }
 import ./src/noise { Noise, learn_noise }
 import ./src/problem { Problem }
 import ./src/recording { Recording }
@@ -74,6 +74,27 @@ export fn analyze(trial: Trial, regions: [Region], settings: Settings) -> Analys
   // No fixation is shorter than the minimum.
   claim if succeeds {
     every row in result.fixations { row.duration >= settings.min_fixation }
+  }
+
+  // Every fixation is a rest, with no speed above the threshold that's returned.
+  claim if succeeds {
+    speeds = speeds_in(trial, settings)
+    every row in result.fixations {
+      is_rest(trial, speeds, result.noise.threshold, row.first_sample, row.end_sample)
+    }
+  }
+
+  // Every such rest that lasts the minimum is labeled a fixation.
+  claim if succeeds {
+    speeds = speeds_in(trial, settings)
+    every end in 0..=result.labels.size {
+      every first in 0..end {
+        if is_rest(trial, speeds, result.noise.threshold, first, end)
+            and trial.time_at(end) - trial.time_at(first) >= settings.min_fixation {
+          every i in first..end { result.labels[i] == :fixation }
+        }
+      }
+    }
   }
 
   // No fixation bridges a long loss of tracking.
@@ -148,6 +169,14 @@ export fn analyze(trial: Trial, regions: [Region], settings: Settings) -> Analys
   )
 
   motions = classify(recording, speeds, noise.threshold)
+  prove every end in 0..=motions.size {
+    every first in 0..end {
+      if is_rest(trial, speeds, noise.threshold, first, end) {
+        every i in first..end { motions[i] == :resting }
+      }
+    }
+  }
+
   labels = label_samples(recording, motions, settings.min_fixation)
   prove every first in 0..labels.size {
     every end in first + 1..=labels.size {
@@ -180,6 +209,14 @@ export fn analyze(trial: Trial, regions: [Region], settings: Settings) -> Analys
     fixations,
     looking_times,
   }
+}
+
+// The speeds that `analyze` measures, which it doesn't return, for its claims to refer to.
+fn speeds_in(trial: Trial, settings: Settings) -> List<F64?> {
+  require settings.max_gap >= 0, settings.speed_window >= 0
+
+  recording = Recording.new(trial)
+  measure_speeds(recording, find_lost(recording, settings.max_gap), settings.speed_window)
 }
 
 // Says what was wrong, in English.

@@ -28,6 +28,22 @@ spec fn are_fixations_whole(trial: Trial, labels: [Label], min_fixation: Int) ->
   }
 }
 
+spec fn are_long_rests_fixations(
+  trial: Trial,
+  motions: [Motion],
+  labels: [Label],
+  min_fixation: Int,
+) -> Bool {
+  every end in 0..=labels.size {
+    every first in 0..end {
+      if (every i in first..end { motions.get(i) == :resting })
+          and trial.time_at(end) - trial.time_at(first) >= min_fixation {
+        every i in first..end { labels[i] == :fixation }
+      }
+    }
+  }
+}
+
 // Whether each run of blink labels has a lost sample in it.
 spec fn do_blinks_reach_losses(motions: [Motion], labels: [Label]) -> Bool {
   every first in 0..labels.size {
@@ -49,6 +65,11 @@ pub fn label_samples(recording: Recording, motions: [Motion], min_fixation: Int)
   }
 
   claim do_blinks_reach_losses(motions, result)
+  claim every i in 0..result.size {
+    if result[i] == :fixation { motions[i] == :resting }
+  }
+
+  claim are_long_rests_fixations(recording.trial, motions, result, min_fixation)
 
   var labels = List<Label>()
   while labels.size < motions.size {
@@ -60,6 +81,7 @@ pub fn label_samples(recording: Recording, motions: [Motion], min_fixation: Int)
     }
 
     invariant do_blinks_reach_losses(motions, labels)
+    invariant are_long_rests_fixations(recording.trial, motions, labels, min_fixation)
 
     first = labels.size
     end = run_end(motions, first)

@@ -1,7 +1,17 @@
 // Decides, for each sample alone, whether the eye is at rest.
 import ./recording { Recording }
+import ./trial { Trial }
 
 pub type Motion = lost | moving | resting
+
+pub spec fn is_slow(speeds: [F64?], threshold: F64, i: Int) -> Bool {
+  0 <= i < speeds.size and speeds[i] is some(speed) and speed <= threshold
+}
+
+// Whether the samples in `first..end` begin at a position, and all have speeds within `threshold`.
+pub spec fn is_rest(trial: Trial, speeds: [F64?], threshold: F64, first: Int, end: Int) -> Bool {
+  trial.has_position(first) and every i in first..end { is_slow(speeds, threshold, i) }
+}
 
 pub fn classify(recording: Recording, speeds: [F64?], threshold: F64) -> List<Motion> {
   require speeds.size == recording.size()
@@ -13,6 +23,11 @@ pub fn classify(recording: Recording, speeds: [F64?], threshold: F64) -> List<Mo
   }
 
   claim rests_begin_at_positions(recording, result)
+  claim every i in 0..result.size {
+    (result[i] == :resting)
+      == (is_slow(speeds, threshold, i)
+        and (recording.trial.has_position(i) or result.get(i - 1) == :resting))
+  }
 
   // A position with no speed is beside a loss, and so part of a blink, unless it's the whole trial.
   if speeds is [none] and recording.missing_in(0) == 0 { return [:moving] }
