@@ -3,7 +3,7 @@
 // A panic would abort the experiment program.
 must not panic
 
-import ./src/fixations { Fixation, are_in_order, is_row_for, list_fixations }
+import ./src/fixations { Fixation, are_in_order, is_center_of, is_row_for, list_fixations }
 import ./src/labels { Label, LabelTimes, is_run, label_samples, time_labeled, total_by_label }
 import ./src/looking { LookingTimes, time_in, total_by_region }
 import ./src/losses { find_lost }
@@ -136,6 +136,13 @@ export fn analyze(trial: Trial, regions: [Region], settings: Settings) -> Analys
           any i in first..end { trial.is_lost(i, settings.max_gap) }
         }
       }
+    }
+  }
+
+  // A fixation's center is the median of its positions, and nothing else counts toward it.
+  claim if succeeds {
+    every row in result.fixations {
+      is_center_of(trial, row.first_sample, row.end_sample, row.center)
     }
   }
 

@@ -1,6 +1,6 @@
 // Builds the fixation table from the labels, so that the two can't disagree.
 import ./labels { Label, is_run, time_labeled }
-import ./median { median }
+import ./median { is_median, median }
 import ./recording { Recording }
 import ./regions { Region, find_region, is_region_of }
 import ./runs { run_end }
@@ -27,6 +27,16 @@ pub spec fn is_row_for(trial: Trial, labels: [Label], row: Fixation) -> Bool {
     and row.duration == trial.time_at(row.end_sample) - row.start
 }
 
+// Whether `center` is a median of the positions in `first..end`, on each axis.
+pub spec fn is_center_of(trial: Trial, first: Int, end: Int, center: Point) -> Bool {
+  is_median(at_positions(trial, trial.xs, first, end), center.x)
+    and is_median(at_positions(trial, trial.ys, first, end), center.y)
+}
+
+spec fn at_positions(trial: Trial, axis: [F64], first: Int, end: Int) -> [F64] {
+  range_list(first, end).filter(i => trial.has_position(i)).map(i => axis.get(i) else 0.0)
+}
+
 pub spec fn are_in_order(rows: [Fixation]) -> Bool {
   every k in 1..rows.size { rows[k - 1].end_sample <= rows[k].first_sample }
 }
@@ -43,6 +53,10 @@ pub fn list_fixations(recording: Recording, labels: [Label], regions: [Region]) 
 
   claim every row in result { is_row_for(trial, labels, row) }
   claim every row in result { is_region_of(regions, row.center, row.region) }
+  claim every row in result {
+    is_center_of(trial, row.first_sample, row.end_sample, row.center)
+  }
+
   claim are_in_order(result)
   claim result.sum(row => row.duration) == time_labeled(trial, labels, :fixation, labels.size)
 
@@ -76,16 +90,25 @@ pub fn list_fixations(recording: Recording, labels: [Label], regions: [Region]) 
 // With a mean, one stray position could pull a fixation into the next region.
 fn center_of(recording: Recording, first: Size, end: Size) -> Point {
   require first < end <= recording.size()
-  proved require recording.trial.has_position(first)
+  spec trial = recording.trial
+
+  proved require trial.has_position(first)
+  claim is_center_of(trial, first, end, result)
 
   var xs = List<F64>(), ys = List<F64>()
   for i in first..end {
+    invariant identical(xs, at_positions(trial, trial.xs, first, i))
+    invariant identical(ys, at_positions(trial, trial.ys, first, i))
+    invariant every x in xs { x.is_finite() }
+    invariant every y in ys { y.is_finite() }
+    invariant i == first or (xs.size > 0 and ys.size > 0)
+
     point = recording.position(i) else continue
     xs.push(point.x)
     ys.push(point.y)
   }
 
-  Point { x: median(edit xs), y: median(edit ys) }
+  Point { x: median(xs), y: median(ys) }
 }
 
 // A run of one label adds either all of its time to the fixation time, or none.

@@ -23,8 +23,8 @@ pub fn learn_noise(take speeds: List<F64>, factor: F64, floor: F64) -> Noise {
     return Noise { speed_count, median_speed: 0.0, spread: 0.0, threshold: floor }
   }
 
-  median_speed = median(edit speeds)
+  median_speed = median(speeds)
   for edit speed in speeds { speed = (speed - median_speed).abs() }
-  spread = deviation_scale * median(edit speeds)
+  spread = deviation_scale * median(speeds)
   Noise { speed_count, median_speed, spread, threshold: max(floor, median_speed + factor * spread) }
 }
