@@ -8,12 +8,12 @@ import ./src/labels { Label, LabelTimes, is_run, label_samples, time_labeled, to
 import ./src/looking { LookingTimes, time_in, total_by_region }
 import ./src/losses { find_lost }
 import ./src/motion { classify, is_rest }
-import ./src/noise { Noise, learn_noise }
+import ./src/noise { Noise, is_noise_of, learn_noise }
 import ./src/problem { Problem }
 import ./src/recording { Recording }
 import ./src/regions { Region, check_regions, is_region_of }
 import ./src/settings { Settings }
-import ./src/speeds { measure_speeds, speeds_at_positions }
+import ./src/speeds { measure_speeds, own_speeds, speeds_at_positions }
 import ./src/trial { Trial }
 
 // What was found in one trial. Times are in microseconds.
@@ -74,6 +74,12 @@ export fn analyze(trial: Trial, regions: [Region], settings: Settings) -> Analys
   // No fixation is shorter than the minimum.
   claim if succeeds {
     every row in result.fixations { row.duration >= settings.min_fixation }
+  }
+
+  // The threshold is learned from this trial's speeds, by the caller's settings.
+  claim if succeeds {
+    speeds = own_speeds(trial, speeds_in(trial, settings), trial.times.size)
+    is_noise_of(speeds, settings.noise_factor, settings.min_threshold, result.noise)
   }
 
   // Every fixation is a rest, with no speed above the threshold that's returned.

@@ -1,5 +1,5 @@
 // Learns from a trial's own speeds how fast is too fast to be noise.
-import ./median { median }
+import ./median { are_finite, is_median, median }
 
 // A trial's noise, and the threshold that follows from it. Speeds are in degrees per second.
 pub data Noise {
@@ -15,9 +15,31 @@ pub data Noise {
 // For normally distributed values, this turns the median deviation into the standard one.
 const deviation_scale = 1.4826
 
+// Whether `noise` describes these speeds, and its threshold follows from it.
+pub spec fn is_noise_of(speeds: [F64], factor: F64, floor: F64, noise: Noise) -> Bool {
+  if speeds.is_empty() {
+    return identical(noise, Noise {
+      speed_count: 0,
+      median_speed: 0.0,
+      spread: 0.0,
+      threshold: floor,
+    })
+  }
+
+  deviations = speeds.map(speed => (speed - noise.median_speed).abs())
+  noise.speed_count == speeds.size
+    and (not are_finite(speeds) or is_median(speeds, noise.median_speed))
+    and (not are_finite(deviations) or any typical: F64 {
+      is_median(deviations, typical) and identical(noise.spread, 1.4826 * typical)
+    })
+    and identical(noise.threshold, max(floor, noise.median_speed + factor * noise.spread))
+}
+
 // The eye rests most of the time, so medians describe the noise and ignore the jumps, which would
 // inflate a mean. The floor is for recordings so clean that the spread is 0.
 pub fn learn_noise(take speeds: List<F64>, factor: F64, floor: F64) -> Noise {
+  claim is_noise_of(old speeds, factor, floor, result)
+
   speed_count = speeds.size
   if speed_count == 0 {
     return Noise { speed_count, median_speed: 0.0, spread: 0.0, threshold: floor }
@@ -25,6 +47,7 @@ pub fn learn_noise(take speeds: List<F64>, factor: F64, floor: F64) -> Noise {
 
   median_speed = median(speeds)
   for edit speed in speeds { speed = (speed - median_speed).abs() }
+  prove identical(speeds, (old speeds).map(speed => (speed - median_speed).abs()))
   spread = deviation_scale * median(speeds)
   Noise { speed_count, median_speed, spread, threshold: max(floor, median_speed + factor * spread) }
 }

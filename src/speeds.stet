@@ -53,12 +53,26 @@ pub fn measure_speeds(recording: Recording, is_lost: [Bool], window: Int) -> Lis
   speeds
 }
 
+// The speeds of the samples that have a position, among the first `count`.
+pub spec fn own_speeds(trial: Trial, speeds: [F64?], count: Int) -> [F64] {
+  range_list(0, count).flat_map(i => {
+    if 0 <= i < speeds.size and trial.has_position(i) and speeds[i] is some(speed) {
+      [speed]
+    } else {
+      []
+    }
+  })
+}
+
 // Leaves out the speeds that samples in short losses borrowed, so that none counts twice as noise.
 pub fn speeds_at_positions(recording: Recording, speeds: [F64?]) -> List<F64> {
   require speeds.size == recording.size()
+  claim identical(result, own_speeds(recording.trial, speeds, speeds.size))
 
   var measured = List<F64>()
   for i, speed in speeds {
+    invariant identical(measured, own_speeds(recording.trial, speeds, i))
+
     if speed is some(known) and recording.position(i) is not none { measured.push(known) }
   }
 
