@@ -103,6 +103,16 @@ export fn analyze(trial: Trial, regions: [Region], settings: Settings) -> Analys
     }
   }
 
+  // The same without the library's speeds: an eye that holds one point, with only short losses, is
+  // in one fixation for the whole trial.
+  claim if succeeds
+      and trial.is_still()
+      and trial.times.size > 1
+      and trial.end - trial.times[0] >= settings.min_fixation
+      and every i in 0..trial.times.size { not trial.is_lost(i, settings.max_gap) } {
+    every label in result.labels { label == :fixation }
+  }
+
   // No fixation bridges a long loss of tracking.
   claim if succeeds {
     every row in result.fixations {
@@ -180,6 +190,16 @@ export fn analyze(trial: Trial, regions: [Region], settings: Settings) -> Analys
     settings.noise_factor,
     settings.min_threshold,
   )
+
+  prove if trial.is_still()
+      and trial.times.size > 1
+      and every i in 0..is_lost.size { not is_lost[i] } {
+    is_rest(trial, speeds, noise.threshold, 0, speeds.size)
+  } by {
+    prove trial.has_position(speeds.size - 1)
+    prove every speed in speeds { speed is not none }
+    prove noise.threshold >= 0.0
+  }
 
   motions = classify(recording, speeds, noise.threshold)
   prove every end in 0..=motions.size {

@@ -15,6 +15,7 @@ pub spec fn is_median(values: [F64], middle: F64) -> Bool {
 pub fn median(values: [F64]) -> F64 {
   require values.size > 0
   claim if are_finite(values) { is_median(values, result) }
+  claim if every value in values { value == 0.0 } { result == 0.0 }
 
   // Selecting is much faster than sorting, but isn't proved, so its answer is checked.
   half = values.size / 2

@@ -39,6 +39,9 @@ pub spec fn is_noise_of(speeds: [F64], factor: F64, floor: F64, noise: Noise) ->
 // inflate a mean. The floor is for recordings so clean that the spread is 0.
 pub fn learn_noise(take speeds: List<F64>, factor: F64, floor: F64) -> Noise {
   claim is_noise_of(old speeds, factor, floor, result)
+  claim if (every speed in old speeds { speed == 0.0 }) and factor.is_finite() and floor >= 0.0 {
+    result.threshold == floor
+  }
 
   speed_count = speeds.size
   if speed_count == 0 {
@@ -48,6 +51,13 @@ pub fn learn_noise(take speeds: List<F64>, factor: F64, floor: F64) -> Noise {
   median_speed = median(speeds)
   for edit speed in speeds { speed = (speed - median_speed).abs() }
   prove identical(speeds, (old speeds).map(speed => (speed - median_speed).abs()))
+  prove if every speed in old speeds { speed == 0.0 } {
+    every speed in speeds { speed == 0.0 }
+  } by {
+    prove median_speed == 0.0
+    prove every speed in old speeds { (speed - median_speed).abs() == 0.0 }
+  }
+
   spread = deviation_scale * median(speeds)
   Noise { speed_count, median_speed, spread, threshold: max(floor, median_speed + factor * spread) }
 }

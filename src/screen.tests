@@ -65,6 +65,24 @@ test "the widest angle is a number, on the most extreme screens that are allowed
   expect 0.0 < screen.degrees_between(Point { x: low, y: high }, Point { x: high, y: high }) < 180.0
 }
 
+// The proof that a still eye is in a fixation takes this as given.
+test "the angle from any position to itself is 0" (across: u16, down: u16, pixels: u16) {
+  screen = Screen {
+    width_px: Int(pixels) + 1,
+    height_px: each(1, 1080, Int.max_value()),
+    width_mm: each(1.0, 528.0, 1e6),
+    height_mm: each(1.0, 297.0, 1e6),
+    distance_mm: each(1.0, 600.0, 1e6),
+  }
+
+  point = Point {
+    x: F64(screen.width_px) * (F64(across) / 21_845.0 - 1.0),
+    y: F64(screen.height_px) * (F64(down) / 21_845.0 - 1.0),
+  }
+
+  expect screen.is_plausible(point) and screen.degrees_between(point, point) == 0.0
+}
+
 test "a screen needs real sizes" {
   bad = each(0.0, -1.0, 0.6, 1e300, F64.nan())
   expect wide.is_valid()

@@ -22,6 +22,10 @@ pub spec fn are_measured(trial: Trial, is_lost: [Bool], speeds: [F64?]) -> Bool 
   }
 }
 
+pub spec fn are_zero(speeds: [F64?]) -> Bool {
+  every speed in speeds { speed is not some(known) or known == 0.0 }
+}
+
 // Returns each sample's speed, measured over about `window` microseconds, and never across lost
 // samples. A sample in a short loss gets the speed of the next position. The speed is none for a
 // lost sample, or where there's no second position to compare with.
@@ -33,6 +37,7 @@ pub fn measure_speeds(recording: Recording, is_lost: [Bool], window: Int) -> Lis
   }
 
   claim are_measured(recording.trial, is_lost, result)
+  claim if recording.trial.is_still() { are_zero(result) }
 
   reach = max(1, window / recording.trial.sample_period / 2)
   var speeds = List<F64?>()
@@ -85,6 +90,7 @@ fn measure_stretch(recording: Recording, first: Size, end: Size, reach: Int) -> 
   spec trial = recording.trial
 
   claim result.size == end - first
+  claim if trial.is_still() { are_zero(result) }
   claim every to in first..end {
     every from in first..to {
       if (trial.has_position(from) or result[from - first] is not none)
@@ -95,7 +101,16 @@ fn measure_stretch(recording: Recording, first: Size, end: Size, reach: Int) -> 
   }
 
   track = without_strays(sightings(recording, first, end))
+  prove is_in_order(track)
+  prove if trial.is_still() {
+    every sighting in track { identical(sighting.point, trial.point(0)) }
+  }
+
   at_positions = window_speeds(recording.trial.screen, track, reach)
+  prove if trial.is_still() {
+    every speed in at_positions { speed == 0.0 }
+  }
+
   var speeds = List<F64?>(), passed = 0
   for i in first..end {
     invariant speeds.size == i - first
@@ -118,6 +133,16 @@ fn measure_stretch(recording: Recording, first: Size, end: Size, reach: Int) -> 
   speeds
 }
 
+spec fn is_in_order(track: [Sighting]) -> Bool {
+  every j in 0..track.size {
+    every i in 0..j { track[i].tracked_time < track[j].tracked_time }
+  }
+}
+
+spec fn is_all_at(track: [Sighting], point: Point) -> Bool {
+  every sighting in track { identical(sighting.point, point) }
+}
+
 spec fn count_positions(trial: Trial, first: Int, end: Int) -> Int {
   range_list(first, end).count(i => trial.has_position(i))
 }
@@ -125,10 +150,13 @@ spec fn count_positions(trial: Trial, first: Int, end: Int) -> Int {
 fn sightings(recording: Recording, first: Size, end: Size) -> List<Sighting> {
   require first <= end <= recording.size()
   claim result.size == count_positions(recording.trial, first, end)
+  claim is_in_order(result)
+  claim if recording.trial.is_still() { is_all_at(result, recording.trial.point(0)) }
 
   var track = List<Sighting>(), tracked_time = 0
   for i in first..end {
     invariant 0 <= tracked_time <= recording.duration(0, i)
+    invariant every sighting in track { sighting.tracked_time < tracked_time }
 
     if recording.position(i) is some(point) { track.push(Sighting { point, tracked_time }) }
     tracked_time += recording.duration(i, i + 1) - recording.missing_in(i)
@@ -154,11 +182,26 @@ fn middle(a: F64, b: F64, c: F64) -> F64 { max(min(a, b), min(max(a, b), c)) }
 fn window_speeds(screen: Screen, track: [Sighting], reach: Int) -> List<F64> {
   require 1 <= reach <= Int.max_value() / 2
 
+  // So no speed is a division by zero.
+  proved require is_in_order(track)
+  claim result.size == if track.size < 2 { 0 } else { track.size }
+  claim if track.first()?.point is some(point)
+      and is_all_at(track, point)
+      and screen.degrees_between(point, point) == 0.0 {
+    every speed in result { speed == 0.0 }
+  }
+
   if track.size < 2 { return [] }
   width = min(2 * reach, track.size - 1)
   List.filled_by(track.size, i => {
     start = (i - reach).clamp(0, track.size - 1 - width)
     (from, to) = (track[start], track[start + width])
-    screen.degrees_between(from.point, to.point) * 1e6 / F64(to.tracked_time - from.tracked_time)
+    per_second(screen.degrees_between(from.point, to.point), to.tracked_time - from.tracked_time)
   })
+}
+
+fn per_second(degrees: F64, microseconds: Int) -> F64 {
+  claim if degrees == 0.0 and microseconds > 0 { result == 0.0 }
+
+  degrees * 1e6 / F64(microseconds)
 }

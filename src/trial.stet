@@ -1,5 +1,5 @@
 // A trial as the caller passes it, and what the rules mean by its times and its missing data.
-import ./screen { Screen }
+import ./screen { Point, Screen }
 
 // The samples of one trial. All times are in microseconds, from any origin. The trial begins at its
 // first sample, and each sample lasts until the next one, or until `end`.
@@ -78,4 +78,17 @@ pub spec fn Trial.is_lost(self, i: Int, max_gap: Int) -> Bool {
   @missing_in(i) > 0 and every from in 0..=i {
     every to in i + 1..@times.size { not @is_bridge(from, to, max_gap) }
   }
+}
+
+// Whether every position is the first sample's. The prover can't follow an arctangent, so this also
+// says that the angle from that point to itself is 0, which screen.tests tries.
+pub spec fn Trial.is_still(self) -> Bool {
+  point = @point(0)
+  @has_position(0) and @screen.degrees_between(point, point) == 0.0 and every i in 0..@times.size {
+    if @has_position(i) { identical(@point(i), point) }
+  }
+}
+
+pub spec fn Trial.point(self, i: Int) -> Point {
+  Point { x: @xs.get(i) else F64.nan(), y: @ys.get(i) else F64.nan() }
 }
