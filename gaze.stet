@@ -7,7 +7,7 @@ import ./src/fixations { Fixation, are_in_order, is_center_of, is_row_for, list_
 import ./src/labels { Label, LabelTimes, is_run, label_samples, time_labeled, total_by_label }
 import ./src/looking { LookingTimes, time_in, total_by_region }
 import ./src/losses { find_lost }
-import ./src/motion { classify, is_rest }
+import ./src/motion { classify, is_rest, is_slow }
 import ./src/noise { Noise, is_noise_of, learn_noise }
 import ./src/problem { Problem }
 import ./src/recording { Recording }
@@ -48,6 +48,9 @@ export fn default_settings() -> Settings {
 
 // Analyzes one trial. The arrays are only read, and aren't kept after the call.
 export fn analyze(trial: Trial, regions: [Region], settings: Settings) -> Analysis fails Problem {
+  // A call that hung would stop the experiment, as a panic would.
+  claim terminates
+
   // Only bad input is refused.
   claim succeeds
     == (trial.is_well_formed()
@@ -69,6 +72,13 @@ export fn analyze(trial: Trial, regions: [Region], settings: Settings) -> Analys
     (every row in result.fixations { is_row_for(trial, result.labels, row) })
       and are_in_order(result.fixations)
       and result.fixations.sum(row => row.duration) == result.label_times.fixation
+  }
+
+  // A fixation begins and ends with a position.
+  claim if succeeds {
+    every row in result.fixations {
+      trial.has_position(row.first_sample) and trial.has_position(row.end_sample - 1)
+    }
   }
 
   // No fixation is shorter than the minimum.
@@ -137,10 +147,14 @@ export fn analyze(trial: Trial, regions: [Region], settings: Settings) -> Analys
     }
   }
 
-  // A loss that's long, or at either end of the trial, is a blink.
+  // A loss that's long, or at either end of the trial, is a blink, and no saccade borders it.
   claim if succeeds {
     every i, label in result.labels {
-      if trial.is_lost(i, settings.max_gap) { label == :blink }
+      if trial.is_lost(i, settings.max_gap) {
+        label == :blink
+          and result.labels.get(i - 1) != :saccade
+          and result.labels.get(i + 1) != :saccade
+      }
     }
   }
 
@@ -224,6 +238,14 @@ export fn analyze(trial: Trial, regions: [Region], settings: Settings) -> Analys
     prove is_lost[from] or trial.has_position(from) or speeds[from] is not none
     prove is_lost[to] or trial.has_position(to) or speeds[to] is not none
     prove any i in from..=to { is_lost[i] }
+  }
+
+  // A short loss has the next sample's speed, so a fixation that holds one goes on past it.
+  prove every i in 0..labels.size {
+    if labels[i] == :fixation {
+      is_slow(speeds, noise.threshold, i)
+        and (trial.has_position(i) or labels.get(i + 1) == :fixation)
+    }
   }
 
   label_times = total_by_label(recording, labels)

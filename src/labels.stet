@@ -64,9 +64,15 @@ pub fn label_samples(recording: Recording, motions: [Motion], min_fixation: Int)
     if motions[i] == :lost { result[i] == :blink }
   }
 
+  claim every i in 0..result.size {
+    if result[i] == :saccade { motions.get(i - 1) != :lost and motions.get(i + 1) != :lost }
+  }
+
   claim do_blinks_reach_losses(motions, result)
   claim every i in 0..result.size {
-    if result[i] == :fixation { motions[i] == :resting }
+    if result[i] == :fixation {
+      motions[i] == :resting and (motions.get(i + 1) != :resting or result.get(i + 1) == :fixation)
+    }
   }
 
   claim are_long_rests_fixations(recording.trial, motions, result, min_fixation)

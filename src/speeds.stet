@@ -22,6 +22,15 @@ pub spec fn are_measured(trial: Trial, is_lost: [Bool], speeds: [F64?]) -> Bool 
   }
 }
 
+// Whether a sample that has a speed but no position has the speed of the next sample.
+pub spec fn do_losses_borrow(trial: Trial, speeds: [F64?]) -> Bool {
+  every i in 0..speeds.size {
+    if speeds[i] is not none and not trial.has_position(i) {
+      i + 1 < speeds.size and identical(speeds[i + 1], speeds[i])
+    }
+  }
+}
+
 pub spec fn are_zero(speeds: [F64?]) -> Bool {
   every speed in speeds { speed is not some(known) or known == 0.0 }
 }
@@ -37,6 +46,7 @@ pub fn measure_speeds(recording: Recording, is_lost: [Bool], window: Int) -> Lis
   }
 
   claim are_measured(recording.trial, is_lost, result)
+  claim do_losses_borrow(recording.trial, result)
   claim if recording.trial.is_still() { are_zero(result) }
 
   reach = max(1, window / recording.trial.sample_period / 2)
@@ -45,6 +55,7 @@ pub fn measure_speeds(recording: Recording, is_lost: [Bool], window: Int) -> Lis
     invariant speeds.size <= is_lost.size
     invariant speeds.size == 0 or is_lost.get(speeds.size - 1) != is_lost.get(speeds.size)
     invariant are_measured(recording.trial, is_lost, speeds)
+    invariant do_losses_borrow(recording.trial, speeds)
 
     first = speeds.size
     end = run_end(is_lost, first)
@@ -91,6 +102,12 @@ fn measure_stretch(recording: Recording, first: Size, end: Size, reach: Int) -> 
 
   claim result.size == end - first
   claim if trial.is_still() { are_zero(result) }
+  claim every i in 0..result.size {
+    if result[i] is not none and not trial.has_position(first + i) {
+      i + 1 < result.size and identical(result[i + 1], result[i])
+    }
+  }
+
   claim every to in first..end {
     every from in first..to {
       if (trial.has_position(from) or result[from - first] is not none)
@@ -116,7 +133,7 @@ fn measure_stretch(recording: Recording, first: Size, end: Size, reach: Int) -> 
     invariant speeds.size == i - first
     invariant passed == count_positions(trial, first, i)
     invariant every k in first..i {
-      (speeds[k - first] is not none) == (count_positions(trial, first, k) < at_positions.size)
+      identical(speeds[k - first], at_positions.get(count_positions(trial, first, k)))
     }
 
     speeds.push(at_positions.get(passed))
