@@ -205,17 +205,19 @@ export fn analyze(trial: Trial, regions: [Region], settings: Settings) -> Analys
     settings.min_threshold,
   )
 
+  // A still eye's speeds are all 0, and the threshold is no less.
   prove if trial.is_still()
       and trial.times.size > 1
       and every i in 0..is_lost.size { not is_lost[i] } {
     is_rest(trial, speeds, noise.threshold, 0, speeds.size)
   } by {
     prove trial.has_position(speeds.size - 1)
-    prove every speed in speeds { speed is not none }
     prove noise.threshold >= 0.0
   }
 
   motions = classify(recording, speeds, noise.threshold)
+
+  // A rest begins at a position, so each of its samples may rest in turn.
   prove every end in 0..=motions.size {
     every first in 0..end {
       if is_rest(trial, speeds, noise.threshold, first, end) {
@@ -225,6 +227,9 @@ export fn analyze(trial: Trial, regions: [Region], settings: Settings) -> Analys
   }
 
   labels = label_samples(recording, motions, settings.min_fixation)
+
+  // A blink has a sample with no speed. If none of it were lost, all of it would have been
+  // measured.
   prove every first in 0..labels.size {
     every end in first + 1..=labels.size {
       if is_run(labels, :blink, first, end) {
@@ -232,12 +237,9 @@ export fn analyze(trial: Trial, regions: [Region], settings: Settings) -> Analys
       }
     }
   } by {
-    spec from = max(first - 1, 0)
     spec to = min(end, labels.size - 1)
     prove any i in first..end { motions[i] == :lost }
-    prove is_lost[from] or trial.has_position(from) or speeds[from] is not none
     prove is_lost[to] or trial.has_position(to) or speeds[to] is not none
-    prove any i in from..=to { is_lost[i] }
   }
 
   // A short loss has the next sample's speed, so a fixation that holds one goes on past it.

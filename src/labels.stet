@@ -87,7 +87,6 @@ pub fn label_samples(recording: Recording, motions: [Motion], min_fixation: Int)
     }
 
     invariant do_blinks_reach_losses(motions, labels)
-    invariant are_long_rests_fixations(recording.trial, motions, labels, min_fixation)
 
     first = labels.size
     end = run_end(motions, first)

@@ -26,6 +26,7 @@ pub fn total_by_region(rows: [Fixation], region_count: Size) -> LookingTimes {
 
   var by_region = List.filled(region_count, 0), elsewhere = 0
   for done, row in rows {
+    // Each region has the time of its rows so far.
     invariant every i, time in by_region { 0 <= time == time_in(rows[..done], i) }
 
     if row.region is some(i) { by_region[i] += row.duration } else { elsewhere += row.duration }

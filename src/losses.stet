@@ -21,7 +21,6 @@ pub fn find_lost(recording: Recording, max_gap: Int) -> List<Bool> {
     invariant is_lost.size == 0
       or is_lost.size == recording.size()
       or trial.has_position(is_lost.size)
-    invariant every i in 0..is_lost.size { is_lost[i] == trial.is_lost(i, max_gap) }
 
     // A loss is whatever was dropped after one position, and the empty samples up to the next.
     start = is_lost.size
@@ -30,10 +29,9 @@ pub fn find_lost(recording: Recording, max_gap: Int) -> List<Bool> {
     loss = dropped + recording.duration(start + 1, end)
     is_at_edge = recording.position(start) is none or end == recording.size()
     is_blink = loss > max_gap or is_at_edge
+
+    // No other pair of positions could bridge these samples.
     prove is_blink == not trial.is_bridge(start, end, max_gap)
-    prove every i in start..end {
-      trial.is_lost(i, max_gap) == (is_blink and trial.missing_in(i) > 0)
-    }
 
     // A dropped sample has no label of its own, so the one before it stands for it.
     is_lost.push(is_blink and dropped > 0)

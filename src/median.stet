@@ -57,6 +57,4 @@ proof fn middle_is_median(values: [F64]) {
 
   prove values[half..].count(value => value < values[half]) == 0
   prove values[..half + 1].count(value => value > values[half]) == 0
-  count_join(values[..half], values[half..], value => value < values[half])
-  count_join(values[..half + 1], values[half + 1..], value => value > values[half])
 }

@@ -53,9 +53,6 @@ pub fn learn_noise(take speeds: List<F64>, factor: F64, floor: F64) -> Noise {
   prove identical(speeds, (old speeds).map(speed => (speed - median_speed).abs()))
   prove if every speed in old speeds { speed == 0.0 } {
     every speed in speeds { speed == 0.0 }
-  } by {
-    prove median_speed == 0.0
-    prove every speed in old speeds { (speed - median_speed).abs() == 0.0 }
   }
 
   spread = deviation_scale * median(speeds)

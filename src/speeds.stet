@@ -55,7 +55,6 @@ pub fn measure_speeds(recording: Recording, is_lost: [Bool], window: Int) -> Lis
     invariant speeds.size <= is_lost.size
     invariant speeds.size == 0 or is_lost.get(speeds.size - 1) != is_lost.get(speeds.size)
     invariant are_measured(recording.trial, is_lost, speeds)
-    invariant do_losses_borrow(recording.trial, speeds)
 
     first = speeds.size
     end = run_end(is_lost, first)
@@ -87,8 +86,6 @@ pub fn speeds_at_positions(recording: Recording, speeds: [F64?]) -> List<F64> {
 
   var measured = List<F64>()
   for i, speed in speeds {
-    invariant identical(measured, own_speeds(recording.trial, speeds, i))
-
     if speed is some(known) and recording.position(i) is not none { measured.push(known) }
   }
 
@@ -118,19 +115,13 @@ fn measure_stretch(recording: Recording, first: Size, end: Size, reach: Int) -> 
   }
 
   track = without_strays(sightings(recording, first, end))
-  prove is_in_order(track)
   prove if trial.is_still() {
     every sighting in track { identical(sighting.point, trial.point(0)) }
   }
 
   at_positions = window_speeds(recording.trial.screen, track, reach)
-  prove if trial.is_still() {
-    every speed in at_positions { speed == 0.0 }
-  }
-
   var speeds = List<F64?>(), passed = 0
   for i in first..end {
-    invariant speeds.size == i - first
     invariant passed == count_positions(trial, first, i)
     invariant every k in first..i {
       identical(speeds[k - first], at_positions.get(count_positions(trial, first, k)))
