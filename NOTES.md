@@ -16,7 +16,10 @@
 4. No fixation bridges a long loss of tracking, whether the tracker sent empty samples or none.
 5. A trial is marked unusable exactly when too much of its time is missing.
 6. No looking time is lost or counted twice: the labels, the fixation table and the regions agree.
-7. Bad input is refused with a reason, and never crashes the experiment.
+7. Bad input is refused with a reason, and never crashes or hangs the experiment.
+8. The fixations are exactly the rests that last the minimum and stay within the returned threshold.
+9. Every blink has a loss of tracking in it that couldn't be bridged, and every such loss is a blink.
+10. A fixation's center comes from its positions alone, and never from a code for no data.
 
 ## Other rules that a user would notice
 - A trial begins at its first sample. To begin it earlier, pass a NaN sample at that time.

@@ -94,22 +94,43 @@ trial's `noise.threshold` is high, neighboring fixations may have merged.
 
 ## What's proved
 
-For every input to `gaze_analyze`:
+`gaze_default_settings` returns the defaults above. For every input to `gaze_analyze`:
 
 - Every sample gets exactly one label. Each label's total is the time of its samples, and the three
   totals add up to the trial's length.
 - The fixation table has each run of fixation labels once, in order, with that run's times.
-- No fixation is shorter than `min_fixation`, or bridges a loss that's longer than `max_gap`.
+- No fixation is shorter than `min_fixation`, or bridges a loss that's longer than `max_gap`. Each
+  begins and ends with a position. A sample has a position exactly when both of its coordinates are
+  numbers, at most a whole screen past an edge.
+- A sample is in a fixation exactly when it's in a rest: a run that begins with a position, lasts
+  `min_fixation`, and has no measured speed above the threshold that's returned. Measuring the
+  speeds is only tested.
+- That threshold is the median speed plus `noise_factor` spreads, or `min_threshold` if that's
+  higher. The median and the spread are those of the speeds at the trial's positions, so long as
+  those speeds and their differences are finite, which is only tested.
+- If the eye holds exactly one point for two samples or more and at least `min_fixation`, with only
+  losses that may be bridged, the whole trial is one fixation. This takes as given that the angle
+  from a point to itself is 0, which is only tested.
+- A loss that's longer than `max_gap`, or at either end of the trial, is labeled a blink, and no
+  saccade borders it. Every blink has such a loss in it. How far a blink reaches into the movement
+  around it is only tested.
+- A fixation's center is a median of its positions: on each axis, at most half of them are on either
+  side. Samples with no position don't count. That an even number of values gives the mean of the
+  middle two, and not some other value between them, is only tested.
 - A trial is unusable exactly when more than `max_missing_percent` of its time is missing.
 - A region's time is that of the fixations whose centers it's the first to hold. With the time
   elsewhere, those add up to the fixation time.
-- Only malformed input is refused, and the library never panics. Running out of memory still aborts
-  the process, unless the call is inside `gaze_TRY`, and the arrays' sizes have to be true.
+- Input is refused exactly when it's malformed, as is a screen with a length under 1 mm or over
+  1 km. Which reason is given is only tested.
+- A call always ends, and never panics. Running out of memory still aborts the process, unless the
+  call is inside `gaze_TRY`, and the arrays' sizes have to be true.
 
 ## What's only tested
 
-That the real fixations are found is only tested. That covers the angles, speeds, threshold and
-centers, which label a sample gets, which coordinates count as "no position", and which screens are
-valid. The tests compare the library with a slow model on generated trials, and with made-up
-recordings from 60 to 1000 Hz whose fixations are known. No real recording has been tried. The C++
-side is tested by test/hosts.sh.
+That the real fixations are found is only tested, because the proofs stop at the angles and speeds.
+The tests compare the library with a slow model on generated trials, which vary the screen, the
+sample rate, the regions, every setting and the tracker's code for no data. They also use made-up
+recordings from 60 to 1000 Hz whose fixations are known. No real recording has been tried.
+
+The C++ side is tested by test/hosts.sh. That covers the defaults as C++ sees them, calls from
+several threads, that the class frees all that the library allocated, and both programs on this page.
