@@ -48,6 +48,13 @@ test "the eyelid's movement and a glimpse between losses belong to the blink" {
   expect labels_of("........111........") == "bbbbbbbbbbbbbbbbbbb"
 }
 
+test "a blink holds all of the eyelid's movement, even if the lid pauses" {
+  expect labels_of("11111113555........1111111") == "ffffffbbbbbbbbbbbbbfffffff"
+  expect labels_of("1111111........55531111111") == "fffffffbbbbbbbbbbbbbffffff"
+  expect labels_of("1111111........1355579........1111111")
+    == "fffffffbbbbbbbbbbbbbbbbbbbbbbbfffffff"
+}
+
 test "a trial of one position has no speed, but is no blink unless some of it is missing" {
   expect labels_of("1") == "s"
   expect labels_of("1", Settings { min_fixation: 0 }) == "s"
