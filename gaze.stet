@@ -147,13 +147,18 @@ export fn analyze(trial: Trial, regions: [Region], settings: Settings) -> Analys
     }
   }
 
-  // A loss that's long, or at either end of the trial, is a blink, and no saccade borders it.
+  // A loss that's long, or at either end of the trial, is a blink.
   claim if succeeds {
     every i, label in result.labels {
-      if trial.is_lost(i, settings.max_gap) {
-        label == :blink
-          and result.labels.get(i - 1) != :saccade
-          and result.labels.get(i + 1) != :saccade
+      if trial.is_lost(i, settings.max_gap) { label == :blink }
+    }
+  }
+
+  // No saccade borders a blink, so none of the eyelid's movement is taken for the eye's.
+  claim if succeeds {
+    every i, label in result.labels {
+      if label == :blink {
+        result.labels.get(i - 1) != :saccade and result.labels.get(i + 1) != :saccade
       }
     }
   }
