@@ -19,6 +19,7 @@
 7. Bad input is refused with a reason, and never crashes or hangs the experiment.
 8. The fixations are exactly the rests that last the minimum and stay within the returned threshold.
 9. Every blink has a loss of tracking in it that couldn't be bridged, and every such loss is a blink.
+   No saccade borders a blink.
 10. A fixation's center comes from its positions alone, and never from a code for no data.
 
 ## Other rules that a user would notice

@@ -84,8 +84,8 @@ The library keeps no state, so threads may call it at once. An hour at 1000 Hz t
    two ends of `speed_window`, over the time that was tracked between them.
 3. The threshold is the trial's median speed plus `noise_factor` spreads, where a spread is 1.4826
    median absolute deviations. This assumes that the eye rests for most of the trial.
-4. A run of samples at or below the threshold is a fixation if it lasts `min_fixation`. Any other
-   run is a saccade, or part of a blink if it touches one.
+4. A run of samples at or below the threshold is a fixation if it lasts `min_fixation`. All that
+   lies between two fixations is one saccade, or one blink if it holds a loss that can't be bridged.
 5. A fixation's whole duration counts for the first region that holds its median position.
 
 The window can take up to half its width from each end of a fixation. Jumps of ten times the noise's
@@ -111,9 +111,8 @@ trial's `noise.threshold` is high, neighboring fixations may have merged.
 - If the eye holds exactly one point for two samples or more and at least `min_fixation`, with only
   losses that may be bridged, the whole trial is one fixation. This takes as given that the angle
   from a point to itself is 0, which is only tested.
-- A loss that's longer than `max_gap`, or at either end of the trial, is labeled a blink, and no
-  saccade borders it. Every blink has such a loss in it. How far a blink reaches into the movement
-  around it is only tested.
+- A loss that's longer than `max_gap`, or at either end of the trial, is labeled a blink. Every blink
+  has such a loss in it, and reaches to a fixation or the trial's end on each side.
 - A fixation's center is a median of its positions: on each axis, at most half of them are on either
   side. Samples with no position don't count. That an even number of values gives the mean of the
   middle two, and not some other value between them, is only tested.

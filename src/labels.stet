@@ -44,17 +44,29 @@ spec fn are_long_rests_fixations(
   }
 }
 
+// Whether each fixation is at rest, and goes on for as long as the rest does.
+spec fn do_fixations_fill_rests(motions: [Motion], labels: [Label]) -> Bool {
+  every i, label in labels {
+    if label == :fixation {
+      motions.get(i) == :resting
+        and (motions.get(i + 1) != :resting or labels.get(i + 1) == :fixation)
+    }
+  }
+}
+
 // Whether each run of blink labels has a lost sample in it.
-spec fn do_blinks_reach_losses(motions: [Motion], labels: [Label]) -> Bool {
+spec fn do_blinks_hold_losses(motions: [Motion], labels: [Label]) -> Bool {
   every first in 0..labels.size {
     every end in first + 1..=labels.size {
       if is_run(labels, :blink, first, end) {
-        any i in first..=end { motions.get(i) == :lost }
+        any i in first..end { motions.get(i) == :lost }
       }
     }
   }
 }
 
+// A closing or opening eyelid drags the measured position, and may pause on its way. So all that
+// lies between two fixations is a blink if any of it is lost.
 pub fn label_samples(recording: Recording, motions: [Motion], min_fixation: Int) -> List<Label> {
   require motions.size == recording.size()
   proved require rests_begin_at_positions(recording, motions)
@@ -64,17 +76,38 @@ pub fn label_samples(recording: Recording, motions: [Motion], min_fixation: Int)
     if motions[i] == :lost { result[i] == :blink }
   }
 
-  claim every i in 0..result.size {
-    if result[i] == :saccade { motions.get(i - 1) != :lost and motions.get(i + 1) != :lost }
+  claim every i in 1..result.size {
+    result[i - 1] == result[i] or result[i - 1] == :fixation or result[i] == :fixation
   }
 
-  claim do_blinks_reach_losses(motions, result)
-  claim every i in 0..result.size {
-    if result[i] == :fixation {
-      motions[i] == :resting and (motions.get(i + 1) != :resting or result.get(i + 1) == :fixation)
-    }
+  claim do_blinks_hold_losses(motions, result)
+  claim do_fixations_fill_rests(motions, result)
+  claim are_long_rests_fixations(recording.trial, motions, result, min_fixation)
+
+  draft = label_without_blinks(recording, motions, min_fixation)
+  var labels = List<Label>()
+  while labels.size < draft.size {
+    invariant labels.size <= draft.size
+    invariant labels.size == 0 or draft.get(labels.size - 1) != draft.get(labels.size)
+    invariant every i, label in labels { (label == :fixation) == (draft[i] == :fixation) }
+    invariant do_blinks_hold_losses(motions, labels)
+
+    first = labels.size
+    end = run_end(draft, first)
+    labels.grow_to(end, if motions[first..end].has(:lost) { :blink } else { draft[first] })
   }
 
+  labels
+}
+
+// Labels each rest that's long enough as a fixation, and all else as a saccade.
+fn label_without_blinks(recording: Recording, motions: [Motion], min_fixation: Int) -> List<Label> {
+  require motions.size == recording.size()
+  proved require rests_begin_at_positions(recording, motions)
+  claim result.size == motions.size
+  claim every label in result { label != :blink }
+  claim are_fixations_whole(recording.trial, result, min_fixation)
+  claim do_fixations_fill_rests(motions, result)
   claim are_long_rests_fixations(recording.trial, motions, result, min_fixation)
 
   var labels = List<Label>()
@@ -82,29 +115,14 @@ pub fn label_samples(recording: Recording, motions: [Motion], min_fixation: Int)
     invariant labels.size <= motions.size
     invariant labels.size == 0 or motions.get(labels.size - 1) != motions.get(labels.size)
     invariant are_fixations_whole(recording.trial, labels, min_fixation)
-    invariant every i in 0..labels.size {
-      if motions[i] == :lost { labels[i] == :blink }
-    }
-
-    invariant do_blinks_reach_losses(motions, labels)
 
     first = labels.size
     end = run_end(motions, first)
-    is_long = recording.duration(first, end) >= min_fixation
-    touches_loss = motions.get(first - 1) == :lost or motions.get(end) == :lost
-    labels.grow_to(end, label_for(motions[first], is_long, touches_loss))
+    is_fixation = motions[first] == :resting and recording.duration(first, end) >= min_fixation
+    labels.grow_to(end, if is_fixation { :fixation } else { :saccade })
   }
 
   labels
-}
-
-// A closing or opening eyelid drags the measured position, so what's next to a loss is part of the
-// blink, unless it's a whole fixation.
-table label_for(motion: Motion, is_long: Bool, touches_loss: Bool) -> Label {
-  :lost    | _    | _     => :blink
-  :resting | true | _     => :fixation
-  _        | _    | true  => :blink
-  _        | _    | false => :saccade
 }
 
 // The time that has one label, among the first `count` samples.

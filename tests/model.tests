@@ -116,17 +116,15 @@ fn Model.labels(self, speeds: [F64?], threshold: F64) -> List<Label> {
     if was_slow and speed <= threshold { State.slow } else { State.fast }
   })
 
-  List.filled_by(@size(), i => {
+  fixated = List.filled_by(@size(), i => {
     (first, end) = run_around(states, i)
-    if states[i] == :slow and @time(end) - @time(first) >= @settings.min_fixation {
-      return Label.fixation
-    }
+    states[i] == :slow and @time(end) - @time(first) >= @settings.min_fixation
+  })
 
-    if states[max(first - 1, 0)..min(end + 1, @size())].has(:gone) {
-      Label.blink
-    } else {
-      Label.saccade
-    }
+  List.filled_by(@size(), i => {
+    if fixated[i] { return Label.fixation }
+    (first, end) = run_around(fixated, i)
+    if states[first..end].has(:gone) { Label.blink } else { Label.saccade }
   })
 }
 
