@@ -43,6 +43,13 @@ test "a short loss doesn't begin or end a fixation" {
   expect labels_of("1111111..1________1") == "fffffffbbbb"
 }
 
+test "a short loss that leads into a jump isn't looking time, even if its samples were dropped" {
+  loss = each(".......", "_______")
+  expect analyzed("11111111{loss}15555555").fixations[0].duration <= 80_000
+  expect analyzed("99999999111{loss}15555555555").fixations.map(row => row.center.x)
+    == [900.0, 500.0]
+}
+
 test "the eyelid's movement and a glimpse between losses belong to the blink" {
   expect labels_of("111111135........531111111") == "ffffffbbbbbbbbbbbbbbffffff"
   expect labels_of("........111........") == "bbbbbbbbbbbbbbbbbbb"
