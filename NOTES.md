@@ -29,11 +29,12 @@
 - A position that's NaN, or more than a whole screen past an edge, is missing. A tracker that reports
   a loss as (0, 0), or by repeating its last position, needs those turned into NaN first.
 - Samples were dropped if the next one is over half a period late. All but one period of that time is
-  missing. If it's part of a blink, the sample before it is labeled a blink.
+  missing. The sample before it takes the loss's label. If that's a blink, its position isn't used,
+  so a short loss just before that sample is part of the blink too.
 - A loss at either end of a trial is a blink, however short. So is a lone position between blinks.
 - A trial of just one position has no speed, so it is labeled a saccade, like any other short rest.
-- A fixation begins and ends with a position. A short loss inside it counts toward its duration, and
-  also toward the trial's missing time. A short loss in a jump is part of that jump.
+- A fixation's first and last samples have positions. A short loss counts toward its duration only if
+  the eye is at rest on both sides, and is otherwise part of the jump. It's missing time either way.
 - Movement that stays under the threshold, such as slow drift, is one fixation.
 - A limit itself is allowed: a fixation of exactly the minimum, a bridged loss of exactly `max_gap`,
   and a usable trial with exactly the allowed share missing.

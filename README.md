@@ -102,9 +102,9 @@ trial's `noise.threshold` is high, neighboring fixations may have merged.
 - No fixation is shorter than `min_fixation`, or bridges a loss that's longer than `max_gap`. Each
   begins and ends with a position. A sample has a position exactly when both of its coordinates are
   numbers, at most a whole screen past an edge.
-- A sample is in a fixation exactly when it's in a rest: a run that begins with a position, lasts
-  `min_fixation`, and has no measured speed above the threshold that's returned. Measuring the
-  speeds is only tested.
+- A sample is in a fixation exactly when it's in a rest: a run that begins and ends with a position,
+  lasts `min_fixation`, and has only speeds within the threshold that's returned, both in it and just
+  after any loss in it. Measuring the speeds is only tested.
 - That threshold is the median speed plus `noise_factor` spreads, or `min_threshold` if that's
   higher. The median and the spread are those of the speeds at the trial's positions, so long as
   those speeds and their differences are finite, which is only tested.

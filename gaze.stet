@@ -221,16 +221,6 @@ export fn analyze(trial: Trial, regions: [Region], settings: Settings) -> Analys
   }
 
   motions = classify(recording, speeds, noise.threshold)
-
-  // A rest begins at a position, so each of its samples may rest in turn.
-  prove every end in 0..=motions.size {
-    every first in 0..end {
-      if is_rest(trial, speeds, noise.threshold, first, end) {
-        every i in first..end { motions[i] == :resting }
-      }
-    }
-  }
-
   labels = label_samples(recording, motions, settings.min_fixation)
 
   // A blink has a sample with no speed. If none of it were lost, all of it would have been
@@ -247,10 +237,10 @@ export fn analyze(trial: Trial, regions: [Region], settings: Settings) -> Analys
     prove is_lost[to] or trial.has_position(to) or speeds[to] is not none
   }
 
-  // A short loss has the next sample's speed, so a fixation that holds one goes on past it.
+  // A rest ends at a position, so a fixation that holds an empty sample goes on past it.
   prove every i in 0..labels.size {
     if labels[i] == :fixation {
-      is_slow(speeds, noise.threshold, i)
+      is_slow(trial, speeds, noise.threshold, i)
         and (trial.has_position(i) or labels.get(i + 1) == :fixation)
     }
   }

@@ -40,6 +40,7 @@ test "a short loss doesn't join fixations in different places" {
 
 test "a short loss doesn't begin or end a fixation" {
   expect labels_of("..111111..") == "bbffffffbb"
+  expect labels_of("1111111..1__15555555") == "fffffffsssssffffff"
   expect labels_of("1111111..1________1") == "fffffffbbbb"
 }
 

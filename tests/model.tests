@@ -107,13 +107,24 @@ fn Model.noise(self, speeds: [F64?]) -> Noise {
 
 type State = gone | fast | slow
 
+// Whether the position at `i` is slow, and so is the next one if there's a loss in `i`'s own time.
+fn Model.rests_at(self, speeds: [F64?], threshold: F64, i: Int) -> Bool {
+  needed = if @seen_for(i) < @time(i + 1) - @time(i) { 2 } else { 1 }
+  positions = indexes(i, @size()).filter(k => @is_seen(k))
+  positions.first_items(needed).count(k => speeds[k] is some(speed) and speed <= threshold)
+    == needed
+}
+
 fn Model.labels(self, speeds: [F64?], threshold: F64) -> List<Label> {
   states = List.filled_by(@size(), i => {
     is_alone = @size() == 1 and not @is_lost(0)
-    speed = speeds[i] else return if is_alone { State.fast } else { State.gone }
+    if speeds[i] is none {
+      return if is_alone { State.fast } else { State.gone }
+    }
+
     before = indexes(0, i + 1).last_where(k => @is_seen(k)) else panic("a speed has a position")
-    was_slow = speeds[before] is some(earlier) and earlier <= threshold
-    if was_slow and speed <= threshold { State.slow } else { State.fast }
+    after = indexes(i, @size()).first_where(k => @is_seen(k)) else panic("a speed has a position")
+    if [before, after].all(k => @rests_at(speeds, threshold, k)) { State.slow } else { State.fast }
   })
 
   fixated = List.filled_by(@size(), i => {
