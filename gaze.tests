@@ -34,6 +34,12 @@ test "a fixation bridges a short loss, but not a long one" {
   expect labels_of("111111.111111", Settings { max_gap: 0 }) == "ffffffbffffff"
 }
 
+test "a stray position in the middle of a long loss doesn't let a fixation bridge it" {
+  loss = each(".......", "_______")
+  expect analyzed("11111111{loss}9{loss}11111111").fixations.map(row => row.duration)
+    == [70_000, 70_000]
+}
+
 test "a short loss doesn't join fixations in different places" {
   expect labels_of("1111111...2222222") == "ffffffsssssffffff"
 }
