@@ -117,6 +117,46 @@ test "a jump of ten times the noise separates two fixations" {
   expect analyze(reader.samples.trial(), [], Settings {}).fixations.size == 2
 }
 
+type ShortLoss = Int where 1 <= it <= 66  // In milliseconds, so it's short even at 60 Hz.
+type StrayCount = Int where 1 <= it <= 12
+
+fn Reader.lose(edit self, ms: Int, is_dropped: Bool) {
+  end = @samples.end + 1000 * ms
+  while @samples.end < end {
+    if is_dropped { @samples.skip() } else { @samples.add(F64.nan(), F64.nan()) }
+  }
+}
+
+test "no fixation bridges a long loss that's broken only by positions far away" (
+  first_loss: ShortLoss,
+  breaks: List<(StrayCount, ShortLoss)>,
+  is_dropped: Bool,
+) {
+  period = each(16_667, 4000, 1000)
+  var reader = Reader { rng: random.new(1), noise: 0.02, samples: Samples { period } }
+  point = Point { x: 700.0, y: 300.0 }
+  reader.glide(point, point, 1_000_000)
+
+  left = reader.samples.end
+  reader.lose(first_loss, is_dropped)
+  var lost_ms: Int = first_loss
+  for (count, loss) in breaks.first_items(3) {
+    for _ in 0..count { reader.samples.add(700.0, 800.0) }
+    reader.lose(loss, is_dropped)
+    lost_ms += loss
+  }
+
+  returned = reader.samples.end
+  reader.glide(point, point, 1_000_000)
+
+  rows = analyze(reader.samples.trial(), menu, Settings {}).fixations.filter(row => row.region == 0)
+  if breaks.is_empty() { expect rows.size == 1 }
+  if lost_ms > 75 {
+    expect rows.size == 2
+    expect rows[0].start + rows[0].duration <= left and rows[1].start >= returned
+  }
+}
+
 fn threshold_for(noise: F64) -> F64 {
   analyze(read_menu(1, 2000, noise).samples.trial(), menu, Settings {}).noise.threshold
 }
