@@ -13,7 +13,8 @@
 1. Every sample gets exactly one label.
 2. The labeled durations add up to the trial's length.
 3. No fixation is shorter than the minimum.
-4. No fixation bridges a long loss of tracking, whether the tracker sent empty samples or none.
+4. No fixation bridges a long loss of tracking, whether the tracker sent empty samples or none, and
+   even if a stray position interrupts it.
 5. A trial is marked unusable exactly when too much of its time is missing.
 6. No looking time is lost or counted twice: the labels, the fixation table and the regions agree.
 7. Bad input is refused with a reason, and never crashes or hangs the experiment.

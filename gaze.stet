@@ -203,7 +203,7 @@ export fn analyze(trial: Trial, regions: [Region], settings: Settings) -> Analys
   check_regions(regions)
   recording = Recording.new(trial)
   is_lost = find_lost(recording, settings.max_gap)
-  speeds = measure_speeds(recording, is_lost, settings.speed_window)
+  speeds = measure_speeds(recording, is_lost, settings.speed_window, settings.max_gap)
   noise = learn_noise(
     speeds_at_positions(recording, speeds),
     settings.noise_factor,
@@ -268,7 +268,12 @@ fn speeds_in(trial: Trial, settings: Settings) -> List<F64?> {
   require settings.max_gap >= 0, settings.speed_window >= 0
 
   recording = Recording.new(trial)
-  measure_speeds(recording, find_lost(recording, settings.max_gap), settings.speed_window)
+  measure_speeds(
+    recording,
+    find_lost(recording, settings.max_gap),
+    settings.speed_window,
+    settings.max_gap,
+  )
 }
 
 // Says what was wrong, in English.

@@ -35,9 +35,9 @@ test "a fixation bridges a short loss, but not a long one" {
 }
 
 test "a stray position in the middle of a long loss doesn't let a fixation bridge it" {
-  loss = each(".......", "_______")
+  (loss, before) = each((".......", 80_000), ("_______", 70_000))
   expect analyzed("11111111{loss}9{loss}11111111").fixations.map(row => row.duration)
-    == [70_000, 70_000]
+    == [before, 80_000]
 }
 
 test "a short loss doesn't join fixations in different places" {

@@ -6,7 +6,9 @@ import ./trial { Trial }
 
 // A position, and a time on a clock that stops while tracking is lost. By the real time, a jump
 // that hides in a short loss would look slow, and would join two fixations.
-type Sighting { point: Point, tracked_time: Int } where tracked_time >= 0
+// `missed_time` is how long that clock has been stopped so far.
+type Sighting { point: Point, tracked_time: Int, missed_time: Int }
+  where tracked_time >= 0 and missed_time >= 0
 
 // Whether every sample has a speed from one that has a position or a speed to another that does, so
 // long as none of them is lost.
@@ -38,7 +40,12 @@ pub spec fn are_zero(speeds: [F64?]) -> Bool {
 // Returns each sample's speed, measured over about `window` microseconds, and never across lost
 // samples. A sample in a short loss gets the speed of the next position. The speed is none for a
 // lost sample, or where there's no second position to compare with.
-pub fn measure_speeds(recording: Recording, is_lost: [Bool], window: Int) -> List<F64?> {
+pub fn measure_speeds(
+  recording: Recording,
+  is_lost: [Bool],
+  window: Int,
+  max_gap: Int,
+) -> List<F64?> {
   require is_lost.size == recording.size(), window >= 0
   claim result.size == recording.size()
   claim every i in 0..result.size {
@@ -61,7 +68,7 @@ pub fn measure_speeds(recording: Recording, is_lost: [Bool], window: Int) -> Lis
     if is_lost[first] {
       speeds.grow_to(end, none)
     } else {
-      speeds.append(measure_stretch(recording, first, end, reach))
+      speeds.append(measure_stretch(recording, first, end, reach, max_gap))
     }
   }
 
@@ -93,7 +100,13 @@ pub fn speeds_at_positions(recording: Recording, speeds: [F64?]) -> List<F64> {
 }
 
 // Measures the samples in `first..end`, of which none is lost.
-fn measure_stretch(recording: Recording, first: Size, end: Size, reach: Int) -> List<F64?> {
+fn measure_stretch(
+  recording: Recording,
+  first: Size,
+  end: Size,
+  reach: Int,
+  max_gap: Int,
+) -> List<F64?> {
   require first <= end <= recording.size(), 1 <= reach <= Int.max_value() / 2
   spec trial = recording.trial
 
@@ -114,12 +127,12 @@ fn measure_stretch(recording: Recording, first: Size, end: Size, reach: Int) -> 
     }
   }
 
-  track = without_strays(sightings(recording, first, end))
+  track = sightings(recording, first, end)
   prove if trial.is_still() {
     every sighting in track { identical(sighting.point, trial.point(0)) }
   }
 
-  at_positions = window_speeds(recording.trial.screen, track, reach)
+  at_positions = window_speeds(recording.trial.screen, track, reach, max_gap)
   var speeds = List<F64?>(), passed = 0
   for i in first..end {
     invariant passed == count_positions(trial, first, i)
@@ -163,10 +176,14 @@ fn sightings(recording: Recording, first: Size, end: Size) -> List<Sighting> {
 
   var track = List<Sighting>(), tracked_time = 0
   for i in first..end {
-    invariant 0 <= tracked_time <= recording.duration(0, i)
+    invariant 0 <= tracked_time <= recording.duration(first, i)
     invariant every sighting in track { sighting.tracked_time < tracked_time }
 
-    if recording.position(i) is some(point) { track.push(Sighting { point, tracked_time }) }
+    if recording.position(i) is some(point) {
+      missed_time = recording.duration(first, i) - tracked_time
+      track.push(Sighting { point, tracked_time, missed_time })
+    }
+
     tracked_time += recording.duration(i, i + 1) - recording.missing_in(i)
   }
 
@@ -175,11 +192,11 @@ fn sightings(recording: Recording, first: Size, end: Size) -> List<Sighting> {
 
 // Replaces each position by the median of it and its two neighbors. That removes one stray
 // position, and leaves a jump as sharp as it was.
-fn without_strays(track: [Sighting]) -> List<Sighting> {
+fn without_strays(track: [Sighting]) -> List<Point> {
   List.filled_by(track.size, i => {
-    if i == 0 or i == track.size - 1 { return track[i] }
+    if i == 0 or i == track.size - 1 { return track[i].point }
     (a, b, c) = (track[i - 1].point, track[i].point, track[i + 1].point)
-    Sighting { ..track[i], point: Point { x: middle(a.x, b.x, c.x), y: middle(a.y, b.y, c.y) } }
+    Point { x: middle(a.x, b.x, c.x), y: middle(a.y, b.y, c.y) }
   })
 }
 
@@ -187,7 +204,7 @@ fn middle(a: F64, b: F64, c: F64) -> F64 { max(min(a, b), min(max(a, b), c)) }
 
 // Compares the positions `reach` before and after each one. Near an end the window slides inward,
 // since a narrower one would be noisier than the threshold allows for.
-fn window_speeds(screen: Screen, track: [Sighting], reach: Int) -> List<F64> {
+fn window_speeds(screen: Screen, track: [Sighting], reach: Int, max_gap: Int) -> List<F64> {
   require 1 <= reach <= Int.max_value() / 2
 
   // So no speed is a division by zero.
@@ -200,11 +217,20 @@ fn window_speeds(screen: Screen, track: [Sighting], reach: Int) -> List<F64> {
   }
 
   if track.size < 2 { return [] }
+  points = without_strays(track)
   width = min(2 * reach, track.size - 1)
   List.filled_by(track.size, i => {
-    start = (i - reach).clamp(0, track.size - 1 - width)
-    (from, to) = (track[start], track[start + width])
-    per_second(screen.degrees_between(from.point, to.point), to.tracked_time - from.tracked_time)
+    from = (i - reach).clamp(0, track.size - 1 - width)
+    to = from + width
+    var degrees = screen.degrees_between(points[from], points[to])
+
+    // Only the positions inside this window keep its losses from being one long one. So they can't
+    // be passed over as strays, and have to show that the eye stayed.
+    if track[to].missed_time - track[from].missed_time > max_gap {
+      degrees = max(degrees, screen.degrees_between(points[from], track[i].point))
+    }
+
+    per_second(degrees, track[to].tracked_time - track[from].tracked_time)
   })
 }
 

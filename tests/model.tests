@@ -49,9 +49,13 @@ fn run_around<T: Equal>(items: [T], i: Int) -> (Int, Int) {
   (first, end)
 }
 
-// The line of sight at the `k`th of the samples in `seen`, with a length of 1.
-fn Model.sight(self, seen: [Int], k: Int) -> List<F64> {
-  nearby = if 0 < k < seen.size - 1 { seen[k - 1..k + 2] } else { seen[k..k + 1] }
+// The `k`th of the samples in `seen`, with its neighbors if it has both.
+fn around(seen: [Int], k: Int) -> [Int] {
+  if 0 < k < seen.size - 1 { seen[k - 1..k + 2] } else { seen[k..k + 1] }
+}
+
+// The line of sight to the median of some samples, with a length of 1.
+fn Model.sight(self, nearby: [Int]) -> List<F64> {
   (x, y) = (middle(nearby.map(i => @samples.xs[i])), middle(nearby.map(i => @samples.ys[i])))
   parts = [
     x * @screen.width_mm / F64(@screen.width_px) - @screen.width_mm / 2.0,
@@ -63,15 +67,21 @@ fn Model.sight(self, seen: [Int], k: Int) -> List<F64> {
   parts.map(part => part / length)
 }
 
+fn distance(a: [F64], b: [F64]) -> F64 { [0, 1, 2].sum(axis => (a[axis] - b[axis]).powi(2)).sqrt() }
+
 fn Model.window_speed(self, seen: [Int], k: Int) -> F64 {
   reach = max(1, @settings.speed_window / (2 * @samples.period))
   var low = k - reach, high = k + reach
   while low < 0 { (low, high) = (low + 1, high + 1) }
   while high >= seen.size { (low, high) = (max(low - 1, 0), high - 1) }
 
-  (a, b) = (@sight(seen, low), @sight(seen, high))
-  chord = [0, 1, 2].sum(axis => (a[axis] - b[axis]).powi(2)).sqrt()
-  seconds = F64(indexes(seen[low], seen[high]).sum(i => @seen_for(i))) / 1e6
+  tracked = indexes(seen[low], seen[high]).sum(i => @seen_for(i))
+  missing = @time(seen[high]) - @time(seen[low]) - tracked
+  start = @sight(around(seen, low))
+  across = distance(start, @sight(around(seen, high)))
+  inside = distance(start, @sight([seen[k]]))
+  chord = if missing > @settings.max_gap { max(across, inside) } else { across }
+  seconds = F64(tracked) / 1e6
   (2.0 * (chord / 2.0).asin()).to_degrees() / seconds
 }
 
