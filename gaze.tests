@@ -40,6 +40,11 @@ test "a stray position in the middle of a long loss doesn't let a fixation bridg
     == [before, 80_000]
 }
 
+test "two strays on opposite sides don't let a fixation bridge a long loss" {
+  expect analyzed("55555555...9...1...55555555").fixations.map(row => row.duration)
+    == [80_000, 80_000]
+}
+
 test "a short loss doesn't join fixations in different places" {
   expect labels_of("1111111...2222222") == "ffffffsssssffffff"
 }

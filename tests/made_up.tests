@@ -120,6 +120,11 @@ test "a jump of ten times the noise separates two fixations" {
 type ShortLoss = Int where 1 <= it <= 66  // In milliseconds, so it's short even at 60 Hz.
 type StrayCount = Int where 1 <= it <= 12
 
+table Side | y: F64 {
+  above    | -200.0
+  below    | 800.0
+}
+
 fn Reader.lose(edit self, ms: Int, is_dropped: Bool) {
   end = @samples.end + 1000 * ms
   while @samples.end < end {
@@ -129,10 +134,11 @@ fn Reader.lose(edit self, ms: Int, is_dropped: Bool) {
 
 test "no fixation bridges a long loss that's broken only by positions far away" (
   first_loss: ShortLoss,
-  breaks: List<(StrayCount, ShortLoss)>,
+  breaks: List<(StrayCount, Side, ShortLoss)>,
   is_dropped: Bool,
 ) {
-  period = each(16_667, 4000, 1000)
+  period = each(16_667, 10_000, 4000, 1000)
+  most_strays = each(1, 12)  // Lone ones are the hardest to notice, and would seldom be drawn.
   var reader = Reader { rng: random.new(1), noise: 0.02, samples: Samples { period } }
   point = Point { x: 700.0, y: 300.0 }
   reader.glide(point, point, 1_000_000)
@@ -140,8 +146,8 @@ test "no fixation bridges a long loss that's broken only by positions far away" 
   left = reader.samples.end
   reader.lose(first_loss, is_dropped)
   var lost_ms: Int = first_loss
-  for (count, loss) in breaks.first_items(3) {
-    for _ in 0..count { reader.samples.add(700.0, 800.0) }
+  for (count, side, loss) in breaks.first_items(3) {
+    for _ in 0..min(count, most_strays) { reader.samples.add(700.0, side.y) }
     reader.lose(loss, is_dropped)
     lost_ms += loss
   }
