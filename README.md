@@ -82,7 +82,7 @@ The library keeps no state, so threads may call it at once. An hour at 1000 Hz t
    times show that the tracker dropped some. A loss that's longer than `max_gap` is a blink.
 2. A median of three removes stray positions. Speed is the angle between the lines of sight at the
    two ends of `speed_window`, over the time that was tracked between them. If more than `max_gap`
-   is missing between those ends, the sample's own position has to stay close too, stray or not.
+   is missing among the positions used, the sample's own has to stay close too, stray or not.
 3. The threshold is the trial's median speed plus `noise_factor` spreads, where a spread is 1.4826
    median absolute deviations. This assumes that the eye rests for most of the trial.
 4. A run of samples at or below the threshold is a fixation if it lasts `min_fixation`. All that

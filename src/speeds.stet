@@ -224,9 +224,10 @@ fn window_speeds(screen: Screen, track: [Sighting], reach: Int, max_gap: Int) ->
     to = from + width
     var degrees = screen.degrees_between(points[from], points[to])
 
-    // Only the positions inside this window keep its losses from being one long one. So they can't
-    // be passed over as strays, and have to show that the eye stayed.
-    if track[to].missed_time - track[from].missed_time > max_gap {
+    // If this much is missing among the positions that were used, only they keep it from being one
+    // long loss. So they can't be passed over as strays, and have to show that the eye stayed.
+    (earliest, latest) = (track[max(from - 1, 0)], track[min(to + 1, track.size - 1)])
+    if latest.missed_time - earliest.missed_time > max_gap {
       degrees = max(degrees, screen.degrees_between(points[from], track[i].point))
     }
 

@@ -76,7 +76,8 @@ fn Model.window_speed(self, seen: [Int], k: Int) -> F64 {
   while high >= seen.size { (low, high) = (max(low - 1, 0), high - 1) }
 
   tracked = indexes(seen[low], seen[high]).sum(i => @seen_for(i))
-  missing = @time(seen[high]) - @time(seen[low]) - tracked
+  used = around(seen, low) + around(seen, high)
+  missing = indexes(used[0], used[used.size - 1]).sum(i => @time(i + 1) - @time(i) - @seen_for(i))
   start = @sight(around(seen, low))
   across = distance(start, @sight(around(seen, high)))
   inside = distance(start, @sight([seen[k]]))
