@@ -49,6 +49,23 @@ test "a short loss doesn't join fixations in different places" {
   expect labels_of("1111111...2222222") == "ffffffsssssffffff"
 }
 
+// The y of each fixation at 1000 Hz, when these runs of samples interrupt a look at y = 300.
+fn heights_around(runs: [(Int, F64)]) -> List<F64> {
+  var samples = Samples { period: 1000 }
+  for (count, y) in [(300, 300.0)] + runs + [(300, 300.0)] {
+    for _ in 0..count { samples.add(700.0, y) }
+  }
+
+  analyze(samples.trial(), [], Settings {}).fixations.map(row => row.center.y)
+}
+
+test "a short loss doesn't make a fixation of a few far positions" {
+  lost = F64.nan()
+  expect heights_around([(60, lost), (8, 800.0)]) == [300.0, 300.0]
+  expect heights_around([(11, 800.0), (21, lost), (3, -200.0), (33, lost), (12, 800.0)])
+    == [300.0, 300.0]
+}
+
 test "a short loss doesn't begin or end a fixation" {
   expect labels_of("..111111..") == "bbffffffbb"
   expect labels_of("1111111..1__15555555") == "fffffffsssssffffff"
