@@ -163,6 +163,31 @@ test "no fixation bridges a long loss that's broken only by positions far away" 
   }
 }
 
+test "no fixation holds a jump that's beside a short loss" (
+  before: ShortLoss?,
+  strays: StrayCount,
+  after: ShortLoss?,
+  is_dropped: Bool,
+) {
+  period = each(16_667, 4000, 2000, 1000)
+  var reader = Reader { rng: random.new(1), noise: 0.02, samples: Samples { period } }
+  point = Point { x: 700.0, y: 300.0 }
+  reader.glide(point, point, 1_000_000)
+  reader.lose(before else 0, is_dropped)
+
+  // There are at least two, since a fixation may hold a lone stray.
+  for _ in 0..=strays { reader.samples.add(700.0, 800.0) }
+  reader.lose(after else 0, is_dropped)
+  reader.glide(point, point, 1_000_000)
+
+  rows = analyze(reader.samples.trial(), menu, Settings {}).fixations
+  expect rows.size >= 2
+  for row in rows {
+    ys = reader.samples.ys[row.first_sample..row.end_sample]
+    expect ys.all(y => y.is_nan() or (y - row.center.y).abs() < pixels_per_degree)
+  }
+}
+
 fn threshold_for(noise: F64) -> F64 {
   analyze(read_menu(1, 2000, noise).samples.trial(), menu, Settings {}).noise.threshold
 }
