@@ -81,8 +81,9 @@ The library keeps no state, so threads may call it at once. An hour at 1000 Hz t
 1. A sample lasts until the next one. Time is missing where a sample has no position, or where the
    times show that the tracker dropped some. A loss that's longer than `max_gap` is a blink.
 2. A median of three removes stray positions. Speed is the angle between the lines of sight at the
-   two ends of `speed_window`, over the time that was tracked between them. If more than `max_gap`
-   is missing among the positions used, the sample's own has to stay close too, stray or not.
+   two ends of `speed_window`, over the time that was tracked between them. Where more time is
+   missing than tracked, the angle to the sample's own position is used if it's wider. Where more
+   than `max_gap` is missing, that goes for a stray position too.
 3. The threshold is the trial's median speed plus `noise_factor` spreads, where a spread is 1.4826
    median absolute deviations. This assumes that the eye rests for most of the trial.
 4. A run of samples at or below the threshold is a fixation if it lasts `min_fixation`. All that

@@ -222,16 +222,23 @@ fn window_speeds(screen: Screen, track: [Sighting], reach: Int, max_gap: Int) ->
   List.filled_by(track.size, i => {
     from = (i - reach).clamp(0, track.size - 1 - width)
     to = from + width
+    tracked = track[to].tracked_time - track[from].tracked_time
+
+    // Each end is a median of three, so the window draws on one more position each way.
+    missed = track[min(to + 1, track.size - 1)].missed_time - track[max(from - 1, 0)].missed_time
     var degrees = screen.degrees_between(points[from], points[to])
 
-    // If this much is missing among the positions that were used, only they keep it from being one
-    // long loss. So they can't be passed over as strays, and have to show that the eye stayed.
-    (earliest, latest) = (track[max(from - 1, 0)], track[min(to + 1, track.size - 1)])
-    if latest.missed_time - earliest.missed_time > max_gap {
+    // The ends don't show a jump there and back, and a loss could make that last like a fixation.
+    if missed > tracked {
+      degrees = max(degrees, screen.degrees_between(points[from], points[i]))
+    }
+
+    // A position that keeps short losses from being a long one can't be passed over as a stray.
+    if missed > max_gap {
       degrees = max(degrees, screen.degrees_between(points[from], track[i].point))
     }
 
-    per_second(degrees, track[to].tracked_time - track[from].tracked_time)
+    per_second(degrees, tracked)
   })
 }
 

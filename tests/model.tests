@@ -79,9 +79,10 @@ fn Model.window_speed(self, seen: [Int], k: Int) -> F64 {
   used = around(seen, low) + around(seen, high)
   missing = indexes(used[0], used[used.size - 1]).sum(i => @time(i + 1) - @time(i) - @seen_for(i))
   start = @sight(around(seen, low))
-  across = distance(start, @sight(around(seen, high)))
-  inside = distance(start, @sight([seen[k]]))
-  chord = if missing > @settings.max_gap { max(across, inside) } else { across }
+  var others: List<List<F64>> = [@sight(around(seen, high))]
+  if missing > tracked { others.push(@sight(around(seen, k))) }
+  if missing > @settings.max_gap { others.push(@sight([seen[k]])) }
+  chord = others.map(other => distance(start, other)).max() else panic("there's at least one")
   seconds = F64(tracked) / 1e6
   (2.0 * (chord / 2.0).asin()).to_degrees() / seconds
 }
