@@ -90,6 +90,7 @@ fn trim_rests(recording: Recording, edit motions: List<Motion>) {
   }
 
   for i in reverse 0..recording.size() {
+    // Trimming the ends keeps all that trimming the starts did.
     invariant is_trimmed(recording.trial, old motions, motions)
     invariant rests_begin_at_positions(recording, motions)
 

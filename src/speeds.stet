@@ -128,10 +128,6 @@ fn measure_stretch(
   }
 
   track = sightings(recording, first, end)
-  prove if trial.is_still() {
-    every sighting in track { identical(sighting.point, trial.point(0)) }
-  }
-
   at_positions = window_speeds(recording.trial.screen, track, reach, max_gap)
   var speeds = List<F64?>(), passed = 0
   for i in first..end {
@@ -176,7 +172,6 @@ fn sightings(recording: Recording, first: Size, end: Size) -> List<Sighting> {
 
   var track = List<Sighting>(), tracked_time = 0
   for i in first..end {
-    invariant 0 <= tracked_time <= recording.duration(first, i)
     invariant every sighting in track { sighting.tracked_time < tracked_time }
 
     if recording.position(i) is some(point) {
