@@ -1,6 +1,20 @@
 # Notes
 
 ## Open questions
+- If over half of a trial's speeds are jumps, the jumps are learned as noise, and fixations merge
+  with no warning. At 30 Hz, 20 looks of 150 ms come out as 15 to 18, and 20 looks of 100 ms as one.
+  From 50 Hz up, looks of 150 ms are found. Should a trial be unusable above some threshold, and
+  which? A real one can pass 100 deg/s in a noisy trial, and these reach 500.
+- One position ends a loss, if it's where the eye was. So 1.5 s with a position every 75 ms is all
+  looking time, though 99% of it is missing. Is that a long loss? The alternative is a limit on the
+  share of each fixation that may be missing.
+- `sample_period` and the times are taken on trust. With a period in nanoseconds by mistake, a hole
+  of a second isn't missing, and is bridged. With times stamped as batches of four arrive, 75% of a
+  complete trial is missing. Should a period that's far from the usual spacing be refused?
+- Nothing limits how far a fixation drifts. Following something at 9 deg/s for 3 s is one fixation,
+  all in the region at its middle. Should a fixation have a greatest width?
+- A tracker's (0, 0) for a loss becomes a fixation in the corner, with nothing missing. Does the
+  lab's tracker do that? Its code could be a setting.
 - SPEC.md names three labels, so there's no "unknown". A rest that's too short for a fixation counts
   as part of the jump or blink around it, and a loss of tracking is a blink however long it lasts.
   Would the lab rather have labels of their own for those?
@@ -31,12 +45,16 @@
   a loss as (0, 0), or by repeating its last position, needs those turned into NaN first.
 - Samples were dropped if the next one is over half a period late. All but one period of that time is
   missing. The sample before it takes the loss's label. If that's a blink, its position isn't used,
-  so a short loss just before that sample is part of the blink too.
+  so a short loss just before that sample is part of the blink too. A fixation can thus be shorter
+  than if empty samples had been sent, or fall under the minimum.
 - A loss at either end of a trial is a blink, however short. So is a lone position between blinks.
 - A trial of just one position has no speed, so it is labeled a saccade, like any other short rest.
 - A fixation's first and last samples have positions. A short loss counts toward its duration only if
   the eye is at rest on both sides, and is otherwise part of the jump. It's missing time either way.
-- Movement that stays under the threshold, such as slow drift, is one fixation.
+- Movement that stays under the threshold, such as slow drift, is one fixation. Drift during a short
+  loss counts as a sudden step, so 3 deg/s across 70 ms can split one.
+- Short losses with a far position between them are part of a saccade, and not a blink.
+- A stray position isn't removed if it's the first or last one of a trial, or is beside a blink's loss.
 - A limit itself is allowed: a fixation of exactly the minimum, a bridged loss of exactly `max_gap`,
   and a usable trial with exactly the allowed share missing.
 - An unusable trial still gets its labels, table and totals.

@@ -74,7 +74,7 @@ int main() {
 | `noise_factor` | 6 | How many spreads above the median speed the threshold is |
 | `min_threshold` | 10 deg/s | The lowest threshold, for recordings with almost no noise |
 
-The library keeps no state, so threads may call it at once. An hour at 1000 Hz takes about 0.3 s.
+The library keeps no state, so threads may call it at once. An hour at 1000 Hz takes about 0.5 s.
 
 ## How it decides
 
@@ -85,14 +85,16 @@ The library keeps no state, so threads may call it at once. An hour at 1000 Hz t
    missing than tracked, the angle to the sample's own position is used if it's wider. Where more
    than `max_gap` is missing, that goes for a stray position too.
 3. The threshold is the trial's median speed plus `noise_factor` spreads, where a spread is 1.4826
-   median absolute deviations. This assumes that the eye rests for most of the trial.
+   median absolute deviations. This assumes that most of the speeds are measured at rest.
 4. A run of samples at or below the threshold is a fixation if it lasts `min_fixation`. All that
    lies between two fixations is one saccade, or one blink if it holds a loss that can't be bridged.
 5. A fixation's whole duration counts for the first region that holds its median position.
 
-The window can take up to half its width from each end of a fixation. Jumps of ten times the noise's
-standard deviation are found in the tests, but much smaller ones can't be told from noise. So if a
-trial's `noise.threshold` is high, neighboring fixations may have merged.
+The window can take up to half its width from each end of a fixation, along with any short loss that
+falls there. Jumps of ten times the noise's standard deviation are nearly always found, but much
+smaller ones can't be told from noise. Short looks at a low sample rate raise the threshold too, as
+NOTES.md describes. So **check `noise.threshold`**: if it's high, neighboring fixations may have
+merged, even in a trial that's usable.
 
 ## What's proved
 
@@ -101,9 +103,11 @@ trial's `noise.threshold` is high, neighboring fixations may have merged.
 - Every sample gets exactly one label. Each label's total is the time of its samples, and the three
   totals add up to the trial's length.
 - The fixation table has each run of fixation labels once, in order, with that run's times.
-- No fixation is shorter than `min_fixation`, or bridges a loss that's longer than `max_gap`. Each
-  begins and ends with a position. A sample has a position exactly when both of its coordinates are
-  numbers, at most a whole screen past an edge.
+- No fixation is shorter than `min_fixation`, or bridges a loss that's longer than `max_gap`. Its
+  first and last samples have positions. A sample has a position exactly when both of its coordinates
+  are numbers, at most a whole screen past an edge. A loss runs from one position to the next, and
+  dropped samples are judged by the `sample_period` that you pass. That stray positions can't hide
+  a long loss is only tested.
 - A sample is in a fixation exactly when it's in a rest: a run that begins and ends with a position,
   lasts `min_fixation`, and has only speeds within the threshold that's returned, both in it and just
   after any loss in it. Measuring the speeds is only tested.
@@ -131,7 +135,8 @@ trial's `noise.threshold` is high, neighboring fixations may have merged.
 That the real fixations are found is only tested, because the proofs stop at the angles and speeds.
 The tests compare the library with a slow model on generated trials, which vary the screen, the
 sample rate, the regions, every setting and the tracker's code for no data. They also use made-up
-recordings from 60 to 1000 Hz whose fixations are known. No real recording has been tried.
+recordings from 60 to 1000 Hz whose fixations are known, put far positions in and beside losses, and
+compare dropped samples with empty ones. No real recording has been tried.
 
 The C++ side is tested by test/hosts.sh. That covers the defaults as C++ sees them, calls from
 several threads, that the class frees all that the library allocated, and both programs on this page.
