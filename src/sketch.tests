@@ -1,5 +1,6 @@
 // Builds small trials for tests from a line of text, with a character for each 10 ms.
 import ./recording { Recording }
+import ./regions { Region }
 import ./screen { Screen }
 import ./trial { Trial }
 
@@ -10,6 +11,9 @@ pub const monitor = Screen {
   height_mm: 297.0,
   distance_mm: 600.0,
 }
+
+pub const halves: List<Region> =
+  [0.0, 960.0].map(left => Region { left, top: 0.0, right: left + 960.0, bottom: 1080.0 })
 
 pub data Samples {
   times: List<Int> = [],
@@ -39,6 +43,11 @@ pub fn Samples.add(edit self, x: F64, y: F64) {
   @xs.push(x)
   @ys.push(y)
   @end += @period
+}
+
+// Adds some samples at one place, halfway down the screen. They're empty if `x` is NaN.
+pub fn Samples.hold(edit self, count: Int, x: F64) {
+  for _ in 0..count { @add(x, 540.0) }
 }
 
 pub fn Samples.skip(edit self) { @end += @period }
