@@ -1,18 +1,12 @@
 # Notes
 
 ## Open questions
-- If over half of a trial's speeds are jumps, the jumps are learned as noise, and fixations merge
-  with no warning. At 30 Hz, 20 looks of 150 ms come out as 15 to 18, and 20 looks of 100 ms as one.
-  From 50 Hz up, looks of 150 ms are found. Should a trial be unusable above some threshold, and
-  which? A real one can pass 100 deg/s in a noisy trial, and these reach 500.
 - One position ends a loss, if it's where the eye was. So 1.5 s with a position every 75 ms is all
   looking time, though 99% of it is missing. Is that a long loss? The alternative is a limit on the
   share of each fixation that may be missing.
 - `sample_period` and the times are taken on trust. With a period in nanoseconds by mistake, a hole
   of a second isn't missing, and is bridged. With times stamped as batches of four arrive, 75% of a
   complete trial is missing. Should a period that's far from the usual spacing be refused?
-- Nothing limits how far a fixation drifts. Following something at 9 deg/s for 3 s is one fixation,
-  all in the region at its middle. Should a fixation have a greatest width?
 - A tracker's (0, 0) for a loss becomes a fixation in the corner, with nothing missing. Does the
   lab's tracker do that? Its code could be a setting.
 - SPEC.md names three labels, so there's no "unknown". A rest that's too short for a fixation counts
@@ -29,13 +23,15 @@
 3. No fixation is shorter than the minimum.
 4. No fixation bridges a long loss of tracking, whether the tracker sent empty samples or none, and
    even if a stray position interrupts it.
-5. A trial is marked unusable exactly when too much of its time is missing.
+5. A trial is unusable exactly when too much of it is missing or too much of its fixation time is
+   wide, and the result says which.
 6. No looking time is lost or counted twice: the labels, the fixation table and the regions agree.
 7. Bad input is refused with a reason, and never crashes or hangs the experiment.
 8. The fixations are exactly the rests that last the minimum and stay within the returned threshold.
 9. Every blink has a loss of tracking in it that couldn't be bridged, and every such loss is a blink.
    No saccade borders a blink.
 10. A fixation's center comes from its positions alone, and never from a code for no data.
+11. `max_radius` never changes a label, a center or a time.
 
 ## Other rules that a user would notice
 - A trial begins at its first sample. To begin it earlier, pass a NaN sample at that time.
@@ -51,8 +47,8 @@
 - A trial of just one position has no speed, so it is labeled a saccade, like any other short rest.
 - A fixation's first and last samples have positions. A short loss counts toward its duration only if
   the eye is at rest on both sides, and is otherwise part of the jump. It's missing time either way.
-- Movement that stays under the threshold, such as slow drift, is one fixation. Drift during a short
-  loss counts as a sudden step, so 3 deg/s across 70 ms can split one.
+- Movement that stays under the threshold, such as slow drift, is one fixation, which may be wide.
+  Drift during a short loss counts as a sudden step, so 3 deg/s across 70 ms can split one.
 - Short losses with a far position between them are part of a saccade, and not a blink.
 - A stray position isn't removed if it's the first or last one of a trial, or is beside a blink's loss.
 - A limit itself is allowed: a fixation of exactly the minimum, a bridged loss of exactly `max_gap`,

@@ -73,6 +73,7 @@ int main() {
 | `speed_window` | 20 ms | The time that each speed is measured over |
 | `noise_factor` | 6 | How many spreads above the median speed the threshold is |
 | `min_threshold` | 10 deg/s | The lowest threshold, for recordings with almost no noise |
+| `max_radius` | 1 degree | How far a fixation's positions may be from its center before it's wide |
 
 The library keeps no state, so threads may call it at once. An hour at 1000 Hz takes about 0.5 s.
 
@@ -89,12 +90,24 @@ The library keeps no state, so threads may call it at once. An hour at 1000 Hz t
 4. A run of samples at or below the threshold is a fixation if it lasts `min_fixation`. All that
    lies between two fixations is one saccade, or one blink if it holds a loss that can't be bridged.
 5. A fixation's whole duration counts for the first region that holds its median position.
+6. A fixation is *wide* if more than a quarter of its positions, as recorded, are more than
+   `max_radius` from that center. Its row says so in `is_wide`, and it still counts in every total.
+7. A trial is unusable if more than `max_missing_percent` of it is missing (`has_too_much_missing`),
+   or if wide fixations hold more than a quarter of its fixation time (`has_too_much_wide`).
 
 The window can take up to half its width from each end of a fixation, along with any short loss that
 falls there. Jumps of ten times the noise's standard deviation are nearly always found, but much
-smaller ones can't be told from noise. Short looks at a low sample rate raise the threshold too, as
-NOTES.md describes. So **check `noise.threshold`**: if it's high, neighboring fixations may have
-merged, even in a trial that's usable.
+smaller ones can't be told from noise. Short looks at a low sample rate raise the threshold too,
+which has no upper limit: at 30 Hz, twenty looks of 100 ms come out as one fixation.
+
+### Limits of these rules
+
+- `is_wide` warns of merged looks, and doesn't separate them. It misses looks that are within
+  `max_radius` of their joint center, so two equal ones can be nearly 2 degrees apart. It also misses
+  a look that has a quarter of the positions or less, however far away that is.
+- One true look is wide if the tracker's noise is large beside `max_radius`.
+- A usable trial may have up to a quarter of its fixation time in wide fixations, whose centers may
+  never have been looked at.
 
 ## What's proved
 
@@ -122,7 +135,10 @@ merged, even in a trial that's usable.
 - A fixation's center is a median of its positions: on each axis, at most half of them are on either
   side. Samples with no position don't count. That an even number of values gives the mean of the
   middle two, and not some other value between them, is only tested.
-- A trial is unusable exactly when more than `max_missing_percent` of its time is missing.
+- A fixation is wide exactly when more than a quarter of its positions are more than `max_radius`
+  from its center. Measuring those angles is only tested.
+- A trial is unusable exactly when more than `max_missing_percent` of its time is missing, or more
+  than a quarter of its fixation time is wide. The result says which.
 - A region's time is that of the fixations whose centers it's the first to hold. With the time
   elsewhere, those add up to the fixation time.
 - Input is refused exactly when it's malformed, as is a screen with a length under 1 mm or over

@@ -3,9 +3,11 @@
 // A panic would abort the experiment program.
 must not panic
 
-import ./src/fixations { Fixation, are_in_order, is_center_of, is_row_for, list_fixations }
+import ./src/fixations {
+  Fixation, are_in_order, is_center_of, is_row_for, is_width_marked, list_fixations,
+}
 import ./src/labels { Label, LabelTimes, is_run, label_samples, time_labeled, total_by_label }
-import ./src/looking { LookingTimes, time_in, total_by_region }
+import ./src/looking { LookingTimes, time_in, total_by_region, total_wide }
 import ./src/losses { find_lost }
 import ./src/motion { classify, is_rest, is_slow }
 import ./src/noise { Noise, is_noise_of, learn_noise }
@@ -18,8 +20,12 @@ import ./src/trial { Trial }
 
 // What was found in one trial. Times are in microseconds.
 pub data Analysis {
-  // False if too much of the trial is missing. The rest is still filled in, for inspection.
+  // False for either or both of the next two reasons. The rest is still filled in, for inspection.
   is_usable: Bool,
+  // More than `max_missing_percent` of the trial's time is missing.
+  has_too_much_missing: Bool,
+  // Wide fixations hold more than a quarter of the fixation time.
+  has_too_much_wide: Bool,
   length: Int,
   // The time that has no position, whether the tracker sent empty samples or none.
   missing_time: Int,
@@ -41,6 +47,7 @@ export fn default_settings() -> Settings {
     speed_window: 20_000,
     noise_factor: 6.0,
     min_threshold: 10.0,
+    max_radius: 1.0,
   }
 
   Settings {}
@@ -181,6 +188,11 @@ export fn analyze(trial: Trial, regions: [Region], settings: Settings) -> Analys
     }
   }
 
+  // A fixation is wide exactly when over a quarter of its positions are far from that center.
+  claim if succeeds {
+    every row in result.fixations { is_width_marked(trial, row, settings.max_radius) }
+  }
+
   // Each fixation's time goes to the region that it's in, so none is lost or counted twice.
   claim if succeeds {
     (rows, looking) = (result.fixations, result.looking_times)
@@ -191,12 +203,15 @@ export fn analyze(trial: Trial, regions: [Region], settings: Settings) -> Analys
       and looking.by_region.sum() + looking.elsewhere == result.label_times.fixation
   }
 
-  // A trial is unusable exactly when too much of it is missing.
+  // A trial is unusable exactly when too much of it is missing or wide, and the result says which.
   claim if succeeds {
+    wide_time = result.fixations.sum(row => if row.is_wide { row.duration } else { 0 })
     result.length == trial.end - trial.times[0]
       and result.missing_time == trial.missing_before(trial.times.size)
-      and result.is_usable
-        == (100 * result.missing_time <= settings.max_missing_percent * result.length)
+      and result.has_too_much_missing
+        == (100 * result.missing_time > settings.max_missing_percent * result.length)
+      and result.has_too_much_wide == (4 * wide_time > result.label_times.fixation)
+      and result.is_usable == not (result.has_too_much_missing or result.has_too_much_wide)
   }
 
   settings.check()
@@ -246,13 +261,18 @@ export fn analyze(trial: Trial, regions: [Region], settings: Settings) -> Analys
   }
 
   label_times = total_by_label(recording, labels)
-  fixations = list_fixations(recording, labels, regions)
+  fixations = list_fixations(recording, labels, regions, settings.max_radius)
   looking_times = total_by_region(fixations, regions.size)
 
   length = recording.duration(0, recording.size())
   missing_time = recording.missing_time()
+  has_too_much_missing =
+    100 * i128(missing_time) > i128(settings.max_missing_percent) * i128(length)
+  has_too_much_wide = total_wide(fixations) > label_times.fixation / 4
   Analysis {
-    is_usable: 100 * i128(missing_time) <= i128(settings.max_missing_percent) * i128(length),
+    is_usable: not (has_too_much_missing or has_too_much_wide),
+    has_too_much_missing,
+    has_too_much_wide,
     length,
     missing_time,
     noise,

@@ -107,6 +107,7 @@ test "the table has each fixation's samples, times and center" {
       duration: 60_000,
       center: Point { x: 100.0, y: 540.0 },
       region: none,
+      is_wide: false,
     },
     Fixation {
       first_sample: 10,
@@ -115,6 +116,7 @@ test "the table has each fixation's samples, times and center" {
       duration: 90_000,
       center: Point { x: 500.0, y: 540.0 },
       region: none,
+      is_wide: false,
     },
   ]
 }
@@ -198,6 +200,8 @@ test "a setting that's out of range is named" {
   bad = each(-1.0, F64.nan(), F64.infinity())
   expect analyzed("1", Settings { noise_factor: bad }) fails :bad_setting(:noise_factor)
   expect analyzed("1", Settings { min_threshold: bad }) fails :bad_setting(:min_threshold)
+  expect analyzed("1", Settings { max_radius: bad }) fails :bad_setting(:max_radius)
 }
 
 expect explain(:time_not_increasing(7)) == "sample 7 isn't later than the one before it"
+expect explain(:bad_setting(:max_radius)) == "the setting max_radius is out of range"

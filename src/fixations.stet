@@ -18,6 +18,9 @@ pub data Fixation {
   center: Point,
   // The first region that holds its center, counted from 0.
   region: Size?,
+  // Whether over a quarter of its positions are more than `max_radius` from its center. If so, it
+  // may be several looks, or a pursuit.
+  is_wide: Bool,
 }
 
 // Whether a row covers one whole run of fixation labels, and has that run's times.
@@ -37,11 +40,30 @@ spec fn at_positions(trial: Trial, axis: [F64], first: Int, end: Int) -> [F64] {
   range_list(first, end).filter(i => trial.has_position(i)).map(i => axis.get(i) else 0.0)
 }
 
+// Whether a row says that it's wide exactly when it is.
+pub spec fn is_width_marked(trial: Trial, row: Fixation, max_radius: F64) -> Bool {
+  (first, end) = (row.first_sample, row.end_sample)
+  row.is_wide
+    == (4 * count_far(trial, first, end, row.center, max_radius)
+      > trial.count_positions(first, end))
+}
+
+spec fn count_far(trial: Trial, first: Int, end: Int, center: Point, radius: F64) -> Int {
+  range_list(first, end).count(
+    i => trial.has_position(i) and trial.screen.degrees_between(center, trial.point(i)) > radius
+  )
+}
+
 pub spec fn are_in_order(rows: [Fixation]) -> Bool {
   every k in 1..rows.size { rows[k - 1].end_sample <= rows[k].first_sample }
 }
 
-pub fn list_fixations(recording: Recording, labels: [Label], regions: [Region]) -> List<Fixation> {
+pub fn list_fixations(
+  recording: Recording,
+  labels: [Label],
+  regions: [Region],
+  max_radius: F64,
+) -> List<Fixation> {
   spec trial = recording.trial
 
   require labels.size == recording.size()
@@ -57,6 +79,7 @@ pub fn list_fixations(recording: Recording, labels: [Label], regions: [Region]) 
     is_center_of(trial, row.first_sample, row.end_sample, row.center)
   }
 
+  claim every row in result { is_width_marked(trial, row, max_radius) }
   claim are_in_order(result)
   claim result.sum(row => row.duration) == time_labeled(trial, labels, :fixation, labels.size)
 
@@ -78,6 +101,7 @@ pub fn list_fixations(recording: Recording, labels: [Label], regions: [Region]) 
         duration: recording.duration(first, end),
         center,
         region: find_region(regions, center),
+        is_wide: is_wide(recording, first, end, center, max_radius),
       })
     }
 
@@ -109,6 +133,28 @@ fn center_of(recording: Recording, first: Size, end: Size) -> Point {
   }
 
   Point { x: median(xs), y: median(ys) }
+}
+
+// Strays count here, unlike in the speeds. Otherwise looks of one sample each could go unnoticed.
+fn is_wide(recording: Recording, first: Size, end: Size, center: Point, max_radius: F64) -> Bool {
+  require first <= end <= recording.size()
+  spec trial = recording.trial
+
+  claim result
+    == (4 * count_far(trial, first, end, center, max_radius) > trial.count_positions(first, end))
+
+  var positions = 0, far = 0
+  for i in first..end {
+    // Without these, the prover takes a long search to find them.
+    invariant positions == trial.count_positions(first, i)
+    invariant far == count_far(trial, first, i, center, max_radius)
+
+    point = recording.position(i) else continue
+    positions += 1
+    if recording.trial.screen.degrees_between(center, point) > max_radius { far += 1 }
+  }
+
+  4 * far > positions
 }
 
 // A run of one label adds either all of its time to the fixation time, or none.

@@ -17,6 +17,7 @@ pub type Setting =
   | speed_window
   | noise_factor
   | min_threshold
+  | max_radius
 
 Problem is Shown {
   fn text(self) -> Text {

@@ -16,6 +16,9 @@ pub data Settings {
   noise_factor: F64 = 6.0,
   // The lowest that the threshold may be, in degrees per second.
   min_threshold: F64 = 10.0,
+  // A fixation is wide if over a quarter of its positions are further than this from its center, in
+  // degrees.
+  max_radius: F64 = 1.0,
 }
 
 pub spec fn Settings.are_in_range(self) -> Bool {
@@ -23,7 +26,9 @@ pub spec fn Settings.are_in_range(self) -> Bool {
     and @max_gap >= 0
     and 0 <= @max_missing_percent <= 100
     and @speed_window >= 0
-    and [@noise_factor, @min_threshold].all(number => number.is_finite() and number >= 0.0)
+    and [@noise_factor, @min_threshold, @max_radius].all(
+      number => number.is_finite() and number >= 0.0
+    )
 }
 
 pub fn Settings.check(self) fails Problem {
@@ -35,6 +40,7 @@ pub fn Settings.check(self) fails Problem {
   if @speed_window < 0 { fail :bad_setting(:speed_window) }
   if not is_amount(@noise_factor) { fail :bad_setting(:noise_factor) }
   if not is_amount(@min_threshold) { fail :bad_setting(:min_threshold) }
+  if not is_amount(@max_radius) { fail :bad_setting(:max_radius) }
 }
 
 fn is_amount(number: F64) -> Bool { number.is_finite() and number >= 0.0 }

@@ -131,9 +131,9 @@ fn measure_stretch(
   at_positions = window_speeds(recording.trial.screen, track, reach, max_gap)
   var speeds = List<F64?>(), passed = 0
   for i in first..end {
-    invariant passed == count_positions(trial, first, i)
+    invariant passed == trial.count_positions(first, i)
     invariant every k in first..i {
-      identical(speeds[k - first], at_positions.get(count_positions(trial, first, k)))
+      identical(speeds[k - first], at_positions.get(trial.count_positions(first, k)))
     }
 
     speeds.push(at_positions.get(passed))
@@ -142,8 +142,8 @@ fn measure_stretch(
 
   prove every to in first..=end {
     every from in first..to {
-      count_positions(trial, first, from) + Int(trial.has_position(from))
-        <= count_positions(trial, first, to)
+      trial.count_positions(first, from) + Int(trial.has_position(from))
+        <= trial.count_positions(first, to)
     }
   }
 
@@ -160,13 +160,9 @@ spec fn is_all_at(track: [Sighting], point: Point) -> Bool {
   every sighting in track { identical(sighting.point, point) }
 }
 
-spec fn count_positions(trial: Trial, first: Int, end: Int) -> Int {
-  range_list(first, end).count(i => trial.has_position(i))
-}
-
 fn sightings(recording: Recording, first: Size, end: Size) -> List<Sighting> {
   require first <= end <= recording.size()
-  claim result.size == count_positions(recording.trial, first, end)
+  claim result.size == recording.trial.count_positions(first, end)
   claim is_in_order(result)
   claim if recording.trial.is_still() { is_all_at(result, recording.trial.point(0)) }
 

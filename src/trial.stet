@@ -44,6 +44,10 @@ spec fn is_within_a_screen(coordinate: F64?, pixels: F64) -> Bool {
   coordinate is some(at) and -pixels <= at <= 2.0 * pixels
 }
 
+pub spec fn Trial.count_positions(self, first: Int, end: Int) -> Int {
+  range_list(first, end).count(i => @has_position(i))
+}
+
 // How much of sample `i`'s time has no data. If the next sample is over half a period late, the
 // tracker dropped some, and all but one period is missing.
 pub spec fn Trial.missing_in(self, i: Int) -> Int {

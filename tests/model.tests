@@ -69,6 +69,8 @@ fn Model.sight(self, nearby: [Int]) -> List<F64> {
 
 fn distance(a: [F64], b: [F64]) -> F64 { [0, 1, 2].sum(axis => (a[axis] - b[axis]).powi(2)).sqrt() }
 
+fn degrees_apart(a: [F64], b: [F64]) -> F64 { (2.0 * (distance(a, b) / 2.0).asin()).to_degrees() }
+
 fn Model.window_speed(self, seen: [Int], k: Int) -> F64 {
   reach = max(1, @settings.speed_window / (2 * @samples.period))
   var low = k - reach, high = k + reach
@@ -82,9 +84,9 @@ fn Model.window_speed(self, seen: [Int], k: Int) -> F64 {
   var others: List<List<F64>> = [@sight(around(seen, high))]
   if missing > tracked { others.push(@sight(around(seen, k))) }
   if missing > @settings.max_gap { others.push(@sight([seen[k]])) }
-  chord = others.map(other => distance(start, other)).max() else panic("there's at least one")
-  seconds = F64(tracked) / 1e6
-  (2.0 * (chord / 2.0).asin()).to_degrees() / seconds
+  degrees =
+    others.map(other => degrees_apart(start, other)).max() else panic("there's at least one")
+  degrees / (F64(tracked) / 1e6)
 }
 
 fn Model.speed(self, lost: [Bool], i: Int) -> F64? {
@@ -157,6 +159,8 @@ fn Model.fixations(self, labels: [Label]) -> List<Fixation> {
     if labels[i] != :fixation or i != first { return none }
     seen = indexes(first, end).filter(k => @is_seen(k))
     (x, y) = (middle(seen.map(k => @samples.xs[k])), middle(seen.map(k => @samples.ys[k])))
+    center = @sight(seen)
+    far = seen.filter(k => degrees_apart(center, @sight([k])) > @settings.max_radius)
     Fixation {
       first_sample: first,
       end_sample: end,
@@ -164,6 +168,7 @@ fn Model.fixations(self, labels: [Label]) -> List<Fixation> {
       duration: @time(end) - @time(first),
       center: Point { x, y },
       region: @regions.find_where(box => box.left <= x < box.right and box.top <= y < box.bottom),
+      is_wide: F64(far.size) > F64(seen.size) / 4.0,
     }
   })
 }
@@ -265,6 +270,7 @@ type Choices {
   missing: Percent,
   factor: Count,
   lowest: u8,
+  radius: Count,
 }
 
 fn Choices.settings(self, period: Int) -> Settings {
@@ -275,6 +281,7 @@ fn Choices.settings(self, period: Int) -> Settings {
     speed_window: period * @window / 2,
     noise_factor: 0.75 * F64(@factor - 1),
     min_threshold: F64(@lowest),
+    max_radius: 0.01 * F64(@radius - 1).powi(3),
   }
 }
 
@@ -318,5 +325,10 @@ test "the library agrees with the model" (
   length = samples.end - samples.times[0]
   missing = length - indexes(0, model.size()).sum(i => model.seen_for(i))
   expect analysis.missing_time == missing
-  expect analysis.is_usable == (100 * missing <= choices.missing * length)
+
+  is_complete = 100 * missing <= choices.missing * length
+  (wide, narrow) = (rows.filter(row => row.is_wide), rows.filter(row => not row.is_wide))
+  is_steady = 3 * wide.sum(row => row.duration) <= narrow.sum(row => row.duration)
+  expect analysis.has_too_much_missing != is_complete and analysis.has_too_much_wide != is_steady
+  expect analysis.is_usable == (is_complete and is_steady)
 }

@@ -62,6 +62,7 @@ void the_defaults_are_those_in_the_readme() {
   EXPECT(settings.speed_window == 20'000);
   EXPECT(settings.noise_factor == 6);
   EXPECT(settings.min_threshold == 10);
+  EXPECT(settings.max_radius == 1);
 }
 
 void a_trial_with_too_much_missing_is_unusable() {
