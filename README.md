@@ -29,7 +29,10 @@ Trial 1: 1910 ms, with 180 ms missing
   elsewhere   193 ms
 
 Trial 2: 1640 ms, with 900 ms missing
-  unusable
+  unusable: too much missing
+
+Trial 3: 840 ms, with 0 ms missing
+  unusable: too much wide
 ```
 
 ## Call it

@@ -1,4 +1,4 @@
-// A small experiment program. It records two made-up readers of a menu, and reports on each.
+// A small experiment program. It records three made-up readers of a menu, and reports on each.
 #include <cstdio>
 
 #include "analysis.hpp"
@@ -19,7 +19,8 @@ void report(const char* title, const gaze_Trial& trial) {
   Analysis analysis(trial, menu);
   std::printf("%s: %.0f ms, with %.0f ms missing\n", title, ms(analysis->length), ms(analysis->missing_time));
   if (!analysis->is_usable) {
-    std::puts("  unusable");
+    if (analysis->has_too_much_missing) std::puts("  unusable: too much missing");
+    if (analysis->has_too_much_wide) std::puts("  unusable: too much wide");
     return;
   }
 
@@ -38,7 +39,7 @@ void report(const char* title, const gaze_Trial& trial) {
   for (size_t i = 0; i < std::size(menu); i++) {
     std::printf("  %-9s  %4.0f ms\n", names[i], ms(analysis.region_times()[i]));
   }
-  std::printf("  elsewhere  %4.0f ms\n\n", ms(analysis->looking_times.elsewhere));
+  std::printf("  elsewhere  %4.0f ms\n", ms(analysis->looking_times.elsewhere));
 }
 
 }  // namespace
@@ -54,10 +55,17 @@ int main() {
   attentive.look_at({800, 820}, 280);
   attentive.look_at({1700, 100}, 200);
   report("Trial 1", attentive.trial());
+  std::puts("");
 
   MadeUpTracker distracted(3);
   distracted.look_at({700, 250}, 400);
   distracted.lose_tracking(900);
   distracted.look_at({750, 500}, 300);
   report("Trial 2", distracted.trial());
+  std::puts("");
+
+  MadeUpTracker noisy(40);  // Enough noise to hide the jump.
+  noisy.look_at({700, 350}, 400);
+  noisy.look_at({700, 450}, 400);
+  report("Trial 3", noisy.trial());
 }

@@ -70,6 +70,7 @@ void a_trial_with_too_much_missing_is_unusable() {
   gaze_AnalysisOrProblem result = gaze_analyze(&half_missing, {}, &settings);
   EXPECT(result.kind == gaze_AnalysisOrProblem_ok);
   EXPECT(!result.ok.is_usable && result.ok.length == 40'000 && result.ok.missing_time == 20'000);
+  EXPECT(result.ok.has_too_much_missing && !result.ok.has_too_much_wide);
   gaze_drop_Analysis(&result.ok);
 }
 
@@ -110,6 +111,19 @@ void the_wrapper_throws_the_reason() {
   gaze_Settings settings = gaze_default_settings();
   settings.noise_factor = NAN;
   EXPECT(refusal(half_missing, halves, settings) == "the setting noise_factor is out of range");
+}
+
+void a_trial_with_too_much_wide_is_unusable() {
+  MadeUpTracker tracker(60);
+  tracker.look_at({500, 540}, 500);
+  Analysis strict(tracker.trial(), halves);
+  EXPECT(strict.fixations().size() == 1 && strict.fixations()[0].is_wide);
+  EXPECT(!strict->is_usable && strict->has_too_much_wide && !strict->has_too_much_missing);
+
+  gaze_Settings settings = gaze_default_settings();
+  settings.max_radius = 20;
+  Analysis lenient(tracker.trial(), halves, settings);
+  EXPECT(lenient->is_usable && !lenient.fixations()[0].is_wide);
 }
 
 void times_may_span_the_whole_range() {
@@ -212,6 +226,7 @@ int main() {
   the_wrapper_frees_the_reason_for_a_refusal();
   the_defaults_are_those_in_the_readme();
   a_trial_with_too_much_missing_is_unusable();
+  a_trial_with_too_much_wide_is_unusable();
   a_bad_trial_is_refused_with_its_reason();
   the_wrapper_throws_the_reason();
   times_may_span_the_whole_range();
