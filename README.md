@@ -140,6 +140,7 @@ which has no upper limit: at 30 Hz, twenty looks of 100 ms come out as one fixat
   middle two, and not some other value between them, is only tested.
 - A fixation is wide exactly when more than a quarter of its positions are more than `max_radius`
   from its center. Measuring those angles is only tested.
+- Two accepted calls that differ only in `max_radius` give the same labels, centers and times.
 - A trial is unusable exactly when more than `max_missing_percent` of its time is missing, or more
   than a quarter of its fixation time is wide. The result says which.
 - A region's time is that of the fixations whose centers it's the first to hold. With the time

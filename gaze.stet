@@ -4,7 +4,8 @@
 must not panic
 
 import ./src/fixations {
-  Fixation, are_in_order, is_center_of, is_row_for, is_width_marked, list_fixations,
+  Fixation, are_in_order, differ_only_in_width, is_center_of, is_row_for, is_width_marked,
+  list_fixations, mark_wide,
 }
 import ./src/labels { Label, LabelTimes, is_run, label_samples, time_labeled, total_by_label }
 import ./src/looking { LookingTimes, time_in, total_by_region, total_wide }
@@ -261,8 +262,9 @@ export fn analyze(trial: Trial, regions: [Region], settings: Settings) -> Analys
   }
 
   label_times = total_by_label(recording, labels)
-  fixations = list_fixations(recording, labels, regions, settings.max_radius)
-  looking_times = total_by_region(fixations, regions.size)
+  unmarked = list_fixations(recording, labels, regions)
+  looking_times = total_by_region(unmarked, regions.size)
+  fixations = mark_wide(recording, unmarked, settings.max_radius)
 
   length = recording.duration(0, recording.size())
   missing_time = recording.missing_time()
@@ -298,3 +300,22 @@ fn speeds_in(trial: Trial, settings: Settings) -> List<F64?> {
 
 // Says what was wrong, in English.
 export fn explain(problem: Problem) -> Text { "{problem}" }
+
+// `max_radius` never changes a label, a center or a time.
+pub proof fn max_radius_only_warns(
+  trial: Trial,
+  regions: [Region],
+  settings: Settings,
+  radius: F64,
+) {
+  spec other = Settings { ..settings, max_radius: radius }
+
+  claim if analyze(trial, regions, settings) returns a
+      and analyze(trial, regions, other) returns b {
+    a.labels == b.labels
+      and a.label_times == b.label_times
+      and (a.length, a.missing_time) == (b.length, b.missing_time)
+      and differ_only_in_width(a.fixations, b.fixations)
+      and a.looking_times == b.looking_times
+  }
+}

@@ -58,12 +58,8 @@ pub spec fn are_in_order(rows: [Fixation]) -> Bool {
   every k in 1..rows.size { rows[k - 1].end_sample <= rows[k].first_sample }
 }
 
-pub fn list_fixations(
-  recording: Recording,
-  labels: [Label],
-  regions: [Region],
-  max_radius: F64,
-) -> List<Fixation> {
+// No row is wide until `mark_wide` has looked at it.
+pub fn list_fixations(recording: Recording, labels: [Label], regions: [Region]) -> List<Fixation> {
   spec trial = recording.trial
 
   require labels.size == recording.size()
@@ -79,7 +75,6 @@ pub fn list_fixations(
     is_center_of(trial, row.first_sample, row.end_sample, row.center)
   }
 
-  claim every row in result { is_width_marked(trial, row, max_radius) }
   claim are_in_order(result)
   claim result.sum(row => row.duration) == time_labeled(trial, labels, :fixation, labels.size)
 
@@ -101,7 +96,7 @@ pub fn list_fixations(
         duration: recording.duration(first, end),
         center,
         region: find_region(regions, center),
-        is_wide: is_wide(recording, first, end, center, max_radius),
+        is_wide: false,
       })
     }
 
@@ -133,6 +128,23 @@ fn center_of(recording: Recording, first: Size, end: Size) -> Point {
   }
 
   Point { x: median(xs), y: median(ys) }
+}
+
+pub spec fn differ_only_in_width(rows: [Fixation], others: [Fixation]) -> Bool {
+  rows.size == others.size and every i, row in rows {
+    identical(others[i], Fixation { ..row, is_wide: others[i].is_wide })
+  }
+}
+
+pub fn mark_wide(recording: Recording, rows: [Fixation], max_radius: F64) -> List<Fixation> {
+  proved require every row in rows { row.first_sample <= row.end_sample <= recording.size() }
+  claim differ_only_in_width(rows, result)
+  claim every row in result { is_width_marked(recording.trial, row, max_radius) }
+
+  rows.map(row => Fixation {
+    ..row,
+    is_wide: is_wide(recording, row.first_sample, row.end_sample, row.center, max_radius),
+  })
 }
 
 // Strays count here, unlike in the speeds. Otherwise looks of one sample each could go unnoticed.
