@@ -1,7 +1,7 @@
 // Checks that tracking which flickers on and off isn't counted as looking.
 import ../gaze { Analysis, analyze }
 import ../src/settings { Settings }
-import ../src/sketch { Samples, halves }
+import ../src/sketch { Samples, halves, sketch }
 
 fn analyzed(samples: Samples) -> Analysis { analyze(samples.trial(), halves, Settings {}) }
 
@@ -35,4 +35,37 @@ test "two losses are joined only if the time between them is shorter than they a
   analysis = analyzed(samples)
   expect durations(analysis) == fixations and analysis.label_times.blink == blink
   expect analysis.missing_time == 80_000
+}
+
+// In samples of 10 ms.
+type Count = Int where 1 <= it <= 8
+
+// A loss, and the positions that follow it.
+type Flicker { lost: Count, is_dropped: Bool, seen: Count }
+
+test "a still eye's fixation is broken by each long chain of losses, and by nothing else" (
+  flickers: List<Flicker>,
+  shortest: Count,
+  gap: Count,
+) {
+  var line = "5".repeat(10), chains = List<(Int, Int)>()
+  for i, flicker in flickers {
+    var start = line.size
+    if flickers.get(i - 1) is some(last)
+        and last.seen < min(shortest, min(last.lost, flicker.lost)) {
+      (start, _) = chains.pop() else panic("each loss is in a chain")
+    }
+
+    chains.push((start, line.size + flicker.lost))
+    line += (if flicker.is_dropped { "_" } else { "." }).repeat(flicker.lost)
+      + "5".repeat(flicker.seen)
+  }
+
+  settings = Settings { min_fixation: 10_000 * shortest, max_gap: 10_000 * gap }
+  rows = analyze(sketch(line).trial(), halves, settings).fixations
+  long = chains.filter(((start, end)) => end - start > gap)
+  if long.is_empty() { expect rows.map(row => row.duration) == [10_000 * line.size] }
+  for (start, end) in long {
+    expect rows.all(row => row.start + row.duration <= 10_000 * start or row.start >= 10_000 * end)
+  }
 }

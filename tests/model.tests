@@ -39,6 +39,37 @@ fn Model.is_lost(self, i: Int) -> Bool {
   @time(after) - (@time(before) + @seen_for(before)) > @settings.max_gap
 }
 
+// The times from `start` up to `end`.
+type Span { start: Int, end: Int }
+
+fn Span.length(self) -> Int { @end - @start }
+
+fn Model.losses(self) -> List<Span> {
+  holes = indexes(0, @size())
+    .map(i => Span { start: @time(i) + @seen_for(i), end: @time(i + 1) })
+    .filter(hole => hole.length() > 0)
+  starts = holes.map(hole => hole.start).filter(time => not holes.any(hole => hole.end == time))
+  ends = holes.map(hole => hole.end).filter(time => not holes.any(hole => hole.start == time))
+  List.filled_by(starts.size, k => Span { start: starts[k], end: ends[k] })
+}
+
+fn Model.are_joined(self, a: Span, b: Span) -> Bool {
+  [a.length(), b.length(), @settings.min_fixation].all(limit => b.start - a.end < limit)
+}
+
+// The whole chain that each loss is in, if it's long.
+fn Model.long_chains(self) -> List<Span> {
+  losses = @losses()
+  indexes(0, losses.size)
+    .map(k => {
+      var low = k, high = k
+      while low > 0 and @are_joined(losses[low - 1], losses[low]) { low -= 1 }
+      while high + 1 < losses.size and @are_joined(losses[high], losses[high + 1]) { high += 1 }
+      Span { start: losses[low].start, end: losses[high].end }
+    })
+    .filter(chain => chain.length() > @settings.max_gap)
+}
+
 fn indexes(first: Int, end: Int) -> List<Int> { List.filled_by(end - first, i => first + i) }
 
 // The neighbors of `i` that are like it, with `i` itself, as a range.
@@ -305,7 +336,12 @@ test "the library agrees with the model" (
 
   analysis = analyze(trial, regions, settings)
   model = Model { samples, screen, regions, settings }
-  lost = List.filled_by(model.size(), i => model.is_lost(i))
+  chains = model.long_chains()
+  lost = List.filled_by(model.size(), i => {
+    model.is_lost(i)
+      or chains.any(chain => chain.start < model.time(i + 1) and model.time(i) < chain.end)
+  })
+
   speeds = List.filled_by(model.size(), i => model.speed(lost, i))
   noise = model.noise(speeds)
   expect analysis.noise.speed_count == noise.speed_count
