@@ -1,9 +1,6 @@
 # Notes
 
 ## Open questions
-- One position ends a loss, if it's where the eye was. So 1.5 s with a position every 75 ms is all
-  looking time, though 99% of it is missing. Is that a long loss? The alternative is a limit on the
-  share of each fixation that may be missing.
 - `sample_period` and the times are taken on trust. With a period in nanoseconds by mistake, a hole
   of a second isn't missing, and is bridged. With times stamped as batches of four arrive, 75% of a
   complete trial is missing. Should a period that's far from the usual spacing be refused?
@@ -22,7 +19,8 @@
 2. The labeled durations add up to the trial's length.
 3. No fixation is shorter than the minimum.
 4. No fixation bridges a long loss of tracking, whether the tracker sent empty samples or none, and
-   even if a stray position interrupts it.
+   even if a stray position interrupts it. No fixation includes any part of a chain of joined losses
+   that's longer than `max_gap`.
 5. A trial is unusable exactly when too much of it is missing or too much of its fixation time is
    wide, and the result says which.
 6. No looking time is lost or counted twice: the labels, the fixation table and the regions agree.
@@ -44,15 +42,18 @@
   so a short loss just before that sample is part of the blink too. A fixation can thus be shorter
   than if empty samples had been sent, or fall under the minimum.
 - A loss at either end of a trial is a blink, however short. So is a lone position between blinks.
+- A loss at either end joins a chain like any other, but doesn't make a blink of a short chain.
+- The positions inside a long chain aren't used for speeds or noise, but aren't missing time either.
 - A trial of just one position has no speed, so it is labeled a saccade, like any other short rest.
 - A fixation's first and last samples have positions. A short loss counts toward its duration only if
   the eye is at rest on both sides, and is otherwise part of the jump. It's missing time either way.
 - Movement that stays under the threshold, such as slow drift, is one fixation, which may be wide.
   Drift during a short loss counts as a sudden step, so 3 deg/s across 70 ms can split one.
-- Short losses with a far position between them are part of a saccade, and not a blink.
+- Short losses with a far position between them are part of a saccade, and not a blink, unless they
+  join into a long chain.
 - A stray position isn't removed if it's the first or last one of a trial, or is beside a blink's loss.
-- A limit itself is allowed: a fixation of exactly the minimum, a bridged loss of exactly `max_gap`,
-  and a usable trial with exactly the allowed share missing.
+- A limit itself is allowed: a fixation of exactly the minimum, a bridged loss or chain of exactly
+  `max_gap`, and a usable trial with exactly the allowed share missing.
 - An unusable trial still gets its labels, table and totals.
 - A region has its left and top edges, but not its right and bottom ones. An empty one is refused.
 - The eye is taken to face the center of the screen, from one distance for the whole trial.

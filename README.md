@@ -71,7 +71,7 @@ int main() {
 | Setting | Default | Meaning |
 |-|-|-|
 | `min_fixation` | 60 ms | The shortest rest that's a fixation |
-| `max_gap` | 75 ms | The longest loss of tracking that a fixation may bridge |
+| `max_gap` | 75 ms | The longest loss of tracking, or chain of them, that a fixation may bridge |
 | `max_missing_percent` | 25 | A trial that's missing more of its time is unusable |
 | `speed_window` | 20 ms | The time that each speed is measured over |
 | `noise_factor` | 6 | How many spreads above the median speed the threshold is |
@@ -83,7 +83,9 @@ The library keeps no state, so threads may call it at once. An hour at 1000 Hz t
 ## How it decides
 
 1. A sample lasts until the next one. Time is missing where a sample has no position, or where the
-   times show that the tracker dropped some. A loss that's longer than `max_gap` is a blink.
+   times show that the tracker dropped some. Two neighboring losses are *joined* if the tracked time
+   between them is shorter than each of the two, and than `min_fixation`. A loss, or a chain of
+   joined ones, that's longer than `max_gap` from its start to its end is a blink.
 2. A median of three removes stray positions. Speed is the angle between the lines of sight at the
    two ends of `speed_window`, over the time that was tracked between them. Where more time is
    missing than tracked, the angle to the sample's own position is used if it's wider. Where more
@@ -111,6 +113,8 @@ which has no upper limit: at 30 Hz, twenty looks of 100 ms come out as one fixat
 - One true look is wide if the tracker's noise is large beside `max_radius`.
 - A usable trial may have up to a quarter of its fixation time in wide fixations, whose centers may
   never have been looked at.
+- Flicker still counts as looking where the tracked time between two short losses is as long as
+  either of them, or as `min_fixation`. Only `max_missing_percent` warns of that.
 
 ## What's proved
 
@@ -123,7 +127,8 @@ which has no upper limit: at 30 Hz, twenty looks of 100 ms come out as one fixat
   first and last samples have positions. A sample has a position exactly when both of its coordinates
   are numbers, at most a whole screen past an edge. A loss runs from one position to the next, and
   dropped samples are judged by the `sample_period` that you pass. That stray positions can't hide
-  a long loss is only tested.
+  a long loss that's too broken up to join is only tested.
+- No fixation includes any part of a chain of joined losses that's longer than `max_gap`.
 - A sample is in a fixation exactly when it's in a rest: a run that begins and ends with a position,
   lasts `min_fixation`, and has only speeds within the threshold that's returned, both in it and just
   after any loss in it. Measuring the speeds is only tested.
@@ -133,8 +138,8 @@ which has no upper limit: at 30 Hz, twenty looks of 100 ms come out as one fixat
 - If the eye holds exactly one point for two samples or more and at least `min_fixation`, with only
   losses that may be bridged, the whole trial is one fixation. This takes as given that the angle
   from a point to itself is 0, which is only tested.
-- A loss that's longer than `max_gap`, or at either end of the trial, is labeled a blink. Every blink
-  has such a loss in it, and reaches to a fixation or the trial's end on each side.
+- A loss or a chain that's longer than `max_gap`, or a loss at either end of the trial, is labeled a
+  blink. Every blink has one of those in it, and reaches to a fixation or the trial's end on each side.
 - A fixation's center is a median of its positions: on each axis, at most half of them are on either
   side. Samples with no position don't count. That an even number of values gives the mean of the
   middle two, and not some other value between them, is only tested.

@@ -9,7 +9,7 @@ import ./src/fixations {
 }
 import ./src/labels { Label, LabelTimes, is_run, label_samples, time_labeled, total_by_label }
 import ./src/looking { LookingTimes, time_in, total_by_region, total_wide }
-import ./src/losses { find_lost }
+import ./src/losses { Loss, are_losses_of, find_lost, is_in_long_chain, list_losses }
 import ./src/motion { classify, is_rest, is_slow }
 import ./src/noise { Noise, is_noise_of, learn_noise }
 import ./src/problem { Problem }
@@ -121,14 +121,15 @@ export fn analyze(trial: Trial, regions: [Region], settings: Settings) -> Analys
     }
   }
 
-  // The same without the library's speeds: an eye that holds one point, with only short losses, is
-  // in one fixation for the whole trial.
-  claim if succeeds
-      and trial.is_still()
-      and trial.times.size > 1
-      and trial.end - trial.times[0] >= settings.min_fixation
-      and every i in 0..trial.times.size { not trial.is_lost(i, settings.max_gap) } {
-    every label in result.labels { label == :fixation }
+  // The same without the library's speeds: an eye that holds one point, with only losses that may
+  // be bridged, is in one fixation for the whole trial.
+  claim if succeeds and trial.is_still() {
+    losses = losses_in(trial)
+    if trial.times.size > 1
+        and trial.end - trial.times[0] >= settings.min_fixation
+        and every i in 0..trial.times.size { not is_unbridged(trial, losses, settings, i) } {
+      every label in result.labels { label == :fixation }
+    }
   }
 
   // No fixation bridges a long loss of tracking.
@@ -155,10 +156,21 @@ export fn analyze(trial: Trial, regions: [Region], settings: Settings) -> Analys
     }
   }
 
-  // A loss that's long, or at either end of the trial, is a blink.
+  // No fixation includes any part of a long chain of joined losses.
   claim if succeeds {
+    losses = losses_in(trial)
+    are_losses_of(trial, losses) and every row in result.fixations {
+      every i in row.first_sample..row.end_sample {
+        not is_in_long_chain(losses, i, settings.max_gap, settings.min_fixation)
+      }
+    }
+  }
+
+  // A loss that's long, or at either end of the trial, is a blink. So is all of a long chain.
+  claim if succeeds {
+    losses = losses_in(trial)
     every i, label in result.labels {
-      if trial.is_lost(i, settings.max_gap) { label == :blink }
+      if is_unbridged(trial, losses, settings, i) { label == :blink }
     }
   }
 
@@ -173,10 +185,11 @@ export fn analyze(trial: Trial, regions: [Region], settings: Settings) -> Analys
 
   // Every blink has such a loss in it.
   claim if succeeds {
+    losses = losses_in(trial)
     every first in 0..result.labels.size {
       every end in first + 1..=result.labels.size {
         if is_run(result.labels, :blink, first, end) {
-          any i in first..end { trial.is_lost(i, settings.max_gap) }
+          any i in first..end { is_unbridged(trial, losses, settings, i) }
         }
       }
     }
@@ -218,7 +231,9 @@ export fn analyze(trial: Trial, regions: [Region], settings: Settings) -> Analys
   settings.check()
   check_regions(regions)
   recording = Recording.new(trial)
-  is_lost = find_lost(recording, settings.max_gap)
+  is_lost = find_lost(recording, settings.max_gap, settings.min_fixation)
+  spec all_losses = losses_in(trial)
+  prove every i in 0..is_lost.size { is_lost[i] == is_unbridged(trial, all_losses, settings, i) }
   speeds = measure_speeds(recording, is_lost, settings.speed_window, settings.max_gap)
   noise = learn_noise(
     speeds_at_positions(recording, speeds),
@@ -233,6 +248,7 @@ export fn analyze(trial: Trial, regions: [Region], settings: Settings) -> Analys
     is_rest(trial, speeds, noise.threshold, 0, speeds.size)
   } by {
     prove trial.has_position(speeds.size - 1)
+    prove every speed in speeds_at_positions(recording, speeds) { speed == 0.0 }
     prove noise.threshold >= 0.0
   }
 
@@ -292,10 +308,20 @@ fn speeds_in(trial: Trial, settings: Settings) -> List<F64?> {
   recording = Recording.new(trial)
   measure_speeds(
     recording,
-    find_lost(recording, settings.max_gap),
+    find_lost(recording, settings.max_gap, settings.min_fixation),
     settings.speed_window,
     settings.max_gap,
   )
+}
+
+// The losses that `analyze` finds, likewise.
+fn losses_in(trial: Trial) -> List<Loss> { list_losses(Recording.new(trial)) }
+
+// Whether sample `i` is in a loss, or a chain of them, that no fixation may bridge.
+spec fn is_unbridged(trial: Trial, losses: [Loss], settings: Settings, i: Int) -> Bool {
+  opaque
+  trial.is_lost(i, settings.max_gap)
+    or is_in_long_chain(losses, i, settings.max_gap, settings.min_fixation)
 }
 
 // Says what was wrong, in English.

@@ -4,7 +4,7 @@ import ./sketch { Samples, sketch }
 // Gives whole degrees per second, or - for none, with gaps of up to 30 ms bridged.
 fn shown(samples: Samples, window: Int) -> Text {
   recording = samples.recording()
-  speeds = measure_speeds(recording, find_lost(recording, 30_000), window, 30_000)
+  speeds = measure_speeds(recording, find_lost(recording, 30_000, 60_000), window, 30_000)
   speeds.map(speed => speed.map(known => known.to_fixed(0)) else "-").join(" ")
 }
 
