@@ -29,6 +29,13 @@ pub spec fn Trial.is_well_formed(self) -> Bool {
     and 1.0 <= @screen.width_mm <= 1e6
     and 1.0 <= @screen.height_mm <= 1e6
     and 1.0 <= @screen.distance_mm <= 1e6
+    and 2 * @count_short_intervals(@times.size - 1) <= @times.size - 1
+}
+
+// How many of the first `count` intervals between samples are shorter than half of `sample_period`.
+pub spec fn Trial.count_short_intervals(self, count: Int) -> Int {
+  opaque
+  range_list(0, count).count(i => 2 * (@time_at(i + 1) - @time_at(i)) < @sample_period)
 }
 
 // When sample `i` begins. Past the last sample, that's the trial's end.
