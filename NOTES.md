@@ -1,9 +1,6 @@
 # Notes
 
 ## Open questions
-- `sample_period` and the times are taken on trust. With a period in nanoseconds by mistake, a hole
-  of a second isn't missing, and is bridged. With times stamped as batches of four arrive, 75% of a
-  complete trial is missing. Should a period that's far from the usual spacing be refused?
 - A tracker's (0, 0) for a loss becomes a fixation in the corner, with nothing missing. Does the
   lab's tracker do that? Its code could be a setting.
 - SPEC.md names three labels, so there's no "unknown". A rest that's too short for a fixation counts
@@ -35,6 +32,7 @@
 - A trial begins at its first sample. To begin it earlier, pass a NaN sample at that time.
 - A trial is refused, and not repaired, if it has no samples, if a time repeats or goes back, or if
   it doesn't end after its last sample's time. So is a screen with a length under 1 mm or over 1 km.
+- A period that doesn't fit the times is the reason for a refusal only if nothing else is wrong.
 - A position that's NaN, or more than a whole screen past an edge, is missing. A tracker that reports
   a loss as (0, 0), or by repeating its last position, needs those turned into NaN first.
 - Samples were dropped if the next one is over half a period late. All but one period of that time is

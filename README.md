@@ -78,6 +78,9 @@ int main() {
 | `min_threshold` | 10 deg/s | The lowest threshold, for recordings with almost no noise |
 | `max_radius` | 1 degree | How far a fixation's positions may be from its center before it's wide |
 
+A trial is refused if more than half of the intervals between its samples' times are shorter than
+half of `sample_period`, as when the period is in nanoseconds.
+
 The library keeps no state, so threads may call it at once. An hour at 1000 Hz takes about 0.5 s.
 
 ## How it decides
@@ -115,6 +118,9 @@ which has no upper limit: at 30 Hz, twenty looks of 100 ms come out as one fixat
   never have been looked at.
 - Flicker still counts as looking where the tracked time between two short losses is as long as
   either of them, or as `min_fixation`. Only `max_missing_percent` warns of that.
+- A `sample_period` of up to twice the true one is accepted, and can hide up to two dropped samples
+  at a time. One that's too short is accepted too, and looks like dropped samples. Times that were
+  stamped as batches of three or more arrived don't fit the period, and are refused.
 
 ## What's proved
 
@@ -151,7 +157,7 @@ which has no upper limit: at 30 Hz, twenty looks of 100 ms come out as one fixat
 - A region's time is that of the fixations whose centers it's the first to hold. With the time
   elsewhere, those add up to the fixation time.
 - Input is refused exactly when it's malformed, as is a screen with a length under 1 mm or over
-  1 km. Which reason is given is only tested.
+  1 km, or a `sample_period` that doesn't fit the times. Which reason is given is only tested.
 - A call always ends, and never panics. Running out of memory still aborts the process, unless the
   call is inside `gaze_TRY`, and the arrays' sizes have to be true.
 

@@ -9,6 +9,7 @@ pub type Problem =
   | bad_screen
   | bad_region(Size)
   | bad_setting(Setting)
+  | period_does_not_fit
 
 pub type Setting =
   | min_fixation
@@ -31,6 +32,8 @@ Problem is Shown {
       :bad_screen => "the screen needs positive pixel counts, and lengths from 1 mm to 1 km"
       :bad_region(index) => "region {index} needs left < right and top < bottom"
       :bad_setting(setting) => "the setting {setting.name} is out of range"
+      :period_does_not_fit =>
+        "the sample period doesn't fit the times: most are under half of it apart"
     }
   }
 }

@@ -25,7 +25,24 @@ pub fn Recording.new(trial: Trial) -> Recording fails Problem {
   if trial.end.checked_sub(times[0]) is none { fail :too_long }
   if trial.sample_period <= 0 { fail :bad_sample_period }
   if not trial.screen.is_valid() { fail :bad_screen }
+  if not does_period_fit(trial) { fail :period_does_not_fit }
   Recording { trial }
+}
+
+// A period that's too long would hide dropped samples. One that's too short only looks like them.
+fn does_period_fit(trial: Trial) -> Bool {
+  require trial.times.size > 0
+  claim result == (2 * trial.count_short_intervals(trial.times.size - 1) <= trial.times.size - 1)
+
+  intervals = trial.times.size - 1
+  var short = 0
+  for i in 0..intervals {
+    invariant short == trial.count_short_intervals(i)
+
+    if 2 * (i128(trial.times[i + 1]) - i128(trial.times[i])) < trial.sample_period { short += 1 }
+  }
+
+  2 * short <= intervals
 }
 
 pub fn Recording.size(self) -> Size { @trial.times.size }

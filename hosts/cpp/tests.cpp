@@ -108,6 +108,11 @@ void the_wrapper_throws_the_reason() {
   const gaze_Region flat[] = {halves[0], {}};
   EXPECT(refusal(half_missing, flat) == "region 1 needs left < right and top < bottom");
 
+  gaze_Trial in_nanoseconds = half_missing;
+  in_nanoseconds.sample_period *= 1000;
+  EXPECT(refusal(in_nanoseconds, halves) ==
+         "the sample period doesn't fit the times: most are under half of it apart");
+
   gaze_Settings settings = gaze_default_settings();
   settings.noise_factor = NAN;
   EXPECT(refusal(half_missing, halves, settings) == "the setting noise_factor is out of range");
@@ -131,6 +136,7 @@ void times_may_span_the_whole_range() {
   gaze_Trial trial = half_missing;
   trial.times = {far_apart, 4};
   trial.end = -1;
+  trial.sample_period = 1;
   Analysis analysis(trial, halves);
   EXPECT(analysis->length == INT64_MAX && !analysis->is_usable && analysis.fixations().empty());
 
