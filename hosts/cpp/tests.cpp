@@ -209,6 +209,22 @@ void several_threads_may_analyze_one_trial() {
 // A copy would free the same result twice.
 static_assert(!std::is_copy_constructible_v<Analysis> && !std::is_copy_assignable_v<Analysis>);
 
+// This is a template so that it can ask whether the loop over a temporary compiles.
+template <class Owner = Analysis>
+void a_loop_over_the_region_times_never_sees_garbage() {
+  const int64_t times[] = {0, 20'000, 40'000, 60'000, 80'000};
+  const double xs[] = {500, 501, 499, 500, 502}, ys[] = {300, 299, 301, 300, 300};
+  const gaze_Trial trial = {{times, 5}, {xs, 5}, {ys, 5}, 100'000, 20'000, half_missing.screen};
+  const gaze_Region regions[] = {{.left = 400, .top = 200, .right = 800, .bottom = 400}};
+
+  Owner named(trial, regions);
+  EXPECT(named.region_times().size() == 1);
+  for (auto time : named.region_times()) EXPECT(time == 100'000);
+  if constexpr (requires { Owner(trial, regions).region_times(); }) {
+    for (auto time : Owner(trial, regions).region_times()) EXPECT(time == 100'000);
+  }
+}
+
 void the_wrapper_frees_its_result() {
   MadeUpTracker tracker = back_and_forth(2);
   {
@@ -230,6 +246,7 @@ int main() {
   gaze_use_allocator(&counting_allocator);
   the_wrapper_frees_its_result();
   the_wrapper_frees_the_reason_for_a_refusal();
+  a_loop_over_the_region_times_never_sees_garbage();
   the_defaults_are_those_in_the_readme();
   a_trial_with_too_much_missing_is_unusable();
   a_trial_with_too_much_wide_is_unusable();
