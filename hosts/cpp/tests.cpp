@@ -8,6 +8,7 @@
 #include <string>
 #include <thread>
 #include <type_traits>
+#include <utility>
 #include <vector>
 
 #include "analysis.hpp"
@@ -209,6 +210,29 @@ void several_threads_may_analyze_one_trial() {
 // A copy would free the same result twice.
 static_assert(!std::is_copy_constructible_v<Analysis> && !std::is_copy_assignable_v<Analysis>);
 
+// Whatever points into an object may be taken from a named one, and never from a temporary.
+template <class Owner, class Use>
+constexpr bool takes_only_named(Use) {
+  return std::is_invocable_v<Use, Owner&> && std::is_invocable_v<Use, const Owner&> &&
+         !std::is_invocable_v<Use, Owner> && !std::is_invocable_v<Use, const Owner>;
+}
+
+#define ONLY_NAMED_LENDS(Owner, access) \
+  static_assert(takes_only_named<Owner>([]<class T>(T&&) -> decltype(void(std::declval<T>() access)) {}))
+
+ONLY_NAMED_LENDS(Analysis, .labels());
+ONLY_NAMED_LENDS(Analysis, .fixations());
+ONLY_NAMED_LENDS(Analysis, .region_times());
+ONLY_NAMED_LENDS(Analysis, ->labels);
+ONLY_NAMED_LENDS(Analysis, ->fixations);
+ONLY_NAMED_LENDS(Analysis, ->looking_times.by_region);
+ONLY_NAMED_LENDS(MadeUpTracker, .trial());
+
+void a_temporary_gives_its_plain_values() {
+  EXPECT(!Analysis(half_missing, halves)->is_usable);
+  EXPECT(Analysis(half_missing, halves)->missing_time == 20'000);
+}
+
 // This is a template so that it can ask whether the loop over a temporary compiles.
 template <class Owner = Analysis>
 void a_loop_over_the_region_times_never_sees_garbage() {
@@ -247,6 +271,7 @@ int main() {
   the_wrapper_frees_its_result();
   the_wrapper_frees_the_reason_for_a_refusal();
   a_loop_over_the_region_times_never_sees_garbage();
+  a_temporary_gives_its_plain_values();
   the_defaults_are_those_in_the_readme();
   a_trial_with_too_much_missing_is_unusable();
   a_trial_with_too_much_wide_is_unusable();
