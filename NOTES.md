@@ -27,6 +27,7 @@
    No saccade borders a blink.
 10. A fixation's center comes from its positions alone, and never from a code for no data.
 11. `max_radius` never changes a label, a center or a time.
+12. In C++, taking the labels, fixations or region times from a temporary never gives garbage.
 
 ## Other rules that a user would notice
 - A trial begins at its first sample. To begin it earlier, pass a NaN sample at that time.

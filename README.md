@@ -68,6 +68,10 @@ int main() {
 }
 ```
 
+`labels()`, `fixations()` and `region_times()` point into the `Analysis`, and last as long as it does.
+So give it a name first. Taking them from a temporary doesn't compile, and nor does its `->labels`,
+`->fixations` or `->looking_times`.
+
 | Setting | Default | Meaning |
 |-|-|-|
 | `min_fixation` | 60 ms | The shortest rest that's a fixation |
@@ -170,4 +174,5 @@ recordings from 60 to 1000 Hz whose fixations are known, put far positions in an
 compare dropped samples with empty ones. No real recording has been tried.
 
 The C++ side is tested by test/hosts.sh. That covers the defaults as C++ sees them, calls from
-several threads, that the class frees all that the library allocated, and both programs on this page.
+several threads, that the class frees all that the library allocated, that a temporary won't lend its
+arrays, and both programs on this page.

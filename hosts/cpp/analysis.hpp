@@ -7,27 +7,41 @@
 #include "gaze.h"
 
 class Analysis {
+  // What -> shows of a temporary, whose arrays could be freed before they were read.
+  class WithoutArrays : public gaze_Analysis {
+    friend class Analysis;
+    using gaze_Analysis::fixations;
+    using gaze_Analysis::labels;
+    using gaze_Analysis::looking_times;
+  };
+
  public:
   // Throws std::invalid_argument, with the library's reason, if the input is refused.
   Analysis(const gaze_Trial& trial, std::span<const gaze_Region> regions,
            const gaze_Settings& settings = gaze_default_settings()) {
     gaze_AnalysisOrProblem result = gaze_analyze(&trial, {regions.data(), regions.size()}, &settings);
     if (result.kind == gaze_AnalysisOrProblem_failed) throw std::invalid_argument(explain(result.failed));
-    value_ = result.ok;
+    value_ = {result.ok};
   }
 
   ~Analysis() { gaze_drop_Analysis(&value_); }
   Analysis(const Analysis&) = delete;
   Analysis& operator=(const Analysis&) = delete;
 
-  const gaze_Analysis* operator->() const { return &value_; }
+  const gaze_Analysis* operator->() const& { return &value_; }
+  const WithoutArrays* operator->() const&& { return &value_; }
 
   // These are valid for as long as this object is.
-  std::span<const gaze_Label> labels() const { return {value_.labels.data, value_.labels.size}; }
-  std::span<const gaze_Fixation> fixations() const { return {value_.fixations.data, value_.fixations.size}; }
-  std::span<const int64_t> region_times() const {
+  std::span<const gaze_Label> labels() const& { return {value_.labels.data, value_.labels.size}; }
+  std::span<const gaze_Fixation> fixations() const& { return {value_.fixations.data, value_.fixations.size}; }
+  std::span<const int64_t> region_times() const& {
     return {value_.looking_times.by_region.data, value_.looking_times.by_region.size};
   }
+
+  // A temporary is destroyed before a loop over these begins. Give the Analysis a name first.
+  void labels() const&& = delete;
+  void fixations() const&& = delete;
+  void region_times() const&& = delete;
 
  private:
   static std::string explain(const gaze_Problem& problem) {
@@ -37,5 +51,5 @@ class Analysis {
     return reason;
   }
 
-  gaze_Analysis value_;
+  WithoutArrays value_;
 };

@@ -23,7 +23,7 @@ class MadeUpTracker {
   }
 
   // The result points into this tracker, and is valid until it records again.
-  gaze_Trial trial() const {
+  gaze_Trial trial() const& {
     return {
         .times = {times_.data(), times_.size()},
         .xs = {xs_.data(), xs_.size()},
@@ -33,6 +33,8 @@ class MadeUpTracker {
         .screen = {.width_px = 1920, .height_px = 1080, .width_mm = 528, .height_mm = 297, .distance_mm = 600},
     };
   }
+
+  void trial() const&& = delete;
 
  private:
   static constexpr int64_t period = 1000;
