@@ -1,15 +1,7 @@
 # Notes
 
 ## Open questions
-- A tracker's (0, 0) for a loss becomes a fixation in the corner, with nothing missing. Does the
-  lab's tracker do that? Its code could be a setting.
-- SPEC.md names three labels, so there's no "unknown". A rest that's too short for a fixation counts
-  as part of the jump or blink around it, and a loss of tracking is a blink however long it lasts.
-  Would the lab rather have labels of their own for those?
-- SPEC.md gives no numbers. The defaults are common ones (a fixation of 60 ms, a loss of 75 ms, 25%
-  missing), and each is a setting. Are they the lab's?
-- Regions may overlap, and a fixation then counts for the first that's listed. Should it count for
-  all of them? The totals would no longer add up.
+None.
 
 ## Rules that must always hold
 1. Every sample gets exactly one label.
@@ -34,8 +26,11 @@
 - A trial is refused, and not repaired, if it has no samples, if a time repeats or goes back, or if
   it doesn't end after its last sample's time. So is a screen with a length under 1 mm or over 1 km.
 - A period that doesn't fit the times is the reason for a refusal only if nothing else is wrong.
-- A position that's NaN, or more than a whole screen past an edge, is missing. A tracker that reports
-  a loss as (0, 0), or by repeating its last position, needs those turned into NaN first.
+- A position that's NaN, or more than a whole screen past an edge, is missing. The lab's tracker sends
+  NaN for a loss, so (0, 0) is a position. One that reports a loss as (0, 0), or by repeating its
+  last position, needs those turned into NaN first.
+- There's no label for "unknown". A rest that's too short for a fixation is part of the jump or blink
+  around it, and a long loss of tracking is a blink however long it lasts.
 - Samples were dropped if the next one is over half a period late. All but one period of that time is
   missing. The sample before it takes the loss's label. If that's a blink, its position isn't used,
   so a short loss just before that sample is part of the blink too. A fixation can thus be shorter

@@ -72,7 +72,7 @@ int main() {
 So give it a name first. Taking them from a temporary doesn't compile, and nor does its `->labels`,
 `->fixations` or `->looking_times`.
 
-| Setting | Default | Meaning |
+| Setting | The lab's default | Meaning |
 |-|-|-|
 | `min_fixation` | 60 ms | The shortest rest that's a fixation |
 | `max_gap` | 75 ms | The longest loss of tracking, or chain of them, that a fixation may bridge |
