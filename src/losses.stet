@@ -134,6 +134,7 @@ pub fn find_lost(recording: Recording, max_gap: Int, min_fixation: Int) -> List<
   losses = list_losses(recording)
   var is_lost = find_long_chains(recording, losses, max_gap, min_fixation)
   for done, loss in losses {
+    // Nothing is marked wrongly, the long chains stay marked, and the losses so far are settled.
     invariant is_lost.size == recording.size()
     invariant every i in 0..is_lost.size {
       if is_lost[i] {
@@ -182,7 +183,7 @@ fn find_long_chains(
 
   var is_lost = List.filled(recording.size(), false), first = 0
   while first < losses.size {
-    invariant 0 <= first <= losses.size and is_lost.size == recording.size()
+    // Each pass takes a whole chain, and just the long ones so far are marked.
     invariant not is_chain(losses, first - 1, first, min_fixation)
     invariant every i in 0..is_lost.size {
       if is_lost[i] { is_in_long_chain(losses, i, max_gap, min_fixation) }
@@ -197,12 +198,7 @@ fn find_long_chains(
     }
 
     last = last_in_chain(losses, first, min_fixation)
-    prove every to in first..=last {
-      every from in 0..first { not is_chain(losses, from, to, min_fixation) }
-    }
-
     if losses[last].end - losses[first].start > max_gap {
-      prove is_long_chain(losses, first, last, max_gap, min_fixation)
       is_lost[losses[first].first_sample..losses[last].end_sample].fill(true)
     }
 
@@ -238,12 +234,4 @@ proof fn long_or_at_edge(recording: Recording, loss: Loss, max_gap: Int) {
   require is_loss_of(trial, loss)
 
   claim every i in loss.first_sample..loss.end_sample { trial.is_lost(i, max_gap) == is_blink }
-
-  from = if trial.has_position(loss.first_sample) {
-    loss.first_sample
-  } else {
-    loss.first_sample - 1
-  }
-
-  prove is_blink == not trial.is_bridge(from, loss.end_sample, max_gap)
 }

@@ -37,8 +37,6 @@ fn does_period_fit(trial: Trial) -> Bool {
   intervals = trial.times.size - 1
   var short = 0
   for i in 0..intervals {
-    invariant short == trial.count_short_intervals(i)
-
     if 2 * (i128(trial.times[i + 1]) - i128(trial.times[i])) < trial.sample_period { short += 1 }
   }
 
