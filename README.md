@@ -171,7 +171,8 @@ That the real fixations are found is only tested, because the proofs stop at the
 The tests compare the library with a slow model on generated trials, which vary the screen, the
 sample rate, the regions, every setting and the tracker's code for no data. They also use made-up
 recordings from 60 to 1000 Hz whose fixations are known, put far positions in and beside losses, and
-compare dropped samples with empty ones. No real recording has been tried.
+compare dropped samples with empty ones. Others draw merged looks, flicker and wrong periods, and
+judge the result by the raw samples. No real recording has been tried.
 
 The C++ side is tested by test/hosts.sh. That covers the defaults as C++ sees them, calls from
 several threads, that the class frees all that the library allocated, that a temporary won't lend its

@@ -33,7 +33,7 @@ Problem is Shown {
       :bad_region(index) => "region {index} needs left < right and top < bottom"
       :bad_setting(setting) => "the setting {setting.name} is out of range"
       :period_does_not_fit =>
-        "the sample period doesn't fit the times: most are under half of it apart"
+        "the sample period doesn't fit the times: most samples are under half a period apart"
     }
   }
 }

@@ -112,7 +112,7 @@ void the_wrapper_throws_the_reason() {
   gaze_Trial in_nanoseconds = half_missing;
   in_nanoseconds.sample_period *= 1000;
   EXPECT(refusal(in_nanoseconds, halves) ==
-         "the sample period doesn't fit the times: most are under half of it apart");
+         "the sample period doesn't fit the times: most samples are under half a period apart");
 
   gaze_Settings settings = gaze_default_settings();
   settings.noise_factor = NAN;
