@@ -19,13 +19,22 @@ None.
    No saccade borders a blink.
 10. A fixation's center comes from its positions alone, and never from a code for no data.
 11. `max_radius` never changes a label, a center or a time.
-12. In C++, taking the labels, fixations or region times from a temporary never gives garbage.
+12. In C++, taking the labels, fixations, region times, visits, items or moves from a temporary never
+    gives garbage.
+13. Every fixation is in exactly one visit, and the visits, items and regions agree on looking time.
+14. No visit or move spans a long pause.
+15. Neither the items nor `max_pause` changes the labels, the fixation table, the region times, the
+    noise, the totals or whether a trial is usable.
+16. An item with no visit has no first look and no first visit's time, and never 0 for them.
+17. A first look is doubtful exactly when a long pause or a wide fixation could hide an earlier one.
+    That only warns, and changes no number.
 
 ## Other rules that a user would notice
 - A trial begins at its first sample. To begin it earlier, pass a NaN sample at that time.
 - A trial is refused, and not repaired, if it has no samples, if a time repeats or goes back, or if
   it doesn't end after its last sample's time. So is a screen with a length under 1 mm or over 1 km.
-- A period that doesn't fit the times is the reason for a refusal only if nothing else is wrong.
+- Three reasons for a refusal are given only if nothing else is wrong, and in this order: a period
+  that doesn't fit the times, a negative `max_pause`, and a bad list of items.
 - A position that's NaN, or more than a whole screen past an edge, is missing. The lab's tracker sends
   NaN for a loss, so (0, 0) is a position. One that reports a loss as (0, 0), or by repeating its
   last position, needs those turned into NaN first.
@@ -47,7 +56,9 @@ None.
   join into a long chain.
 - A stray position isn't removed if it's the first or last one of a trial, or is beside a blink's loss.
 - A limit itself is allowed: a fixation of exactly the minimum, a bridged loss or chain of exactly
-  `max_gap`, and a usable trial with exactly the allowed share missing.
-- An unusable trial still gets its labels, table and totals.
+  `max_gap`, a pause of exactly `max_pause` inside a visit or a move, and a usable trial with exactly
+  the allowed share missing.
+- An unusable trial still gets its labels, totals and every table.
+- A wide fixation later in an item's first visit doesn't make its first look doubtful.
 - A region has its left and top edges, but not its right and bottom ones. An empty one is refused.
 - The eye is taken to face the center of the screen, from one distance for the whole trial.
