@@ -15,9 +15,11 @@ import ./src/noise { Noise, is_noise_of, learn_noise }
 import ./src/problem { Problem }
 import ./src/recording { Recording }
 import ./src/regions { Region, check_regions, is_region_of }
+import ./src/scanpath { Scanpath }
 import ./src/settings { Settings }
 import ./src/speeds { measure_speeds, own_speeds, speeds_at_positions }
 import ./src/trial { Trial }
+import ./src/visits { Visit, list_visits }
 
 // What was found in one trial. Times are in microseconds.
 pub data Analysis {
@@ -37,6 +39,8 @@ pub data Analysis {
   // In order of time.
   fixations: List<Fixation>,
   looking_times: LookingTimes,
+  // In order of time.
+  visits: List<Visit>,
 }
 
 export fn default_settings() -> Settings {
@@ -49,6 +53,7 @@ export fn default_settings() -> Settings {
     noise_factor: 6.0,
     min_threshold: 10.0,
     max_radius: 1.0,
+    max_pause: 500_000,
   }
 
   Settings {}
@@ -63,6 +68,7 @@ export fn analyze(trial: Trial, regions: [Region], settings: Settings) -> Analys
   claim succeeds
     == (trial.is_well_formed()
       and settings.are_in_range()
+      and settings.max_pause >= 0
       and every region in regions { region.left < region.right and region.top < region.bottom })
 
   // Every sample gets one label, and the labeled durations add up to the trial's length.
@@ -231,6 +237,8 @@ export fn analyze(trial: Trial, regions: [Region], settings: Settings) -> Analys
   settings.check()
   check_regions(regions)
   recording = Recording.new(trial)
+  settings.check_max_pause()
+
   is_lost = find_lost(recording, settings.max_gap, settings.min_fixation)
   spec all_losses = losses_in(trial)
   prove every i in 0..is_lost.size { is_lost[i] == is_unbridged(trial, all_losses, settings, i) }
@@ -282,6 +290,15 @@ export fn analyze(trial: Trial, regions: [Region], settings: Settings) -> Analys
   looking_times = total_by_region(unmarked, regions.size)
   fixations = mark_wide(recording, unmarked, settings.max_radius)
 
+  path = Scanpath {
+    rows: fixations,
+    start: trial.times[0],
+    end: trial.end,
+    max_pause: settings.max_pause,
+  }
+
+  visits = list_visits(path)
+
   length = recording.duration(0, recording.size())
   missing_time = recording.missing_time()
   has_too_much_missing =
@@ -298,6 +315,7 @@ export fn analyze(trial: Trial, regions: [Region], settings: Settings) -> Analys
     label_times,
     fixations,
     looking_times,
+    visits,
   }
 }
 

@@ -19,6 +19,7 @@ pub type Setting =
   | noise_factor
   | min_threshold
   | max_radius
+  | max_pause
 
 Problem is Shown {
   fn text(self) -> Text {

@@ -19,8 +19,11 @@ pub data Settings {
   // A fixation is wide if over a quarter of its positions are further than this from its center, in
   // degrees.
   max_radius: F64 = 1.0,
+  // The longest time between two fixations that a visit or a move may span.
+  max_pause: Int = 500_000,
 }
 
+// This and `check` leave out `max_pause`.
 pub spec fn Settings.are_in_range(self) -> Bool {
   @min_fixation >= 0
     and @max_gap >= 0
@@ -41,6 +44,11 @@ pub fn Settings.check(self) fails Problem {
   if not is_amount(@noise_factor) { fail :bad_setting(:noise_factor) }
   if not is_amount(@min_threshold) { fail :bad_setting(:min_threshold) }
   if not is_amount(@max_radius) { fail :bad_setting(:max_radius) }
+}
+
+// This is apart from `check`, because a fault in the regions or the trial is reported before it.
+pub fn Settings.check_max_pause(self) fails Problem {
+  if @max_pause < 0 { fail :bad_setting(:max_pause) }
 }
 
 fn is_amount(number: F64) -> Bool { number.is_finite() and number >= 0.0 }

@@ -13,6 +13,7 @@ class Analysis {
     using gaze_Analysis::fixations;
     using gaze_Analysis::labels;
     using gaze_Analysis::looking_times;
+    using gaze_Analysis::visits;
   };
 
  public:
@@ -37,11 +38,13 @@ class Analysis {
   std::span<const int64_t> region_times() const& {
     return {value_.looking_times.by_region.data, value_.looking_times.by_region.size};
   }
+  std::span<const gaze_Visit> visits() const& { return {value_.visits.data, value_.visits.size}; }
 
   // A temporary is destroyed before a loop over these begins. Give the Analysis a name first.
   void labels() const&& = delete;
   void fixations() const&& = delete;
   void region_times() const&& = delete;
+  void visits() const&& = delete;
 
  private:
   static std::string explain(const gaze_Problem& problem) {

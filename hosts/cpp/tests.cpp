@@ -64,6 +64,7 @@ void the_defaults_are_those_in_the_readme() {
   EXPECT(settings.noise_factor == 6);
   EXPECT(settings.min_threshold == 10);
   EXPECT(settings.max_radius == 1);
+  EXPECT(settings.max_pause == 500'000);
 }
 
 void a_trial_with_too_much_missing_is_unusable() {
@@ -223,9 +224,11 @@ constexpr bool takes_only_named(Use) {
 ONLY_NAMED_LENDS(Analysis, .labels());
 ONLY_NAMED_LENDS(Analysis, .fixations());
 ONLY_NAMED_LENDS(Analysis, .region_times());
+ONLY_NAMED_LENDS(Analysis, .visits());
 ONLY_NAMED_LENDS(Analysis, ->labels);
 ONLY_NAMED_LENDS(Analysis, ->fixations);
 ONLY_NAMED_LENDS(Analysis, ->looking_times.by_region);
+ONLY_NAMED_LENDS(Analysis, ->visits);
 ONLY_NAMED_LENDS(MadeUpTracker, .trial());
 
 void a_temporary_gives_its_plain_values() {

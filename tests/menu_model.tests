@@ -1,0 +1,94 @@
+// Compares the visits with a slow version that starts from the library's fixation table, which
+// model.tests checks, and calls none of the library's other code.
+import ../gaze { Analysis, analyze }
+import ../src/fixations { Fixation }
+import ../src/regions { Region }
+import ../src/settings { Settings }
+import ../src/sketch { Samples }
+import ../src/visits { Visit }
+
+type Model { samples: Samples, rows: List<Fixation>, max_pause: Int }
+
+fn indexes(first: Int, end: Int) -> List<Int> { List.filled_by(end - first, i => first + i) }
+
+fn Model.time(self, i: Int) -> Int { @samples.times.get(i) else @samples.end }
+
+fn Model.place(self, k: Int) -> Size? { @rows[k].region }
+
+// Adds up the samples that have just `k` fixations before them, and are in none.
+fn Model.is_pause_long(self, k: Int) -> Bool {
+  samples = indexes(0, @samples.times.size).filter(
+    i => @rows.count(row => row.first_sample <= i) == k
+      and @rows.count(row => row.end_sample <= i) == k
+  )
+
+  samples.sum(i => @time(i + 1) - @time(i)) > @max_pause
+}
+
+fn Model.visits(self) -> List<Visit> {
+  edges = indexes(0, @rows.size + 1)
+    .filter(k => k == 0 or k == @rows.size or @place(k) != @place(k - 1) or @is_pause_long(k))
+
+  indexes(1, edges.size).map(v => {
+    (first, end) = (edges[v - 1], edges[v])
+    rows = @rows[first..end]
+    Visit {
+      place: @place(end - 1),
+      first_fixation: first,
+      end_fixation: end,
+      start: @time(@rows[first].first_sample),
+      end: @time(@rows[end - 1].end_sample),
+      looking_time: rows.sum(row => @time(row.end_sample) - @time(row.first_sample)),
+      is_wide: rows.count(row => row.is_wide) > 0,
+    }
+  })
+}
+
+type Count = Int where 1 <= it <= 8
+
+// The regions are the first few of five columns, so the rest are elsewhere.
+type Column = Int where 0 <= it <= 4
+type RegionCount = Int where 0 <= it <= 5
+
+// A `look` may be too short for a fixation, and a `drift` makes a wide one.
+type Step = look(Column, Count) | rest(Column) | drift(Column) | lose(Count) | drop(Count)
+
+fn play(steps: [Step], start: Int) -> Samples {
+  var samples = Samples { period: 20_000, end: start }
+  samples.hold(1, 100.0)
+  for step in steps {
+    match step {
+      :look(column, count) => samples.hold(count, 300.0 * F64(column) + 250.0)
+      :rest(column) => samples.hold(6, 300.0 * F64(column) + 100.0)
+      :drift(column) => for i in 0..10 { samples.hold(1, 300.0 * F64(column) + 20.0 * F64(i)) }
+      :lose(count) => samples.hold(count, F64.nan())
+      :drop(count) => for _ in 0..count { samples.skip() }
+    }
+  }
+
+  samples
+}
+
+fn columns(count: Int) -> List<Region> {
+  indexes(0, count)
+    .map(i => Region { left: 300.0 * F64(i), top: 0.0, right: 300.0 * F64(i + 1), bottom: 1080.0 })
+}
+
+// The threshold is fixed, so that a drift is always under it and a jump between columns is over it.
+const base = Settings { noise_factor: 0.0, min_threshold: 35.0 }
+
+// `max_pause` is a whole number of samples, so pauses often equal it.
+type PauseLimit = Int where 0 <= it <= 12
+
+test "the library agrees with the model" (
+  steps: List<Step>,
+  start: i32,
+  region_count: RegionCount,
+  limit: PauseLimit,
+) {
+  samples = play(steps, start)
+  max_pause = limit * samples.period
+  analysis = analyze(samples.trial(), columns(region_count), Settings { ..base, max_pause })
+  model = Model { samples, rows: analysis.fixations, max_pause }
+  expect analysis.visits == model.visits()
+}
