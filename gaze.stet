@@ -7,6 +7,7 @@ import ./src/fixations {
   Fixation, are_in_order, differ_only_in_width, is_center_of, is_row_for, is_width_marked,
   list_fixations, mark_wide,
 }
+import ./src/items { count_items }
 import ./src/labels { Label, LabelTimes, is_run, label_samples, time_labeled, total_by_label }
 import ./src/looking { LookingTimes, time_in, total_by_region, total_wide }
 import ./src/losses { Loss, are_losses_of, find_lost, is_in_long_chain, list_losses }
@@ -59,8 +60,19 @@ export fn default_settings() -> Settings {
   Settings {}
 }
 
-// Analyzes one trial. The arrays are only read, and aren't kept after the call.
+// Analyzes one trial, with each region as an item of its own.
 export fn analyze(trial: Trial, regions: [Region], settings: Settings) -> Analysis fails Problem {
+  analyze_with_items(trial, regions, settings, [])
+}
+
+// Analyzes one trial. `items` has the item of each region, counted from 0. If it's empty, each
+// region is its own item. The arrays are only read, and aren't kept after the call.
+export fn analyze_with_items(
+  trial: Trial,
+  regions: [Region],
+  settings: Settings,
+  items: [Int],
+) -> Analysis fails Problem {
   // A call that hung would stop the experiment, as a panic would.
   claim terminates
 
@@ -238,6 +250,7 @@ export fn analyze(trial: Trial, regions: [Region], settings: Settings) -> Analys
   check_regions(regions)
   recording = Recording.new(trial)
   settings.check_max_pause()
+  _ = count_items(items, regions.size)
 
   is_lost = find_lost(recording, settings.max_gap, settings.min_fixation)
   spec all_losses = losses_in(trial)
@@ -292,6 +305,7 @@ export fn analyze(trial: Trial, regions: [Region], settings: Settings) -> Analys
 
   path = Scanpath {
     rows: fixations,
+    items,
     start: trial.times[0],
     end: trial.end,
     max_pause: settings.max_pause,

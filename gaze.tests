@@ -206,3 +206,4 @@ test "a setting that's out of range is named" {
 expect explain(:time_not_increasing(7)) == "sample 7 isn't later than the one before it"
 expect explain(:bad_setting(:max_radius)) == "the setting max_radius is out of range"
 expect explain(:bad_setting(:max_pause)) == "the setting max_pause is out of range"
+expect explain(:item_negative(3)) == "the list of items has a negative number for region 3"

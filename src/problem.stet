@@ -1,4 +1,4 @@
-// Why a call was refused. A number is the position of the item at fault, counted from 0.
+// Why a call was refused. A number is that of the sample, region or item at fault, counted from 0.
 pub type Problem =
   | no_samples
   | sizes_differ
@@ -10,6 +10,9 @@ pub type Problem =
   | bad_region(Size)
   | bad_setting(Setting)
   | period_does_not_fit
+  | items_wrong_size
+  | item_negative(Size)
+  | item_skipped(Size)
 
 pub type Setting =
   | min_fixation
@@ -35,6 +38,9 @@ Problem is Shown {
       :bad_setting(setting) => "the setting {setting.name} is out of range"
       :period_does_not_fit =>
         "the sample period doesn't fit the times: most samples are under half a period apart"
+      :items_wrong_size => "the list of items must be empty, or have one number for each region"
+      :item_negative(region) => "the list of items has a negative number for region {region}"
+      :item_skipped(item) => "the list of items skips item {item}"
     }
   }
 }

@@ -4,6 +4,8 @@ import ./fixations { Fixation }
 // Fixation `k` comes after pause `k`, and one more pause runs to the trial's end.
 pub data Scanpath {
   rows: [Fixation],
+  // The item of each region. If this is empty, each region is its own.
+  items: [Int],
   // When the trial begins and ends.
   start: Int,
   end: Int,
@@ -14,7 +16,8 @@ pub data Scanpath {
 pub fn Scanpath.place(self, k: Size) -> Size? {
   require k < @rows.size
 
-  @rows[k].region
+  region = try @rows[k].region
+  if @items.is_empty() { region } else { @items[region] }
 }
 
 pub fn Scanpath.is_pause_long(self, k: Size) -> Bool {

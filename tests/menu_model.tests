@@ -1,19 +1,19 @@
 // Compares the visits with a slow version that starts from the library's fixation table, which
 // model.tests checks, and calls none of the library's other code.
-import ../gaze { Analysis, analyze }
+import ../gaze { Analysis, analyze, analyze_with_items }
 import ../src/fixations { Fixation }
 import ../src/regions { Region }
 import ../src/settings { Settings }
 import ../src/sketch { Samples }
 import ../src/visits { Visit }
 
-type Model { samples: Samples, rows: List<Fixation>, max_pause: Int }
+type Model { samples: Samples, rows: List<Fixation>, items: List<Int>, max_pause: Int }
 
 fn indexes(first: Int, end: Int) -> List<Int> { List.filled_by(end - first, i => first + i) }
 
 fn Model.time(self, i: Int) -> Int { @samples.times.get(i) else @samples.end }
 
-fn Model.place(self, k: Int) -> Size? { @rows[k].region }
+fn Model.place(self, k: Int) -> Size? { @items[try @rows[k].region] }
 
 // Adds up the samples that have just `k` fixations before them, and are in none.
 fn Model.is_pause_long(self, k: Int) -> Bool {
@@ -48,7 +48,13 @@ type Count = Int where 1 <= it <= 8
 
 // The regions are the first few of five columns, so the rest are elsewhere.
 type Column = Int where 0 <= it <= 4
-type RegionCount = Int where 0 <= it <= 5
+
+// Regions that have the same name are one item, and the items are numbered in order of name.
+type Name = Int where 0 <= it <= 3
+
+fn numbered(names: [Name]) -> List<Int> {
+  names.map(name => indexes(0, name).count(lower => names.any(other => other == lower)))
+}
 
 // A `look` may be too short for a fixation, and a `drift` makes a wide one.
 type Step = look(Column, Count) | rest(Column) | drift(Column) | lose(Count) | drop(Count)
@@ -83,12 +89,25 @@ type PauseLimit = Int where 0 <= it <= 12
 test "the library agrees with the model" (
   steps: List<Step>,
   start: i32,
-  region_count: RegionCount,
+  names: List<Name>,
+  has_items: Bool,
   limit: PauseLimit,
 ) {
   samples = play(steps, start)
+  regions = columns(names.size % 6)
+  items = if has_items { numbered(names[..regions.size]) } else { indexes(0, regions.size) }
   max_pause = limit * samples.period
-  analysis = analyze(samples.trial(), columns(region_count), Settings { ..base, max_pause })
-  model = Model { samples, rows: analysis.fixations, max_pause }
+  analysis = analyze_with_items(
+    samples.trial(),
+    regions,
+    Settings { ..base, max_pause },
+    if has_items { items[..] } else { [] },
+  )
+
+  model = Model { samples, rows: analysis.fixations, items, max_pause }
   expect analysis.visits == model.visits()
+
+  // Neither the items nor `max_pause` changes any other answer.
+  plain = analyze(samples.trial(), regions, base)
+  expect plain == Analysis { ..analysis, visits: plain.visits }
 }

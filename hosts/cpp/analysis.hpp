@@ -18,9 +18,11 @@ class Analysis {
 
  public:
   // Throws std::invalid_argument, with the library's reason, if the input is refused.
+  // `items` has the item of each region. If it's empty, each region is its own item.
   Analysis(const gaze_Trial& trial, std::span<const gaze_Region> regions,
-           const gaze_Settings& settings = gaze_default_settings()) {
-    gaze_AnalysisOrProblem result = gaze_analyze(&trial, {regions.data(), regions.size()}, &settings);
+           const gaze_Settings& settings = gaze_default_settings(), std::span<const int64_t> items = {}) {
+    gaze_AnalysisOrProblem result =
+        gaze_analyze_with_items(&trial, {regions.data(), regions.size()}, &settings, {items.data(), items.size()});
     if (result.kind == gaze_AnalysisOrProblem_failed) throw std::invalid_argument(explain(result.failed));
     value_ = {result.ok};
   }

@@ -95,9 +95,9 @@ const gaze_Region halves[] = {
 };
 
 std::string refusal(const gaze_Trial& trial, std::span<const gaze_Region> regions,
-                    const gaze_Settings& settings = gaze_default_settings()) {
+                    const gaze_Settings& settings = gaze_default_settings(), const std::vector<int64_t>& items = {}) {
   try {
-    Analysis analysis(trial, regions, settings);
+    Analysis analysis(trial, regions, settings, items);
     return "accepted";
   } catch (const std::invalid_argument& error) {
     return error.what();
@@ -118,6 +118,11 @@ void the_wrapper_throws_the_reason() {
   gaze_Settings settings = gaze_default_settings();
   settings.noise_factor = NAN;
   EXPECT(refusal(half_missing, halves, settings) == "the setting noise_factor is out of range");
+
+  settings = gaze_default_settings();
+  EXPECT(refusal(half_missing, halves, settings, {0}) ==
+         "the list of items must be empty, or have one number for each region");
+  EXPECT(refusal(half_missing, halves, settings, {0, INT64_MAX}) == "the list of items skips item 1");
 }
 
 void a_trial_with_too_much_wide_is_unusable() {
