@@ -3,6 +3,7 @@
 // A panic would abort the experiment program.
 must not panic
 
+import ./src/attention { Item, total_by_item }
 import ./src/fixations {
   Fixation, are_in_order, differ_only_in_width, is_center_of, is_row_for, is_width_marked,
   list_fixations, mark_wide,
@@ -42,6 +43,8 @@ pub data Analysis {
   looking_times: LookingTimes,
   // In order of time.
   visits: List<Visit>,
+  // One for each item, in order of number.
+  items: List<Item>,
 }
 
 export fn default_settings() -> Settings {
@@ -250,7 +253,7 @@ export fn analyze_with_items(
   check_regions(regions)
   recording = Recording.new(trial)
   settings.check_max_pause()
-  _ = count_items(items, regions.size)
+  item_count = count_items(items, regions.size)
 
   is_lost = find_lost(recording, settings.max_gap, settings.min_fixation)
   spec all_losses = losses_in(trial)
@@ -330,6 +333,7 @@ export fn analyze_with_items(
     fixations,
     looking_times,
     visits,
+    items: total_by_item(path, visits, item_count),
   }
 }
 

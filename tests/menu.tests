@@ -1,5 +1,6 @@
 // Checks what's reported about a menu's items, on small trials that were worked out by hand.
 import ../gaze { Analysis, analyze, analyze_with_items }
+import ../src/attention { Item }
 import ../src/regions { Region }
 import ../src/settings { Settings }
 import ../src/sketch { Samples }
@@ -45,6 +46,26 @@ fn visit(place: Size?, rows: (Size, Size), start: Int, end: Int, time: Int) -> V
   }
 }
 
+// An item whose first look isn't doubtful, with its times in ms.
+fn item(time: Int, fixations: Size, visits: Size, returns: Size, first: (Int, Int)?) -> Item {
+  Item {
+    looking_time: time * ms,
+    fixation_count: fixations,
+    visit_count: visits,
+    return_count: returns,
+    first_look: first.map(((look, _)) => look * ms),
+    first_visit_time: first.map(((_, visit_time)) => visit_time * ms),
+    is_first_look_doubtful: false,
+  }
+}
+
+fn first_looks(analysis: Analysis) -> List<Int?> { analysis.items.map(row => row.first_look) }
+
+// The items whose first looks are doubtful.
+fn doubtful(analysis: Analysis) -> List<Int> {
+  List.filled_by(analysis.items.size, i => i).filter(i => analysis.items[i].is_first_look_doubtful)
+}
+
 const back_and_forth = [200.0, 600.0, 1000.0, 200.0, 1000.0]
 
 test "the regions of one item share a visit, whose times are on the trial's clock" {
@@ -60,6 +81,8 @@ test "the regions of one item share a visit, whose times are on the trial's cloc
     visit(0, (3, 4), at + 910, at + 1190, 280),
     visit(1, (4, 5), at + 1210, at + 1500, 290),
   ]
+  expect analysis.items
+    == [item(850, 3, 2, 1, (0, 570)), item(570, 2, 2, 1, (610, 280)), item(0, 0, 0, 0, none)]
 }
 
 test "with no list of items, each region is its own" {
@@ -71,30 +94,97 @@ test "with no list of items, each region is its own" {
     visit(0, (3, 4), 910, 1190, 280),
     visit(2, (4, 5), 1210, 1500, 290),
   ]
+  expect analysis.items.map(row => row.looking_time) == [570 * ms, 280 * ms, 570 * ms, 0]
+  expect doubtful(analysis) == []
 }
 
 test "the items may be numbered in any order" {
   analysis = analyzed(looks(back_and_forth), items: [2, 2, 0, 1])
   expect analysis.visits.map(row => row.place) == [some(2), some(0), some(2), some(0)]
+  expect analysis.items[2] == item(850, 3, 2, 1, (0, 570))
 }
 
 test "elsewhere has visits too" {
   analysis = analyzed(looks([1000.0, 1800.0, 1700.0, 1000.0, 200.0]))
   expect analysis.visits.map(row => row.place) == [some(1), none, some(1), some(0)]
   expect analysis.visits[1] == visit(none, (1, 3), 310, 890, 560)
+  expect analysis.items
+    == [item(290, 1, 1, 0, (1210, 290)), item(570, 2, 2, 1, (0, 290)), item(0, 0, 0, 0, none)]
 }
 
 test "a visit goes on through a pause of `max_pause`" {
   analysis = analyzed(recorded([(100, 200.0), (50, lost), (100, 200.0), (30, 1000.0)]))
   expect analysis.visits[0] == visit(0, (0, 2), 0, 2490, 1990)
+  expect analysis.items[0] == item(1990, 2, 1, 0, (0, 1990))
+  expect analysis.items[1].first_look == 2510 * ms
+  expect doubtful(analysis) == []
   expect analysis.visits.size == 2
 }
 
-test "a long pause ends a visit" {
+test "a long pause ends a visit, and the next one to the same item is no return" {
   analysis = analyzed(recorded([(100, 200.0), (51, lost), (100, 200.0), (30, 1000.0)]))
   expect analysis.visits[..2]
     == [visit(0, (0, 1), 0, 1000, 1000), visit(0, (1, 2), 1510, 2500, 990)]
+  expect analysis.items[0] == item(1990, 2, 2, 0, (0, 1000))
+  expect analysis.items[1].first_look == 2520 * ms
+  expect doubtful(analysis) == [1, 2]
   expect analysis.visits.size == 3
+}
+
+test "a return may come after a long pause" {
+  analysis = analyzed(recorded([(30, 200.0), (30, 1000.0), (51, lost), (30, 200.0)]))
+  expect analysis.items[0].return_count == 1
+  expect doubtful(analysis) == [2]
+}
+
+test "a long pause makes every later first look doubtful" {
+  (empty, max_pause, is_long) = each((50, 500, false), (51, 500, true), (51, 510, false))
+  samples = recorded([(100, 200.0), (empty, lost), (100, 1000.0)])
+  analysis = analyzed(samples, Settings { max_pause: max_pause * ms })
+  expect first_looks(analysis) == [some(0), some((1000 + 10 * empty) * ms), none]
+  expect doubtful(analysis) == if is_long { [1, 2][..] } else { [] }
+}
+
+// A look at `x`, a wide one at item 1, and a look at item 2.
+fn with_drift(x: F64) -> Samples {
+  drift = List.filled_by(100, i => (1, 850.0 + 3.0 * F64(i)))
+  recorded([(300, x), (10, lost)] + drift + [(10, lost), (100, 1400.0)])
+}
+
+test "a wide fixation makes its own first look doubtful, and every later one" {
+  analysis = analyzed(with_drift(200.0))
+  expect analysis.is_usable
+  expect analysis.visits.map(row => (row.place, row.is_wide))
+    == [(some(0), false), (some(1), true), (some(2), false)]
+  expect first_looks(analysis) == [some(0), some(3100 * ms), some(4200 * ms)]
+  expect doubtful(analysis) == [1, 2]
+}
+
+test "a wide fixation later in an item's first visit leaves its first look sure" {
+  analysis = analyzed(with_drift(900.0))
+  expect analysis.visits[0].is_wide
+  expect doubtful(analysis) == [0, 2]
+}
+
+test "a long pause at the end only casts doubt on the items with no visit" {
+  analysis = analyzed(recorded([(200, 200.0), (51, lost)]))
+  expect first_looks(analysis) == [some(0), none, none]
+  expect doubtful(analysis) == [1, 2]
+}
+
+test "a long pause at the start casts doubt on every item" {
+  analysis = analyzed(recorded([(51, lost), (200, 200.0)]))
+  expect first_looks(analysis) == [some(510 * ms), none, none]
+  expect doubtful(analysis) == [0, 1, 2]
+}
+
+test "a trial with no fixation is one pause" {
+  analysis = analyzed(recorded([(51, lost)]))
+  expect not analysis.is_usable
+  expect analysis.visits == []
+  expect first_looks(analysis) == [none, none, none]
+  expect doubtful(analysis) == [0, 1, 2]
+  expect doubtful(analyzed(recorded([(50, lost)]))) == []
 }
 
 test "a pause is all the time between two fixations, even if none of it is missing" {
@@ -107,11 +197,13 @@ test "where regions overlap, the first one's item has the visit" {
   screen = Region { left: 0.0, top: 0.0, right: 1920.0, bottom: 1080.0 }
   analysis = analyze_with_items(looks([600.0]).trial(), [columns[1], screen], Settings {}, [1, 0])
   expect analysis.visits == [visit(1, (0, 1), 0, 300, 300)]
+  expect analysis.items == [item(0, 0, 0, 0, none), item(300, 1, 1, 0, (0, 300))]
 }
 
 test "with no regions, there's one visit, to elsewhere" {
   analysis = analyze(looks([600.0]).trial(), [], Settings {})
   expect analysis.visits == [visit(none, (0, 1), 0, 300, 300)]
+  expect analysis.items == []
 }
 
 test "a negative `max_pause` is refused" {

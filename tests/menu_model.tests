@@ -1,6 +1,7 @@
-// Compares the visits with a slow version that starts from the library's fixation table, which
-// model.tests checks, and calls none of the library's other code.
+// Compares the visits and items with a slow version that starts from the library's fixation table,
+// which model.tests checks, and calls none of the library's other code.
 import ../gaze { Analysis, analyze, analyze_with_items }
+import ../src/attention { Item }
 import ../src/fixations { Fixation }
 import ../src/regions { Region }
 import ../src/settings { Settings }
@@ -42,6 +43,22 @@ fn Model.visits(self) -> List<Visit> {
       is_wide: rows.count(row => row.is_wide) > 0,
     }
   })
+}
+
+fn Model.item(self, visits: [Visit], item: Int) -> Item {
+  rows = indexes(0, @rows.size).filter(k => @place(k) == item)
+  own = indexes(0, visits.size).filter(v => visits[v].place == item)
+  reach = rows.first() else @rows.size
+  Item {
+    looking_time: rows.sum(k => @rows[k].duration),
+    fixation_count: rows.size,
+    visit_count: own.size,
+    return_count: own.count(v => v != own[0] and not own.has(v - 1)),
+    first_look: rows.first().map(k => @rows[k].start - @time(0)),
+    first_visit_time: own.first().map(v => visits[v].looking_time),
+    is_first_look_doubtful: indexes(0, reach + 1).any(k => @is_pause_long(k))
+      or @rows.first_items(reach + 1).any(row => row.is_wide),
+  }
 }
 
 type Count = Int where 1 <= it <= 8
@@ -105,9 +122,11 @@ test "the library agrees with the model" (
   )
 
   model = Model { samples, rows: analysis.fixations, items, max_pause }
-  expect analysis.visits == model.visits()
+  visits = model.visits()
+  expect analysis.visits == visits
+  expect analysis.items == indexes(0, Set.of(items).size).map(item => model.item(visits, item))
 
   // Neither the items nor `max_pause` changes any other answer.
   plain = analyze(samples.trial(), regions, base)
-  expect plain == Analysis { ..analysis, visits: plain.visits }
+  expect plain == Analysis { ..analysis, visits: plain.visits, items: plain.items }
 }

@@ -11,6 +11,7 @@ class Analysis {
   class WithoutArrays : public gaze_Analysis {
     friend class Analysis;
     using gaze_Analysis::fixations;
+    using gaze_Analysis::items;
     using gaze_Analysis::labels;
     using gaze_Analysis::looking_times;
     using gaze_Analysis::visits;
@@ -41,12 +42,14 @@ class Analysis {
     return {value_.looking_times.by_region.data, value_.looking_times.by_region.size};
   }
   std::span<const gaze_Visit> visits() const& { return {value_.visits.data, value_.visits.size}; }
+  std::span<const gaze_Item> items() const& { return {value_.items.data, value_.items.size}; }
 
   // A temporary is destroyed before a loop over these begins. Give the Analysis a name first.
   void labels() const&& = delete;
   void fixations() const&& = delete;
   void region_times() const&& = delete;
   void visits() const&& = delete;
+  void items() const&& = delete;
 
  private:
   static std::string explain(const gaze_Problem& problem) {

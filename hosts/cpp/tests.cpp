@@ -138,6 +138,19 @@ void a_trial_with_too_much_wide_is_unusable() {
   EXPECT(lenient->is_usable && !lenient.fixations()[0].is_wide);
 }
 
+void an_item_with_no_visit_has_no_first_look() {
+  MadeUpTracker tracker(3);
+  tracker.look_at({500, 540}, 300);
+  const int64_t right_first[] = {1, 0};
+  Analysis analysis(tracker.trial(), halves, gaze_default_settings(), right_first);
+  EXPECT(analysis.items().size() == 2);
+
+  const gaze_Item &unseen = analysis.items()[0], &seen = analysis.items()[1];
+  EXPECT(!unseen.first_look.is_some && !unseen.first_visit_time.is_some);
+  EXPECT(seen.first_look.is_some && seen.first_look.value == 0);
+  EXPECT(seen.first_visit_time.is_some && seen.first_visit_time.value == 300'000);
+}
+
 void times_may_span_the_whole_range() {
   const int64_t far_apart[] = {INT64_MIN, INT64_MIN + 1, -3, -2};
   gaze_Trial trial = half_missing;
@@ -230,10 +243,12 @@ ONLY_NAMED_LENDS(Analysis, .labels());
 ONLY_NAMED_LENDS(Analysis, .fixations());
 ONLY_NAMED_LENDS(Analysis, .region_times());
 ONLY_NAMED_LENDS(Analysis, .visits());
+ONLY_NAMED_LENDS(Analysis, .items());
 ONLY_NAMED_LENDS(Analysis, ->labels);
 ONLY_NAMED_LENDS(Analysis, ->fixations);
 ONLY_NAMED_LENDS(Analysis, ->looking_times.by_region);
 ONLY_NAMED_LENDS(Analysis, ->visits);
+ONLY_NAMED_LENDS(Analysis, ->items);
 ONLY_NAMED_LENDS(MadeUpTracker, .trial());
 
 void a_temporary_gives_its_plain_values() {
@@ -285,6 +300,7 @@ int main() {
   a_trial_with_too_much_wide_is_unusable();
   a_bad_trial_is_refused_with_its_reason();
   the_wrapper_throws_the_reason();
+  an_item_with_no_visit_has_no_first_look();
   times_may_span_the_whole_range();
   an_hour_at_1000_hz_is_one_trial();
   several_threads_may_analyze_one_trial();
