@@ -13,6 +13,7 @@ import ./src/labels { Label, LabelTimes, is_run, label_samples, time_labeled, to
 import ./src/looking { LookingTimes, time_in, total_by_region, total_wide }
 import ./src/losses { Loss, are_losses_of, find_lost, is_in_long_chain, list_losses }
 import ./src/motion { classify, is_rest, is_slow }
+import ./src/moves { Move, count_moves }
 import ./src/noise { Noise, is_noise_of, learn_noise }
 import ./src/problem { Problem }
 import ./src/recording { Recording }
@@ -45,6 +46,9 @@ pub data Analysis {
   visits: List<Visit>,
   // One for each item, in order of number.
   items: List<Item>,
+  // One for each ordered pair of places that has a move. They're sorted by `from` and then by `to`,
+  // with elsewhere last.
+  moves: List<Move>,
 }
 
 export fn default_settings() -> Settings {
@@ -334,6 +338,7 @@ export fn analyze_with_items(
     looking_times,
     visits,
     items: total_by_item(path, visits, item_count),
+    moves: count_moves(path, visits),
   }
 }
 

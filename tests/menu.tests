@@ -1,6 +1,7 @@
 // Checks what's reported about a menu's items, on small trials that were worked out by hand.
 import ../gaze { Analysis, analyze, analyze_with_items }
 import ../src/attention { Item }
+import ../src/moves { Move }
 import ../src/regions { Region }
 import ../src/settings { Settings }
 import ../src/sketch { Samples }
@@ -59,6 +60,8 @@ fn item(time: Int, fixations: Size, visits: Size, returns: Size, first: (Int, In
   }
 }
 
+fn move(from: Size?, to: Size?, count: Int = 1) -> Move { Move { from, to, count } }
+
 fn first_looks(analysis: Analysis) -> List<Int?> { analysis.items.map(row => row.first_look) }
 
 // The items whose first looks are doubtful.
@@ -83,6 +86,7 @@ test "the regions of one item share a visit, whose times are on the trial's cloc
   ]
   expect analysis.items
     == [item(850, 3, 2, 1, (0, 570)), item(570, 2, 2, 1, (610, 280)), item(0, 0, 0, 0, none)]
+  expect analysis.moves == [move(0, 1, count: 2), move(1, 0)]
 }
 
 test "with no list of items, each region is its own" {
@@ -95,6 +99,7 @@ test "with no list of items, each region is its own" {
     visit(2, (4, 5), 1210, 1500, 290),
   ]
   expect analysis.items.map(row => row.looking_time) == [570 * ms, 280 * ms, 570 * ms, 0]
+  expect analysis.moves == [move(0, 1), move(0, 2), move(1, 2), move(2, 0)]
   expect doubtful(analysis) == []
 }
 
@@ -110,6 +115,7 @@ test "elsewhere has visits too" {
   expect analysis.visits[1] == visit(none, (1, 3), 310, 890, 560)
   expect analysis.items
     == [item(290, 1, 1, 0, (1210, 290)), item(570, 2, 2, 1, (0, 290)), item(0, 0, 0, 0, none)]
+  expect analysis.moves == [move(1, 0), move(1, none), move(none, 1)]
 }
 
 test "a visit goes on through a pause of `max_pause`" {
@@ -119,6 +125,7 @@ test "a visit goes on through a pause of `max_pause`" {
   expect analysis.items[1].first_look == 2510 * ms
   expect doubtful(analysis) == []
   expect analysis.visits.size == 2
+  expect analysis.moves == [move(0, 1)]
 }
 
 test "a long pause ends a visit, and the next one to the same item is no return" {
@@ -129,20 +136,23 @@ test "a long pause ends a visit, and the next one to the same item is no return"
   expect analysis.items[1].first_look == 2520 * ms
   expect doubtful(analysis) == [1, 2]
   expect analysis.visits.size == 3
+  expect analysis.moves == [move(0, 1)]
 }
 
-test "a return may come after a long pause" {
+test "a return may come after a long pause, though a move may not" {
   analysis = analyzed(recorded([(30, 200.0), (30, 1000.0), (51, lost), (30, 200.0)]))
   expect analysis.items[0].return_count == 1
+  expect analysis.moves == [move(0, 1)]
   expect doubtful(analysis) == [2]
 }
 
-test "a long pause makes every later first look doubtful" {
+test "a long pause is no move, and makes every later first look doubtful" {
   (empty, max_pause, is_long) = each((50, 500, false), (51, 500, true), (51, 510, false))
   samples = recorded([(100, 200.0), (empty, lost), (100, 1000.0)])
   analysis = analyzed(samples, Settings { max_pause: max_pause * ms })
   expect first_looks(analysis) == [some(0), some((1000 + 10 * empty) * ms), none]
   expect doubtful(analysis) == if is_long { [1, 2][..] } else { [] }
+  expect analysis.moves == if is_long { [] } else { [move(0, 1)][..] }
 }
 
 // A look at `x`, a wide one at item 1, and a look at item 2.
@@ -157,6 +167,7 @@ test "a wide fixation makes its own first look doubtful, and every later one" {
   expect analysis.visits.map(row => (row.place, row.is_wide))
     == [(some(0), false), (some(1), true), (some(2), false)]
   expect first_looks(analysis) == [some(0), some(3100 * ms), some(4200 * ms)]
+  expect analysis.moves == [move(0, 1), move(1, 2)]
   expect doubtful(analysis) == [1, 2]
 }
 
@@ -181,7 +192,7 @@ test "a long pause at the start casts doubt on every item" {
 test "a trial with no fixation is one pause" {
   analysis = analyzed(recorded([(51, lost)]))
   expect not analysis.is_usable
-  expect analysis.visits == []
+  expect analysis.visits == [] and analysis.moves == []
   expect first_looks(analysis) == [none, none, none]
   expect doubtful(analysis) == [0, 1, 2]
   expect doubtful(analyzed(recorded([(50, lost)]))) == []
@@ -203,7 +214,7 @@ test "where regions overlap, the first one's item has the visit" {
 test "with no regions, there's one visit, to elsewhere" {
   analysis = analyze(looks([600.0]).trial(), [], Settings {})
   expect analysis.visits == [visit(none, (0, 1), 0, 300, 300)]
-  expect analysis.items == []
+  expect analysis.items == [] and analysis.moves == []
 }
 
 test "a negative `max_pause` is refused" {

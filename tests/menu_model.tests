@@ -1,8 +1,9 @@
-// Compares the visits and items with a slow version that starts from the library's fixation table,
-// which model.tests checks, and calls none of the library's other code.
+// Compares the visits, items and moves with a slow version that starts from the library's fixation
+// table, which model.tests checks, and calls none of the library's other code.
 import ../gaze { Analysis, analyze, analyze_with_items }
 import ../src/attention { Item }
 import ../src/fixations { Fixation }
+import ../src/moves { Move }
 import ../src/regions { Region }
 import ../src/settings { Settings }
 import ../src/sketch { Samples }
@@ -59,6 +60,20 @@ fn Model.item(self, visits: [Visit], item: Int) -> Item {
     is_first_look_doubtful: indexes(0, reach + 1).any(k => @is_pause_long(k))
       or @rows.first_items(reach + 1).any(row => row.is_wide),
   }
+}
+
+// Tries every pair of places, in the order that they're to be listed.
+fn Model.moves(self, item_count: Int) -> List<Move> {
+  places: List<Size?> =
+    List.filled_by(item_count + 1, i => if i < item_count { Size.of(i) } else { none })
+  crossings = indexes(1, max(1, @rows.size)).filter(k => not @is_pause_long(k))
+  places
+    .flat_map(from => places.map(to => Move {
+      from,
+      to,
+      count: crossings.count(k => @place(k - 1) == from and @place(k) == to),
+    }))
+    .filter(move => move.from != move.to and move.count > 0)
 }
 
 type Count = Int where 1 <= it <= 8
@@ -122,11 +137,13 @@ test "the library agrees with the model" (
   )
 
   model = Model { samples, rows: analysis.fixations, items, max_pause }
-  visits = model.visits()
+  (visits, item_count) = (model.visits(), Set.of(items).size)
   expect analysis.visits == visits
-  expect analysis.items == indexes(0, Set.of(items).size).map(item => model.item(visits, item))
+  expect analysis.items == indexes(0, item_count).map(item => model.item(visits, item))
+  expect analysis.moves == model.moves(item_count)
 
   // Neither the items nor `max_pause` changes any other answer.
   plain = analyze(samples.trial(), regions, base)
-  expect plain == Analysis { ..analysis, visits: plain.visits, items: plain.items }
+  expect plain
+    == Analysis { ..analysis, visits: plain.visits, items: plain.items, moves: plain.moves }
 }

@@ -14,6 +14,7 @@ class Analysis {
     using gaze_Analysis::items;
     using gaze_Analysis::labels;
     using gaze_Analysis::looking_times;
+    using gaze_Analysis::moves;
     using gaze_Analysis::visits;
   };
 
@@ -43,6 +44,7 @@ class Analysis {
   }
   std::span<const gaze_Visit> visits() const& { return {value_.visits.data, value_.visits.size}; }
   std::span<const gaze_Item> items() const& { return {value_.items.data, value_.items.size}; }
+  std::span<const gaze_Move> moves() const& { return {value_.moves.data, value_.moves.size}; }
 
   // A temporary is destroyed before a loop over these begins. Give the Analysis a name first.
   void labels() const&& = delete;
@@ -50,6 +52,7 @@ class Analysis {
   void region_times() const&& = delete;
   void visits() const&& = delete;
   void items() const&& = delete;
+  void moves() const&& = delete;
 
  private:
   static std::string explain(const gaze_Problem& problem) {

@@ -213,6 +213,45 @@ void an_hour_at_1000_hz_is_one_trial() {
   std::printf("An hour gave %zu fixations in %.2f s.\n", analysis.fixations().size(), taken.count());
 }
 
+// The regions are a grid of 100 by 100.
+void an_hour_may_have_10000_regions() {
+  auto corner = [](int i) { return gaze_Point{19.0 * (i % 100), 10.0 * (i / 100)}; };
+  std::vector<gaze_Region> grid;
+  for (int i = 0; i < 10'000; i++) {
+    gaze_Point at = corner(i);
+    grid.push_back({.left = at.x, .top = at.y, .right = at.x + 19, .bottom = at.y + 10});
+  }
+
+  // Each look is at a new region, far from the one before it.
+  const int looks = 9000;
+  auto region_of = [](int64_t look) { return look * 3037 % 10'000; };
+  MadeUpTracker tracker(1);
+  for (int i = 0; i < looks; i++) {
+    gaze_Point at = corner(region_of(i));
+    tracker.look_at({at.x + 9, at.y + 5}, i == 0 ? 400 : 360);
+  }
+
+  auto start = std::chrono::steady_clock::now();
+  Analysis analysis(tracker.trial(), grid);
+  std::chrono::duration<double> taken = std::chrono::steady_clock::now() - start;
+
+  EXPECT(analysis->length == 3'600'000'000 && analysis.visits().size() == looks);
+  for (int i = 0; i < looks; i++) {
+    const gaze_Visit& visit = analysis.visits()[i];
+    EXPECT(visit.place.is_some && visit.place.value == region_of(i));
+    EXPECT(analysis.items()[region_of(i)].first_look.value == visit.start);
+  }
+
+  EXPECT(std::ranges::equal(analysis.items(), analysis.region_times(), {}, &gaze_Item::looking_time));
+  EXPECT(analysis.moves().size() == looks - 1);
+  EXPECT(std::ranges::is_sorted(analysis.moves(), {}, [](const gaze_Move& move) { return move.from.value; }));
+  for (const gaze_Move& move : analysis.moves()) {
+    EXPECT(move.count == 1 && move.to.value == (move.from.value + region_of(1)) % 10'000);
+  }
+
+  std::printf("With 10,000 regions, it took %.2f s.\n", taken.count());
+}
+
 void several_threads_may_analyze_one_trial() {
   MadeUpTracker tracker = back_and_forth(60);
   Analysis alone(tracker.trial(), halves);
@@ -244,11 +283,13 @@ ONLY_NAMED_LENDS(Analysis, .fixations());
 ONLY_NAMED_LENDS(Analysis, .region_times());
 ONLY_NAMED_LENDS(Analysis, .visits());
 ONLY_NAMED_LENDS(Analysis, .items());
+ONLY_NAMED_LENDS(Analysis, .moves());
 ONLY_NAMED_LENDS(Analysis, ->labels);
 ONLY_NAMED_LENDS(Analysis, ->fixations);
 ONLY_NAMED_LENDS(Analysis, ->looking_times.by_region);
 ONLY_NAMED_LENDS(Analysis, ->visits);
 ONLY_NAMED_LENDS(Analysis, ->items);
+ONLY_NAMED_LENDS(Analysis, ->moves);
 ONLY_NAMED_LENDS(MadeUpTracker, .trial());
 
 void a_temporary_gives_its_plain_values() {
@@ -303,6 +344,7 @@ int main() {
   an_item_with_no_visit_has_no_first_look();
   times_may_span_the_whole_range();
   an_hour_at_1000_hz_is_one_trial();
+  an_hour_may_have_10000_regions();
   several_threads_may_analyze_one_trial();
   EXPECT(live_blocks == 0);
   std::puts("The C++ tests passed.");
