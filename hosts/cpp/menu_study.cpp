@@ -1,4 +1,5 @@
 // A small experiment program. It records three made-up readers of a menu, and reports on each.
+#include <cinttypes>
 #include <cstdio>
 
 #include "analysis.hpp"
@@ -6,17 +7,44 @@
 
 namespace {
 
-const char* const names[] = {"starters", "mains", "desserts"};
+const char* const names[] = {"soup", "fish name", "fish price", "cake", "tea"};
 const gaze_Region menu[] = {
     {.left = 560, .top = 150, .right = 1360, .bottom = 400},
-    {.left = 560, .top = 400, .right = 1360, .bottom = 700},
+    {.left = 560, .top = 400, .right = 1100, .bottom = 700},
+    {.left = 1100, .top = 400, .right = 1360, .bottom = 700},
     {.left = 560, .top = 700, .right = 1360, .bottom = 950},
+    {.left = 560, .top = 950, .right = 1360, .bottom = 1050},
 };
+
+const char* const dishes[] = {"soup", "fish", "cake", "tea"};
+const int64_t dish_of_region[] = {0, 1, 1, 2, 3};
 
 double ms(int64_t microseconds) { return microseconds / 1000.0; }
 
+const char* name_of(gaze_IntOrNone place) { return place.is_some ? dishes[place.value] : "elsewhere"; }
+
+void report_dishes(const Analysis& analysis) {
+  std::puts("\n  item  looking  fixations  visits  returns  first look  first visit");
+  for (size_t i = 0; i < analysis.items().size(); i++) {
+    const gaze_Item& item = analysis.items()[i];
+    std::printf("  %-4s  %7.0f  %9" PRId64 "  %6" PRId64 "  %7" PRId64, dishes[i], ms(item.looking_time),
+                item.fixation_count, item.visit_count, item.return_count);
+    if (item.first_look.is_some) {
+      std::printf("  %10.0f  %11.0f", ms(item.first_look.value), ms(item.first_visit_time.value));
+    } else {
+      std::printf("  %10s  %11s", "-", "-");
+    }
+    std::puts(item.is_first_look_doubtful ? "  doubtful" : "");
+  }
+
+  std::puts("\n  moves  from       to");
+  for (const gaze_Move& move : analysis.moves()) {
+    std::printf("  %5" PRId64 "  %-9s  %s\n", move.count, name_of(move.from), name_of(move.to));
+  }
+}
+
 void report(const char* title, const gaze_Trial& trial) {
-  Analysis analysis(trial, menu);
+  Analysis analysis(trial, menu, gaze_default_settings(), dish_of_region);
   std::printf("%s: %.0f ms, with %.0f ms missing\n", title, ms(analysis->length), ms(analysis->missing_time));
   if (!analysis->is_usable) {
     if (analysis->has_too_much_missing) std::puts("  unusable: too much missing");
@@ -37,9 +65,10 @@ void report(const char* title, const gaze_Trial& trial) {
 
   std::puts("");
   for (size_t i = 0; i < std::size(menu); i++) {
-    std::printf("  %-9s  %4.0f ms\n", names[i], ms(analysis.region_times()[i]));
+    std::printf("  %-10s  %4.0f ms\n", names[i], ms(analysis.region_times()[i]));
   }
-  std::printf("  elsewhere  %4.0f ms\n", ms(analysis->looking_times.elsewhere));
+  std::printf("  elsewhere   %4.0f ms\n", ms(analysis->looking_times.elsewhere));
+  report_dishes(analysis);
 }
 
 }  // namespace
@@ -54,6 +83,7 @@ int main() {
   attentive.lose_tracking(150);  // A blink.
   attentive.look_at({800, 820}, 280);
   attentive.look_at({1700, 100}, 200);
+  attentive.look_at({1200, 520}, 240);  // Back to the price of the fish.
   report("Trial 1", attentive.trial());
   std::puts("");
 
