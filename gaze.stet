@@ -3,17 +3,19 @@
 // A panic would abort the experiment program.
 must not panic
 
-import ./src/attention { Item, total_by_item }
+import ./src/attention {
+  Item, agree_on_time, count_returns, has_first_look, has_totals, times_agree, total_by_item,
+}
 import ./src/fixations {
   Fixation, are_in_order, differ_only_in_width, is_center_of, is_row_for, is_width_marked,
   list_fixations, mark_wide,
 }
-import ./src/items { count_items }
+import ./src/items { are_items_for, count_items, is_item_count }
 import ./src/labels { Label, LabelTimes, is_run, label_samples, time_labeled, total_by_label }
 import ./src/looking { LookingTimes, time_in, total_by_region, total_wide }
 import ./src/losses { Loss, are_losses_of, find_lost, is_in_long_chain, list_losses }
 import ./src/motion { classify, is_rest, is_slow }
-import ./src/moves { Move, count_moves }
+import ./src/moves { Move, are_moves_of, count_moves }
 import ./src/noise { Noise, is_noise_of, learn_noise }
 import ./src/problem { Problem }
 import ./src/recording { Recording }
@@ -22,7 +24,7 @@ import ./src/scanpath { Scanpath }
 import ./src/settings { Settings }
 import ./src/speeds { measure_speeds, own_speeds, speeds_at_positions }
 import ./src/trial { Trial }
-import ./src/visits { Visit, list_visits }
+import ./src/visits { Visit, are_visits_of, list_visits }
 
 // What was found in one trial. Times are in microseconds.
 pub data Analysis {
@@ -69,6 +71,14 @@ export fn default_settings() -> Settings {
 
 // Analyzes one trial, with each region as an item of its own.
 export fn analyze(trial: Trial, regions: [Region], settings: Settings) -> Analysis fails Problem {
+  // So the claims below hold of this call too.
+  claim terminates
+  claim if analyze_with_items(trial, regions, settings, []) returns analysis {
+    succeeds and identical(result, analysis)
+  } else {
+    fails
+  }
+
   analyze_with_items(trial, regions, settings, [])
 }
 
@@ -88,6 +98,7 @@ export fn analyze_with_items(
     == (trial.is_well_formed()
       and settings.are_in_range()
       and settings.max_pause >= 0
+      and are_items_for(items, regions.size)
       and every region in regions { region.left < region.right and region.top < region.bottom })
 
   // Every sample gets one label, and the labeled durations add up to the trial's length.
@@ -253,6 +264,39 @@ export fn analyze_with_items(
       and result.is_usable == not (result.has_too_much_missing or result.has_too_much_wide)
   }
 
+  // The visits are the whole runs of fixations in one place, with no long pause inside.
+  claim if succeeds {
+    are_visits_of(path_in(trial, settings, items, result.fixations), result.visits)
+  }
+
+  // Every fixation is in exactly one visit.
+  claim if succeeds {
+    every k in 0..result.fixations.size {
+      result.visits.count(visit => visit.first_fixation <= k < visit.end_fixation) == 1
+    }
+  }
+
+  // The visits, items and regions agree on looking time.
+  claim if succeeds {
+    agree_on_time(result.looking_times, items, result.visits, result.items)
+      and result.visits.sum(visit => visit.looking_time) == result.label_times.fixation
+  }
+
+  // Each item has the totals and the returns of its visits, and a first look only if it has one.
+  claim if succeeds {
+    (path, visits) = (path_in(trial, settings, items, result.fixations), result.visits)
+    is_item_count(items, regions.size, result.items.size) and every i, item in result.items {
+      has_totals(visits, i, item)
+        and item.return_count == count_returns(visits, i, visits.size)
+        and has_first_look(path, visits, i, item)
+    }
+  }
+
+  // The moves are the neighboring visits with no long pause between them.
+  claim if succeeds {
+    are_moves_of(path_in(trial, settings, items, result.fixations), result.visits, result.moves)
+  }
+
   settings.check()
   check_regions(regions)
   recording = Recording.new(trial)
@@ -282,6 +326,18 @@ export fn analyze_with_items(
 
   motions = classify(recording, speeds, noise.threshold)
   labels = label_samples(recording, motions, settings.min_fixation)
+
+  // Without this, the prover takes a long search to find it at the end.
+  prove every end in 0..=labels.size {
+    every first in 0..end {
+      if is_rest(trial, speeds, noise.threshold, first, end)
+          and trial.time_at(end) - trial.time_at(first) >= settings.min_fixation {
+        every i in first..end { labels[i] == :fixation }
+      }
+    }
+  } by {
+    prove every i in first..end { motions[i] == :resting }
+  }
 
   // A blink has a sample with no speed. If none of it were lost, all of it would have been
   // measured.
@@ -318,7 +374,11 @@ export fn analyze_with_items(
     max_pause: settings.max_pause,
   }
 
+  prove path.is_well_formed()
+  prove every row in fixations { row.region is not some(region) or region < regions.size }
   visits = list_visits(path)
+  totals = total_by_item(path, visits, item_count)
+  proof times_agree(path, looking_times, visits, totals)
 
   length = recording.duration(0, recording.size())
   missing_time = recording.missing_time()
@@ -337,12 +397,12 @@ export fn analyze_with_items(
     fixations,
     looking_times,
     visits,
-    items: total_by_item(path, visits, item_count),
+    items: totals,
     moves: count_moves(path, visits),
   }
 }
 
-// The speeds that `analyze` measures, which it doesn't return, for its claims to refer to.
+// The speeds that the analysis measures, which it doesn't return, for its claims to refer to.
 fn speeds_in(trial: Trial, settings: Settings) -> List<F64?> {
   require settings.max_gap >= 0, settings.speed_window >= 0
 
@@ -355,8 +415,19 @@ fn speeds_in(trial: Trial, settings: Settings) -> List<F64?> {
   )
 }
 
-// The losses that `analyze` finds, likewise.
+// The losses that it finds, likewise.
 fn losses_in(trial: Trial) -> List<Loss> { list_losses(Recording.new(trial)) }
+
+// The fixations with their places and pauses, likewise.
+spec fn path_in(trial: Trial, settings: Settings, items: [Int], rows: [Fixation]) -> Scanpath {
+  Scanpath {
+    rows,
+    items,
+    start: trial.times.first() else trial.end,
+    end: trial.end,
+    max_pause: settings.max_pause,
+  }
+}
 
 // Whether sample `i` is in a loss, or a chain of them, that no fixation may bridge.
 spec fn is_unbridged(trial: Trial, losses: [Loss], settings: Settings, i: Int) -> Bool {
@@ -373,16 +444,33 @@ pub proof fn max_radius_only_warns(
   trial: Trial,
   regions: [Region],
   settings: Settings,
+  items: [Int],
   radius: F64,
 ) {
   spec other = Settings { ..settings, max_radius: radius }
 
-  claim if analyze(trial, regions, settings) returns a
-      and analyze(trial, regions, other) returns b {
+  claim if analyze_with_items(trial, regions, settings, items) returns a
+      and analyze_with_items(trial, regions, other, items) returns b {
     a.labels == b.labels
       and a.label_times == b.label_times
       and (a.length, a.missing_time) == (b.length, b.missing_time)
       and differ_only_in_width(a.fixations, b.fixations)
       and a.looking_times == b.looking_times
+  }
+}
+
+// Neither the items nor `max_pause` changes anything but the visits, the items and the moves.
+pub proof fn items_and_pauses_only_add(
+  trial: Trial,
+  regions: [Region],
+  settings: Settings,
+  items: [Int],
+  max_pause: Int,
+) {
+  spec other = Settings { ..settings, max_pause }
+
+  claim if analyze_with_items(trial, regions, settings, []) returns a
+      and analyze_with_items(trial, regions, other, items) returns b {
+    identical(a, Analysis { ..b, visits: a.visits, items: a.items, moves: a.moves })
   }
 }

@@ -1,6 +1,9 @@
 // Sums up the visits to each item.
-import ./scanpath { Scanpath }
-import ./visits { Visit }
+import ./fixations { Fixation }
+import ./items { item_of }
+import ./looking { LookingTimes, time_in }
+import ./scanpath { Scanpath, place_of, time_on }
+import ./visits { Visit, are_visits_of, held_by, time_visited, visits_keep_time }
 
 // The attention that one item drew. Times are in microseconds.
 pub data Item {
@@ -18,10 +21,101 @@ pub data Item {
   is_first_look_doubtful: Bool,
 }
 
+// Whether `item` has the totals of the visits to item `i`.
+pub spec fn has_totals(visits: [Visit], i: Int, item: Item) -> Bool {
+  item.looking_time == time_visited(visits, i)
+    and item.fixation_count == visits.sum(visit => if visit.place == i {
+      visit.end_fixation - visit.first_fixation
+    } else {
+      0
+    })
+    and item.visit_count == visits.count(visit => visit.place == i)
+}
+
+// How many of the first `count` visits are returns to item `i`.
+pub spec fn count_returns(visits: [Visit], i: Int, count: Int) -> Int {
+  range_list(0, count).count(v => is_return(visits, i, v))
+}
+
+spec fn is_return(visits: [Visit], i: Int, v: Int) -> Bool {
+  0 < v < visits.size
+    and visits[v].place == i
+    and visits[v - 1].place != i
+    and any earlier in 0..v { visits[earlier].place == i }
+}
+
+// Whether `item` tells of the first visit to item `i`, or says that there's none.
+pub spec fn has_first_look(path: Scanpath, visits: [Visit], i: Int, item: Item) -> Bool {
+  if visits.find_where(visit => visit.place == i) is some(v) {
+    item.first_look == visits[v].start - path.start
+      and item.first_visit_time == visits[v].looking_time
+      and item.is_first_look_doubtful == may_hide_a_look(path, visits[v].first_fixation)
+  } else {
+    item.first_look is none
+      and item.first_visit_time is none
+      and item.is_first_look_doubtful == may_hide_a_look(path, path.rows.size)
+  }
+}
+
+// Whether there's a long pause or a wide fixation, up to and including those numbered `last`.
+spec fn may_hide_a_look(path: Scanpath, last: Int) -> Bool {
+  opaque
+  any k in 0..=last {
+    path.pause(k) > path.max_pause or (k < path.rows.size and path.rows[k].is_wide)
+  }
+}
+
+// Whether each item has the time of its regions, and the visits to elsewhere have the rest.
+pub spec fn agree_on_time(
+  looking: LookingTimes,
+  items: [Int],
+  visits: [Visit],
+  totals: [Item],
+) -> Bool {
+  opaque
+  time_visited(visits, none) == looking.elsewhere and every i, item in totals {
+    item.looking_time
+      == range_list(0, looking.by_region.size).sum(region => if item_of(items, region) == i {
+        looking.by_region.get(region) else 0
+      } else {
+        0
+      })
+  }
+}
+
 pub fn total_by_item(path: Scanpath, visits: [Visit], item_count: Size) -> List<Item> {
+  proved require path.is_well_formed(), are_visits_of(path, visits)
+  proved require visits.sum(visit => visit.looking_time) <= Int.max_value()
+  proved require every row in path.rows {
+    place_of(path.items, row) is not some(i) or i < item_count
+  }
+
+  claim result.size == item_count
+  claim every i, item in result { has_totals(visits, i, item) }
+  claim every i, item in result { item.return_count == count_returns(visits, i, visits.size) }
+  claim every i, item in result { has_first_look(path, visits, i, item) }
+
+  prove every visit in visits { visit.looking_time >= 0 }
+  prove every visit in visits {
+    visit.place == place_of(path.items, path.rows[visit.first_fixation])
+  }
+
+  prove every visit in visits { visit.place is not some(i) or i < item_count }
   doubt = first_doubt(path)
   var items = List.filled(item_count, Item { is_first_look_doubtful: doubt <= path.rows.size })
   for v, visit in visits {
+    invariant items.size == item_count
+    invariant every i, item in items { has_totals(visits[..v], i, item) }
+    invariant every i, item in items { item.return_count == count_returns(visits, i, v) }
+    invariant every i, item in items { has_first_look(path, visits[..v], i, item) }
+    invariant every item in items {
+      item.return_count <= v and item.visit_count <= v and item.fixation_count <= held_by(visits, v)
+    }
+
+    invariant every item in items {
+      0 <= item.looking_time <= visits[..v].sum(done => done.looking_time)
+    }
+
     place = visit.place else continue
     edit item = items[place]
     if item.visit_count == 0 {
@@ -43,9 +137,54 @@ pub fn total_by_item(path: Scanpath, visits: [Visit], item_count: Size) -> List<
 // Returns the first `k` for which pause `k` is long or fixation `k` is wide. If there's none, the
 // result is past the last pause.
 fn first_doubt(path: Scanpath) -> Int {
+  proved require path.is_well_formed()
+  claim every last in 0..=path.rows.size { may_hide_a_look(path, last) == (result <= last) }
+
   for k, row in path.rows {
     if path.is_pause_long(k) or row.is_wide { return k }
   }
 
   if path.is_pause_long(path.rows.size) { path.rows.size } else { path.rows.size + 1 }
+}
+
+// The regions, the visits and the items are all totals of the same fixations.
+pub proof fn times_agree(path: Scanpath, looking: LookingTimes, visits: [Visit], totals: [Item]) {
+  spec regions = looking.by_region.size
+
+  require are_visits_of(path, visits)
+  require every i, item in totals { has_totals(visits, i, item) }
+  require every row in path.rows { row.region is not some(region) or region < regions }
+  require every region, time in looking.by_region { time == time_in(path.rows, region) }
+  require looking.elsewhere == time_in(path.rows, none)
+
+  claim agree_on_time(looking, path.items, visits, totals)
+
+  visits_keep_time(path, visits, visits.size, none)
+  prove time_on(path.rows, path.items, none) == time_in(path.rows, none)
+  prove every i, item in totals {
+    item.looking_time == range_list(0, regions).sum(region => if item_of(path.items, region) == i {
+      looking.by_region.get(region) else 0
+    } else {
+      0
+    })
+  } by {
+    visits_keep_time(path, visits, visits.size, i)
+    regions_keep_time(path.rows, path.items, regions, i)
+  }
+}
+
+// Those of the first `count` regions that are in item `i` have the time of their fixations.
+proof fn regions_keep_time(rows: [Fixation], items: [Int], count: Int, i: Int) {
+  require count >= 0
+  claim range_list(0, count)
+      .sum(region => if item_of(items, region) == i { time_in(rows, region) } else { 0 })
+    == rows.sum(
+      row => if row.region is some(region) and region < count and item_of(items, region) == i {
+        row.duration
+      } else {
+        0
+      }
+    )
+
+  if count > 0 { regions_keep_time(rows, items, count - 1, i) }
 }

@@ -48,6 +48,8 @@ pub fn Settings.check(self) fails Problem {
 
 // This is apart from `check`, because a fault in the regions or the trial is reported before it.
 pub fn Settings.check_max_pause(self) fails Problem {
+  claim succeeds == (@max_pause >= 0)
+
   if @max_pause < 0 { fail :bad_setting(:max_pause) }
 }
 

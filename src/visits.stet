@@ -1,5 +1,5 @@
 // Groups the fixations into visits.
-import ./scanpath { Scanpath }
+import ./scanpath { Scanpath, place_of, time_on }
 
 // A whole run of neighboring fixations in one place, with no long pause between them. Times are in
 // microseconds, on the trial's own clock.
@@ -18,9 +18,68 @@ pub data Visit {
   is_wide: Bool,
 }
 
+// Whether fixation `k` is in the same visit as the one before it.
+spec fn goes_on(path: Scanpath, k: Int) -> Bool {
+  0 < k < path.rows.size
+    and place_of(path.items, path.rows[k]) == place_of(path.items, path.rows[k - 1])
+    and path.pause(k) <= path.max_pause
+}
+
+// Whether a visit holds one whole run of fixations, and has that run's place and times.
+pub spec fn is_visit_of(path: Scanpath, visit: Visit) -> Bool {
+  (first, end) = (visit.first_fixation, visit.end_fixation)
+  first < end <= path.rows.size
+    and (every k in first..end { place_of(path.items, path.rows[k]) == visit.place })
+    and (every k in first + 1..end { path.pause(k) <= path.max_pause })
+    and not goes_on(path, first)
+    and not goes_on(path, end)
+    and visit.start == path.rows[first].start
+    and visit.end == path.rows[end - 1].start + path.rows[end - 1].duration
+    and visit.looking_time == path.rows[first..end].sum(row => row.duration)
+    and visit.is_wide == path.rows[first..end].any(row => row.is_wide)
+}
+
+// How many fixations the first `count` visits hold.
+pub spec fn held_by(visits: [Visit], count: Int) -> Int {
+  visits.get(count - 1)?.end_fixation else 0
+}
+
+// Whether these are all of the visits, in order.
+pub spec fn are_visits_of(path: Scanpath, visits: [Visit]) -> Bool {
+  held_by(visits, visits.size) == path.rows.size and every v, visit in visits {
+    is_visit_of(path, visit) and visit.first_fixation == held_by(visits, v)
+  }
+}
+
+pub spec fn time_visited(visits: [Visit], place: Int?) -> Int {
+  visits.sum(visit => if visit.place == place { visit.looking_time } else { 0 })
+}
+
 pub fn list_visits(path: Scanpath) -> List<Visit> {
+  proved require path.is_well_formed()
+  claim are_visits_of(path, result)
+  claim every k in 0..path.rows.size {
+    result.count(visit => visit.first_fixation <= k < visit.end_fixation) == 1
+  }
+
+  claim result.sum(visit => visit.looking_time) == path.rows.sum(row => row.duration)
+
   var visits = List<Visit>(), first = 0
   while first < path.rows.size {
+    decreases path.rows.size - first
+    invariant first == held_by(visits, visits.size)
+      and first <= path.rows.size
+      and not goes_on(path, first)
+    invariant every v, done in visits {
+      is_visit_of(path, done) and done.first_fixation == held_by(visits, v)
+    }
+
+    invariant every k in 0..path.rows.size {
+      visits.count(done => done.first_fixation <= k < done.end_fixation) == Int(k < first)
+    }
+
+    invariant visits.sum(done => done.looking_time) == path.rows[..first].sum(row => row.duration)
+
     visit = visit_from(path, first)
     visits.push(visit)
     first = visit.end_fixation
@@ -31,6 +90,8 @@ pub fn list_visits(path: Scanpath) -> List<Visit> {
 
 fn visit_from(path: Scanpath, first: Size) -> Visit {
   require first < path.rows.size
+  proved require path.is_well_formed(), not goes_on(path, first)
+  claim is_visit_of(path, result) and result.first_fixation == first
 
   place = path.place(first)
   var end = first + 1
@@ -39,6 +100,8 @@ fn visit_from(path: Scanpath, first: Size) -> Visit {
   }
 
   rows = path.rows[first..end]
+  prove every row in path.rows { row.duration >= 0 }
+  prove rows.sum(row => row.duration) <= path.rows.sum(row => row.duration)
   last = path.rows[end - 1]
   Visit {
     place,
@@ -48,5 +111,20 @@ fn visit_from(path: Scanpath, first: Size) -> Visit {
     end: last.start + last.duration,
     looking_time: rows.sum(row => row.duration),
     is_wide: rows.any(row => row.is_wide),
+  }
+}
+
+// The first `count` visits give each place the time that their fixations do.
+pub proof fn visits_keep_time(path: Scanpath, visits: [Visit], count: Int, place: Int?) {
+  require are_visits_of(path, visits), 0 <= count <= visits.size
+  claim time_visited(visits[..count], place)
+    == time_on(path.rows[..held_by(visits, count)], path.items, place)
+
+  if count > 0 {
+    visits_keep_time(path, visits, count - 1, place)
+    visit = visits[count - 1]
+    prove is_visit_of(path, visit)
+    prove time_on(path.rows[visit.first_fixation..visit.end_fixation], path.items, place)
+      == if visit.place == place { visit.looking_time } else { 0 }
   }
 }
