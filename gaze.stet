@@ -4,7 +4,8 @@
 must not panic
 
 import ./src/attention {
-  Item, agree_on_time, count_returns, has_first_look, has_totals, times_agree, total_by_item,
+  Item, agree_on_time, are_same_but_doubt, are_totals_of, times_agree, total_by_item,
+  width_keeps_items,
 }
 import ./src/fixations {
   Fixation, are_in_order, differ_only_in_width, is_center_of, is_row_for, is_width_marked,
@@ -24,7 +25,7 @@ import ./src/scanpath { Scanpath }
 import ./src/settings { Settings }
 import ./src/speeds { measure_speeds, own_speeds, speeds_at_positions }
 import ./src/trial { Trial }
-import ./src/visits { Visit, are_visits_of, list_visits }
+import ./src/visits { Visit, are_same_but_width, are_visits_of, list_visits, width_keeps_visits }
 
 // What was found in one trial. Times are in microseconds.
 pub data Analysis {
@@ -284,12 +285,9 @@ export fn analyze_with_items(
 
   // Each item has the totals and the returns of its visits, and a first look only if it has one.
   claim if succeeds {
-    (path, visits) = (path_in(trial, settings, items, result.fixations), result.visits)
-    is_item_count(items, regions.size, result.items.size) and every i, item in result.items {
-      has_totals(visits, i, item)
-        and item.return_count == count_returns(visits, i, visits.size)
-        and has_first_look(path, visits, i, item)
-    }
+    path = path_in(trial, settings, items, result.fixations)
+    is_item_count(items, regions.size, result.items.size)
+      and are_totals_of(path, result.visits, result.items)
   }
 
   // The moves are the neighboring visits with no long pause between them.
@@ -456,6 +454,32 @@ pub proof fn max_radius_only_warns(
       and (a.length, a.missing_time) == (b.length, b.missing_time)
       and differ_only_in_width(a.fixations, b.fixations)
       and a.looking_times == b.looking_times
+  }
+}
+
+// Nor does it change a number in the visits or the items.
+pub proof fn max_radius_only_casts_doubt(
+  trial: Trial,
+  regions: [Region],
+  settings: Settings,
+  items: [Int],
+  radius: F64,
+) {
+  spec other = Settings { ..settings, max_radius: radius }
+
+  claim if analyze_with_items(trial, regions, settings, items) returns a
+      and analyze_with_items(trial, regions, other, items) returns b {
+    are_same_but_width(a.visits, b.visits) and are_same_but_doubt(a.items, b.items)
+  }
+
+  max_radius_only_warns(trial, regions, settings, items, radius)
+  if analyze_with_items(trial, regions, settings, items) returns a
+      and analyze_with_items(trial, regions, other, items) returns b {
+    path = path_in(trial, settings, items, a.fixations)
+    other_path = path_in(trial, other, items, b.fixations)
+    width_keeps_visits(path, other_path, a.visits, b.visits, min(a.visits.size, b.visits.size))
+    prove a.items.size == b.items.size
+    width_keeps_items(path, other_path, a.visits, b.visits, a.items, b.items)
   }
 }
 

@@ -3,7 +3,9 @@ import ./fixations { Fixation }
 import ./items { item_of }
 import ./looking { LookingTimes, time_in }
 import ./scanpath { Scanpath, place_of, time_on }
-import ./visits { Visit, are_visits_of, held_by, time_visited, visits_keep_time }
+import ./visits {
+  Visit, are_same_but_width, are_visits_of, held_by, time_visited, visits_keep_time,
+}
 
 // The attention that one item drew. Times are in microseconds.
 pub data Item {
@@ -21,8 +23,17 @@ pub data Item {
   is_first_look_doubtful: Bool,
 }
 
+// Whether each item has the totals, the returns and the first look of its visits.
+pub spec fn are_totals_of(path: Scanpath, visits: [Visit], totals: [Item]) -> Bool {
+  every i, item in totals {
+    has_totals(visits, i, item)
+      and item.return_count == count_returns(visits, i, visits.size)
+      and has_first_look(path, visits, i, item)
+  }
+}
+
 // Whether `item` has the totals of the visits to item `i`.
-pub spec fn has_totals(visits: [Visit], i: Int, item: Item) -> Bool {
+spec fn has_totals(visits: [Visit], i: Int, item: Item) -> Bool {
   item.looking_time == time_visited(visits, i)
     and item.fixation_count == visits.sum(visit => if visit.place == i {
       visit.end_fixation - visit.first_fixation
@@ -33,7 +44,7 @@ pub spec fn has_totals(visits: [Visit], i: Int, item: Item) -> Bool {
 }
 
 // How many of the first `count` visits are returns to item `i`.
-pub spec fn count_returns(visits: [Visit], i: Int, count: Int) -> Int {
+spec fn count_returns(visits: [Visit], i: Int, count: Int) -> Int {
   range_list(0, count).count(v => is_return(visits, i, v))
 }
 
@@ -45,7 +56,7 @@ spec fn is_return(visits: [Visit], i: Int, v: Int) -> Bool {
 }
 
 // Whether `item` tells of the first visit to item `i`, or says that there's none.
-pub spec fn has_first_look(path: Scanpath, visits: [Visit], i: Int, item: Item) -> Bool {
+spec fn has_first_look(path: Scanpath, visits: [Visit], i: Int, item: Item) -> Bool {
   if visits.find_where(visit => visit.place == i) is some(v) {
     item.first_look == visits[v].start - path.start
       and item.first_visit_time == visits[v].looking_time
@@ -91,9 +102,7 @@ pub fn total_by_item(path: Scanpath, visits: [Visit], item_count: Size) -> List<
   }
 
   claim result.size == item_count
-  claim every i, item in result { has_totals(visits, i, item) }
-  claim every i, item in result { item.return_count == count_returns(visits, i, visits.size) }
-  claim every i, item in result { has_first_look(path, visits, i, item) }
+  claim are_totals_of(path, visits, result)
 
   prove every visit in visits { visit.looking_time >= 0 }
   prove every visit in visits {
@@ -151,8 +160,7 @@ fn first_doubt(path: Scanpath) -> Int {
 pub proof fn times_agree(path: Scanpath, looking: LookingTimes, visits: [Visit], totals: [Item]) {
   spec regions = looking.by_region.size
 
-  require are_visits_of(path, visits)
-  require every i, item in totals { has_totals(visits, i, item) }
+  require are_visits_of(path, visits), are_totals_of(path, visits, totals)
   require every row in path.rows { row.region is not some(region) or region < regions }
   require every region, time in looking.by_region { time == time_in(path.rows, region) }
   require looking.elsewhere == time_in(path.rows, none)
@@ -187,4 +195,40 @@ proof fn regions_keep_time(rows: [Fixation], items: [Int], count: Int, i: Int) {
     )
 
   if count > 0 { regions_keep_time(rows, items, count - 1, i) }
+}
+
+pub spec fn are_same_but_doubt(totals: [Item], others: [Item]) -> Bool {
+  totals.size == others.size and every i, item in totals {
+    others[i] == Item { ..item, is_first_look_doubtful: others[i].is_first_look_doubtful }
+  }
+}
+
+// Which visits are wide has no bearing on an item's numbers.
+pub proof fn width_keeps_items(
+  path: Scanpath,
+  other: Scanpath,
+  visits: [Visit],
+  others: [Visit],
+  totals: [Item],
+  other_totals: [Item],
+) {
+  require path.start == other.start,
+    are_same_but_width(visits, others),
+    totals.size == other_totals.size
+  require are_totals_of(path, visits, totals), are_totals_of(other, others, other_totals)
+  claim are_same_but_doubt(totals, other_totals)
+
+  prove every i, item in totals {
+    other_totals[i]
+      == Item { ..item, is_first_look_doubtful: other_totals[i].is_first_look_doubtful }
+  } by {
+    prove has_totals(visits, i, item) and has_totals(others, i, other_totals[i])
+    prove time_visited(visits, i) == time_visited(others, i)
+    prove item.fixation_count == other_totals[i].fixation_count
+    prove item.visit_count == other_totals[i].visit_count
+    prove every v in 0..visits.size { is_return(visits, i, v) == is_return(others, i, v) }
+    prove count_returns(visits, i, visits.size) == count_returns(others, i, visits.size)
+    prove visits.find_where(visit => visit.place == i)
+      == others.find_where(visit => visit.place == i)
+  }
 }

@@ -1,4 +1,5 @@
 // Groups the fixations into visits.
+import ./fixations { differ_only_in_width }
 import ./scanpath { Scanpath, place_of, time_on }
 
 // A whole run of neighboring fixations in one place, with no long pause between them. Times are in
@@ -126,5 +127,39 @@ pub proof fn visits_keep_time(path: Scanpath, visits: [Visit], count: Int, place
     prove is_visit_of(path, visit)
     prove time_on(path.rows[visit.first_fixation..visit.end_fixation], path.items, place)
       == if visit.place == place { visit.looking_time } else { 0 }
+  }
+}
+
+pub spec fn are_same_but_width(visits: [Visit], others: [Visit]) -> Bool {
+  visits.size == others.size
+    and every v, visit in visits { others[v] == Visit { ..visit, is_wide: others[v].is_wide } }
+}
+
+// Which fixations are wide has no bearing on where the first `count` visits begin and end.
+pub proof fn width_keeps_visits(
+  path: Scanpath,
+  other: Scanpath,
+  visits: [Visit],
+  others: [Visit],
+  count: Int,
+) {
+  require differ_only_in_width(path.rows, other.rows),
+    identical(other, Scanpath { ..path, rows: other.rows })
+  require are_visits_of(path, visits), are_visits_of(other, others)
+  require 0 <= count <= min(visits.size, others.size)
+  claim are_same_but_width(visits[..count], others[..count])
+  claim if count == min(visits.size, others.size) { visits.size == others.size }
+
+  if count > 0 {
+    width_keeps_visits(path, other, visits, others, count - 1)
+    a = visits[count - 1]
+    b = others[count - 1]
+    prove is_visit_of(path, a) and is_visit_of(other, b)
+    prove a.first_fixation == b.first_fixation
+    prove every k in 0..=path.rows.size { goes_on(path, k) == goes_on(other, k) }
+    prove every k in a.first_fixation + 1..a.end_fixation { goes_on(path, k) }
+    prove every k in b.first_fixation + 1..b.end_fixation { goes_on(other, k) }
+    prove a.end_fixation == b.end_fixation
+    prove a.looking_time == b.looking_time
   }
 }
