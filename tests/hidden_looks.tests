@@ -1,0 +1,53 @@
+// Checks that lost tracking can't spoil a first look or a move unnoticed. The judge is the script
+// that the eye followed, and not the fixation table.
+import ../gaze { analyze }
+import ../src/regions { Region }
+import ../src/settings { Settings }
+import ../src/sketch { Samples }
+
+type Dish = Int where 0 <= it <= 3
+type Tracking = tracked | empty | dropped
+
+// A look lasts 510 ms, which is just over `max_pause`, and `extra` samples more.
+type Look { dish: Dish, extra: u8, tracking: Tracking }
+
+const menu: List<Region> = [0.0, 400.0, 800.0, 1200.0].map(left => Region {
+  left,
+  top: 0.0,
+  right: left + 400.0,
+  bottom: 1080.0,
+})
+
+test "a long look that was lost makes no false move, and no false first look that's trusted" (
+  looks: List<Look>,
+  start: i32,
+) {
+  var samples = Samples { period: 10_000, end: start }, starts = List<Int>()
+  samples.hold(1, F64.nan())
+  for look in looks {
+    starts.push(samples.end - start)
+    count = 51 + Int(look.extra)
+    match look.tracking {
+      :tracked => samples.hold(count, 400.0 * F64(look.dish) + 200.0)
+      :empty => samples.hold(count, F64.nan())
+      :dropped => for _ in 0..count { samples.skip() }
+    }
+  }
+
+  analysis = analyze(samples.trial(), menu, Settings {})
+  for dish, item in analysis.items {
+    if item.is_first_look_doubtful {
+      expect looks.any(look => look.tracking != :tracked)
+    } else if looks.find_where(look => look.dish == dish) is some(first) {
+      // A jump takes one sample from the look after it.
+      expect item.first_look is some(time) and 0 <= time - starts[first] <= samples.period
+    } else {
+      expect item.first_look is none
+    }
+  }
+
+  for move in analysis.moves {
+    made = List.filled_by(looks.size - 1, k => (looks[k].dish, looks[k + 1].dish))
+    expect move.count <= made.count(((from, to)) => move.from == from and move.to == to)
+  }
+}
