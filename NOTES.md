@@ -33,8 +33,8 @@ None.
 - A trial begins at its first sample. To begin it earlier, pass a NaN sample at that time.
 - A trial is refused, and not repaired, if it has no samples, if a time repeats or goes back, or if
   it doesn't end after its last sample's time. So is a screen with a length under 1 mm or over 1 km.
-- Three reasons for a refusal are given only if nothing else is wrong, and in this order: a period
-  that doesn't fit the times, a negative `max_pause`, and a bad list of items.
+- Three reasons for a refusal are given only if nothing else is wrong, and among them in this order: a
+  period that doesn't fit the times, a negative `max_pause`, and a bad list of items.
 - A position that's NaN, or more than a whole screen past an edge, is missing. The lab's tracker sends
   NaN for a loss, so (0, 0) is a position. One that reports a loss as (0, 0), or by repeating its
   last position, needs those turned into NaN first.

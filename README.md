@@ -3,6 +3,8 @@
 A library for C++ that labels eye tracker samples as fixations, saccades (rapid jumps) or blinks,
 with a speed threshold that it learns from each trial's noise. One call gives a label for each
 sample, a fixation table, the looking time in each screen region, and whether the trial is usable.
+It also tells which items of a menu drew the eye first, which drew it back, and how it moved between
+them.
 
 ## Try it
 
@@ -83,9 +85,15 @@ int main() {
 }
 ```
 
-`labels()`, `fixations()` and `region_times()` point into the `Analysis`, and last as long as it does.
-So give it a name first. Taking them from a temporary doesn't compile, and nor does its `->labels`,
-`->fixations` or `->looking_times`.
+To make one item of several regions, such as a dish's name and its price, pass each region's item
+number too, counted from 0: `Analysis analysis(trial, regions, settings, items)`, with an array of
+`int64_t` such as `{0, 0, 1}`. In C, that's `gaze_analyze_with_items`. With no list, or an empty one,
+each region is its own item. A list is refused if it has the wrong length, has a negative number, or
+skips a number below its highest.
+
+`labels()`, `fixations()`, `region_times()`, `visits()`, `items()` and `moves()` point into the
+`Analysis`, and last as long as it does. So give it a name first. Taking them from a temporary doesn't
+compile, and nor does reaching the same arrays by its `->`.
 
 | Setting | The lab's default | Meaning |
 |-|-|-|
@@ -96,11 +104,13 @@ So give it a name first. Taking them from a temporary doesn't compile, and nor d
 | `noise_factor` | 6 | How many spreads above the median speed the threshold is |
 | `min_threshold` | 10 deg/s | The lowest threshold, for recordings with almost no noise |
 | `max_radius` | 1 degree | How far a fixation's positions may be from its center before it's wide |
+| `max_pause` | 500 ms | The longest pause between fixations that a visit or a move may span |
 
 A trial is refused if more than half of the intervals between its samples' times are shorter than
 half of `sample_period`, as when the period is in nanoseconds.
 
-The library keeps no state, so threads may call it at once. An hour at 1000 Hz takes about 0.5 s.
+The library keeps no state, so threads may call it at once. An hour at 1000 Hz takes about 0.5 s,
+or 0.6 s with 10,000 regions.
 
 ## How it decides
 
@@ -141,9 +151,60 @@ which has no upper limit: at 30 Hz, twenty looks of 100 ms come out as one fixat
   at a time. One that's too short is accepted too, and looks like dropped samples. Times that were
   stamped as batches of three or more arrived don't fit the period, and are refused.
 
+## Visits, items and moves
+
+A fixation's *place* is its region's item, or *elsewhere* if it has no region. A *pause* is all the
+time between two neighboring fixations, or before the first, or after the last, whatever its labels.
+A trial with no fixation is one pause. A pause is *long* if it's longer than `max_pause`.
+
+A *visit* is a whole run of neighboring fixations in one place, with no long pause between them.
+`visits()` has them in order of time:
+
+| Field | Meaning |
+|-|-|
+| `place` | Its item. `is_some` is false for elsewhere |
+| `first_fixation`, `end_fixation` | Its first row of `fixations()`, and one past its last |
+| `start`, `end` | Its first fixation's start and its last one's end, on the trial's own clock |
+| `looking_time` | The sum of its fixations' durations, without the pauses |
+| `is_wide` | Whether it holds a wide fixation |
+
+`items()` has a row for each item, in order of number:
+
+| Field | Meaning |
+|-|-|
+| `looking_time`, `fixation_count`, `visit_count` | The totals of its visits |
+| `return_count` | Its visits, other than the first, that directly follow a visit to another place, after any pause |
+| `first_look` | The time from the trial's first sample to the start of its first visit |
+| `first_visit_time` | The looking time of that visit |
+| `is_first_look_doubtful` | Whether it may have been looked at unseen |
+
+An item with no visit has no `first_look` and no `first_visit_time`. **Test `is_some` before you read
+`value`,** or it will spoil an average. A first look is doubtful if a long pause or a wide fixation
+comes anywhere before the item's first fixation, or if that fixation is wide. With no visit, it's
+doubtful if the trial has any long pause or wide fixation. This only warns, and changes no number.
+
+A *move* is two neighboring visits with no long pause between them. `moves()` has each pair of places
+that has one, as `from`, `to` and `count`, sorted by `from` and then by `to`, with elsewhere last.
+
+### Limits of these measures
+
+- A look can hide in a pause that isn't long, and nothing warns of it. That item's first look may
+  then be late or missing, a move from A to B may have gone by way of C, and one visit may have been
+  two. A lower `max_pause` hides less, but then more blinks split visits and cast doubt. One that's
+  shorter than a jump leaves no moves at all.
+- A look can also hide in a loss that a fixation bridges, which is no pause, or in merged looks that
+  `is_wide` misses. A rest that's shorter than `min_fixation` is no look.
+- Only the first look has a warning. A long pause may hide visits, returns and moves too, and may cut
+  a first visit short. If the eye is on the same item after it, that's a new visit but no return.
+- A wide fixation counts for the place of its center, in the visits, returns and moves alike.
+- Elsewhere is a place. One fixation in a gap between a dish's name and its price makes two moves and
+  a return, so let a dish's regions touch.
+- An eye that's already on an item when the trial begins gives it a first look of 0.
+
 ## What's proved
 
-`gaze_default_settings` returns the defaults above. For every input to `gaze_analyze`:
+`gaze_default_settings` returns the defaults above. `gaze_analyze` is `gaze_analyze_with_items` with an
+empty list, and for every input to that:
 
 - Every sample gets exactly one label. Each label's total is the time of its samples, and the three
   totals add up to the trial's length.
@@ -170,13 +231,25 @@ which has no upper limit: at 30 Hz, twenty looks of 100 ms come out as one fixat
   middle two, and not some other value between them, is only tested.
 - A fixation is wide exactly when more than a quarter of its positions are more than `max_radius`
   from its center. Measuring those angles is only tested.
-- Two accepted calls that differ only in `max_radius` give the same labels, centers and times.
+- Two accepted calls that differ only in `max_radius` give the same labels, centers and times. In
+  the visits and the items, only `is_wide` and `is_first_look_doubtful` may differ.
 - A trial is unusable exactly when more than `max_missing_percent` of its time is missing, or more
   than a quarter of its fixation time is wide. The result says which.
 - A region's time is that of the fixations whose centers it's the first to hold. With the time
   elsewhere, those add up to the fixation time.
+- Every fixation is in exactly one visit. The visits are the whole runs of fixations in one place with
+  no long pause inside, in order, and each has its run's times and width.
+- The visits' looking times add up to the fixation time. An item's is that of its visits, and also
+  that of its regions. The visits to elsewhere have the time that's in no region.
+- There's a row for each item, whose counts, returns, first look, first visit's time and doubt are as
+  defined above. It has a first look and a first visit's time exactly when it has a visit.
+- The moves are just the neighboring visits with no long pause between them. Each pair of places that
+  has one is listed once, with its count, in the order above.
+- Two accepted calls that differ only in the items and `max_pause` give the same answers, apart from
+  the visits, items and moves.
 - Input is refused exactly when it's malformed, as is a screen with a length under 1 mm or over
-  1 km, or a `sample_period` that doesn't fit the times. Which reason is given is only tested.
+  1 km, a `sample_period` that doesn't fit the times, a negative `max_pause` or a bad list of items.
+  Which reason is given is only tested.
 - A call always ends, and never panics. Running out of memory still aborts the process, unless the
   call is inside `gaze_TRY`, and the arrays' sizes have to be true.
 
@@ -187,8 +260,10 @@ The tests compare the library with a slow model on generated trials, which vary 
 sample rate, the regions, every setting and the tracker's code for no data. They also use made-up
 recordings from 60 to 1000 Hz whose fixations are known, put far positions in and beside losses, and
 compare dropped samples with empty ones. Others draw merged looks, flicker and wrong periods, and
-judge the result by the raw samples. No real recording has been tried.
+judge the result by the raw samples. The visits, items and moves have a slow model of their own.
+Another test loses whole looks that are longer than `max_pause`, and judges the first looks and the
+moves by where the eye really was. No real recording has been tried.
 
 The C++ side is tested by test/hosts.sh. That covers the defaults as C++ sees them, calls from
-several threads, that the class frees all that the library allocated, that a temporary won't lend its
-arrays, and both programs on this page.
+several threads, an hour with 10,000 regions, that the class frees all that the library allocated,
+that a temporary won't lend its arrays, and both programs on this page.
