@@ -85,13 +85,12 @@ pub spec fn agree_on_time(
 ) -> Bool {
   opaque
   time_visited(visits, none) == looking.elsewhere and every i, item in totals {
-    item.looking_time
-      == range_list(0, looking.by_region.size).sum(region => if item_of(items, region) == i {
-        looking.by_region.get(region) else 0
-      } else {
-        0
-      })
+    item.looking_time == time_in_regions(looking.by_region, items, i)
   }
+}
+
+spec fn time_in_regions(times: [Int], items: [Int], i: Int) -> Int {
+  range_list(0, times.size).sum(k => if item_of(items, k) == i { times.get(k) else 0 } else { 0 })
 }
 
 pub fn total_by_item(path: Scanpath, visits: [Visit], item_count: Size) -> List<Item> {
@@ -113,6 +112,7 @@ pub fn total_by_item(path: Scanpath, visits: [Visit], item_count: Size) -> List<
   doubt = first_doubt(path)
   var items = List.filled(item_count, Item { is_first_look_doubtful: doubt <= path.rows.size })
   for v, visit in visits {
+    // Each item is right for the visits so far.
     invariant items.size == item_count
     invariant every i, item in items { has_totals(visits[..v], i, item) }
     invariant every i, item in items { item.return_count == count_returns(visits, i, v) }
@@ -168,13 +168,8 @@ pub proof fn times_agree(path: Scanpath, looking: LookingTimes, visits: [Visit],
   claim agree_on_time(looking, path.items, visits, totals)
 
   visits_keep_time(path, visits, visits.size, none)
-  prove time_on(path.rows, path.items, none) == time_in(path.rows, none)
   prove every i, item in totals {
-    item.looking_time == range_list(0, regions).sum(region => if item_of(path.items, region) == i {
-      looking.by_region.get(region) else 0
-    } else {
-      0
-    })
+    item.looking_time == time_in_regions(looking.by_region, path.items, i)
   } by {
     visits_keep_time(path, visits, visits.size, i)
     regions_keep_time(path.rows, path.items, regions, i)
@@ -224,11 +219,6 @@ pub proof fn width_keeps_items(
   } by {
     prove has_totals(visits, i, item) and has_totals(others, i, other_totals[i])
     prove time_visited(visits, i) == time_visited(others, i)
-    prove item.fixation_count == other_totals[i].fixation_count
-    prove item.visit_count == other_totals[i].visit_count
-    prove every v in 0..visits.size { is_return(visits, i, v) == is_return(others, i, v) }
     prove count_returns(visits, i, visits.size) == count_returns(others, i, visits.size)
-    prove visits.find_where(visit => visit.place == i)
-      == others.find_where(visit => visit.place == i)
   }
 }

@@ -76,6 +76,7 @@ pub fn count_moves(path: Scanpath, visits: [Visit]) -> List<Move> {
     every n in 0..m { moves[m].from != moves[n].from or moves[m].to != moves[n].to }
   }
 
+  // No pair is listed twice, so the order is strict.
   in_order = moves.sorted_by(move => (rank(move.from), rank(move.to)))
   prove every m in 0..in_order.size {
     every n in 0..m {

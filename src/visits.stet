@@ -68,6 +68,8 @@ pub fn list_visits(path: Scanpath) -> List<Visit> {
   var visits = List<Visit>(), first = 0
   while first < path.rows.size {
     decreases path.rows.size - first
+
+    // The visits so far hold the fixations before `first`, and the next one begins there.
     invariant first == held_by(visits, visits.size)
       and first <= path.rows.size
       and not goes_on(path, first)
@@ -125,8 +127,6 @@ pub proof fn visits_keep_time(path: Scanpath, visits: [Visit], count: Int, place
     visits_keep_time(path, visits, count - 1, place)
     visit = visits[count - 1]
     prove is_visit_of(path, visit)
-    prove time_on(path.rows[visit.first_fixation..visit.end_fixation], path.items, place)
-      == if visit.place == place { visit.looking_time } else { 0 }
   }
 }
 
@@ -157,8 +157,6 @@ pub proof fn width_keeps_visits(
     prove is_visit_of(path, a) and is_visit_of(other, b)
     prove a.first_fixation == b.first_fixation
     prove every k in 0..=path.rows.size { goes_on(path, k) == goes_on(other, k) }
-    prove every k in a.first_fixation + 1..a.end_fixation { goes_on(path, k) }
-    prove every k in b.first_fixation + 1..b.end_fixation { goes_on(other, k) }
     prove a.end_fixation == b.end_fixation
     prove a.looking_time == b.looking_time
   }
