@@ -1,7 +1,10 @@
 # Notes
 
 ## Open questions
-None.
+- Should close fixations be joined across a long loss of tracking? The lab's `join_time` of 100 ms is
+  over `max_gap`, so two fixations can be close with a blink of 80 ms between them. The ticket would
+  join them, but rules 4 and 9 forbid it and the ticket doesn't name those. So they stay apart, as they
+  do where only stray positions break up the loss. To bridge such losses, raise `max_gap`.
 
 ## Rules that must always hold
 1. Every sample gets exactly one label.
@@ -14,7 +17,8 @@ None.
    wide, and the result says which.
 6. No looking time is lost or counted twice: the labels, the fixation table and the regions agree.
 7. Bad input is refused with a reason, and never crashes or hangs the experiment.
-8. The fixations are exactly the rests that last the minimum and stay within the returned threshold.
+8. Before joining, the fixations are exactly the rests that last the minimum and stay within the
+   returned threshold.
 9. Every blink has a loss of tracking in it that couldn't be bridged, and every such loss is a blink.
    No saccade borders a blink.
 10. A fixation's center comes from its positions alone, and never from a code for no data.
@@ -28,6 +32,11 @@ None.
 16. An item with no visit has no first look and no first visit's time, and never 0 for them.
 17. A first look is doubtful exactly when a long pause or a wide fixation could hide an earlier one.
     That only warns, and changes no number.
+18. With `join_time` at 0, nothing is joined, and `join_distance` changes no answer.
+19. Two neighboring fixations are joined exactly when they're close, by the centers that they had
+    before any joining, and rule 4 allows it. Joining only turns the samples between them into
+    fixation, so a sample that's in a fixation without joining is still in one.
+20. Joining never changes the threshold or the missing time.
 
 ## Other rules that a user would notice
 - A trial begins at its first sample. To begin it earlier, pass a NaN sample at that time.
@@ -49,15 +58,17 @@ None.
 - The positions inside a long chain aren't used for speeds or noise, but aren't missing time either.
 - A trial of just one position has no speed, so it is labeled a saccade, like any other short rest.
 - A fixation's first and last samples have positions. A short loss counts toward its duration only if
-  the eye is at rest on both sides, and is otherwise part of the jump. It's missing time either way.
+  the eye is at rest on both sides, or it's between two parts that are joined. Otherwise it's part of
+  the jump. It's missing time either way.
 - Movement that stays under the threshold, such as slow drift, is one fixation, which may be wide.
   Drift during a short loss counts as a sudden step, so 3 deg/s across 70 ms can split one.
 - Short losses with a far position between them are part of a saccade, and not a blink, unless they
-  join into a long chain.
+  join into a long chain. That saccade can become part of a joined fixation if they add up to at most
+  `max_gap`.
 - A stray position isn't removed if it's the first or last one of a trial, or is beside a blink's loss.
 - A limit itself is allowed: a fixation of exactly the minimum, a bridged loss or chain of exactly
-  `max_gap`, a pause of exactly `max_pause` inside a visit or a move, and a usable trial with exactly
-  the allowed share missing.
+  `max_gap`, a pause of exactly `max_pause` inside a visit or a move, a join over exactly `join_time`
+  or `join_distance`, and a usable trial with exactly the allowed share missing.
 - An unusable trial still gets its labels, totals and every table.
 - A wide fixation later in an item's first visit doesn't make its first look doubtful.
 - A region has its left and top edges, but not its right and bottom ones. An empty one is refused.
