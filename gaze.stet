@@ -65,6 +65,8 @@ export fn default_settings() -> Settings {
     min_threshold: 10.0,
     max_radius: 1.0,
     max_pause: 500_000,
+    join_time: 0,
+    join_distance: 0.5,
   }
 
   Settings {}

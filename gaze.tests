@@ -203,7 +203,20 @@ test "a setting that's out of range is named" {
   expect analyzed("1", Settings { max_radius: bad }) fails :bad_setting(:max_radius)
 }
 
+test "a bad setting for joining is named, even if nothing would be joined" {
+  expect analyzed("1", Settings { join_time: each(-1, -1000) }) fails :bad_setting(:join_time)
+
+  settings = Settings {
+    join_time: each(0, 100_000),
+    join_distance: each(-0.1, F64.infinity(), F64.nan()),
+  }
+
+  expect analyzed("1", settings) fails :bad_setting(:join_distance)
+}
+
 expect explain(:time_not_increasing(7)) == "sample 7 isn't later than the one before it"
 expect explain(:bad_setting(:max_radius)) == "the setting max_radius is out of range"
 expect explain(:bad_setting(:max_pause)) == "the setting max_pause is out of range"
+expect explain(:bad_setting(:join_time)) == "the setting join_time is out of range"
+expect explain(:bad_setting(:join_distance)) == "the setting join_distance is out of range"
 expect explain(:item_negative(3)) == "the list of items has a negative number for region 3"

@@ -23,6 +23,8 @@ pub type Setting =
   | min_threshold
   | max_radius
   | max_pause
+  | join_time
+  | join_distance
 
 Problem is Shown {
   fn text(self) -> Text {

@@ -21,6 +21,10 @@ pub data Settings {
   max_radius: F64 = 1.0,
   // The longest time between two fixations that a visit or a move may span.
   max_pause: Int = 500_000,
+  // Two neighboring fixations are joined if at most this much time lies between them, and their
+  // centers are at most `join_distance` degrees apart. At 0, none are.
+  join_time: Int = 0,
+  join_distance: F64 = 0.5,
 }
 
 // This and `check` leave out `max_pause`.
@@ -29,7 +33,8 @@ pub spec fn Settings.are_in_range(self) -> Bool {
     and @max_gap >= 0
     and 0 <= @max_missing_percent <= 100
     and @speed_window >= 0
-    and [@noise_factor, @min_threshold, @max_radius].all(
+    and @join_time >= 0
+    and [@noise_factor, @min_threshold, @max_radius, @join_distance].all(
       number => number.is_finite() and number >= 0.0
     )
 }
@@ -44,6 +49,8 @@ pub fn Settings.check(self) fails Problem {
   if not is_amount(@noise_factor) { fail :bad_setting(:noise_factor) }
   if not is_amount(@min_threshold) { fail :bad_setting(:min_threshold) }
   if not is_amount(@max_radius) { fail :bad_setting(:max_radius) }
+  if @join_time < 0 { fail :bad_setting(:join_time) }
+  if not is_amount(@join_distance) { fail :bad_setting(:join_distance) }
 }
 
 // This is apart from `check`, because a fault in the regions or the trial is reported before it.

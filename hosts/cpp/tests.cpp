@@ -65,6 +65,8 @@ void the_defaults_are_those_in_the_readme() {
   EXPECT(settings.min_threshold == 10);
   EXPECT(settings.max_radius == 1);
   EXPECT(settings.max_pause == 500'000);
+  EXPECT(settings.join_time == 0);
+  EXPECT(settings.join_distance == 0.5);
 }
 
 void a_trial_with_too_much_missing_is_unusable() {
@@ -118,6 +120,10 @@ void the_wrapper_throws_the_reason() {
   gaze_Settings settings = gaze_default_settings();
   settings.noise_factor = NAN;
   EXPECT(refusal(half_missing, halves, settings) == "the setting noise_factor is out of range");
+
+  settings = gaze_default_settings();
+  settings.join_distance = INFINITY;
+  EXPECT(refusal(half_missing, halves, settings) == "the setting join_distance is out of range");
 
   settings = gaze_default_settings();
   EXPECT(refusal(half_missing, halves, settings, {0}) ==
