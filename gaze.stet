@@ -12,6 +12,7 @@ import ./src/fixations {
   list_fixations, mark_wide,
 }
 import ./src/items { are_items_for, count_items, is_item_count }
+import ./src/joins { join_parts }
 import ./src/labels { Label, LabelTimes, is_run, label_samples, time_labeled, total_by_label }
 import ./src/looking { LookingTimes, time_in, total_by_region, total_wide }
 import ./src/losses { Loss, are_losses_of, find_lost, is_in_long_chain, list_losses }
@@ -139,8 +140,8 @@ export fn analyze_with_items(
     is_noise_of(speeds, settings.noise_factor, settings.min_threshold, result.noise)
   }
 
-  // Every fixation is a rest, with no speed above the threshold that's returned.
-  claim if succeeds {
+  // Without joining, every fixation is a rest, with no speed above the threshold that's returned.
+  claim if succeeds and settings.join_time == 0 {
     speeds = speeds_in(trial, settings)
     every row in result.fixations {
       is_rest(trial, speeds, result.noise.threshold, row.first_sample, row.end_sample)
@@ -325,7 +326,9 @@ export fn analyze_with_items(
   }
 
   motions = classify(recording, speeds, noise.threshold)
-  labels = label_samples(recording, motions, settings.min_fixation)
+  unjoined = label_samples(recording, motions, settings.min_fixation)
+  parts = list_fixations(recording, unjoined, regions)
+  labels = join_parts(recording, unjoined, parts, settings)
 
   // Without this, the prover takes a long search to find it at the end.
   prove every end in 0..=labels.size {
@@ -362,7 +365,7 @@ export fn analyze_with_items(
   }
 
   label_times = total_by_label(recording, labels)
-  unmarked = list_fixations(recording, labels, regions)
+  unmarked = if labels == unjoined { parts } else { list_fixations(recording, labels, regions) }
   looking_times = total_by_region(unmarked, regions.size)
   fixations = mark_wide(recording, unmarked, settings.max_radius)
 

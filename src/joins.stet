@@ -1,0 +1,36 @@
+// Joins the parts of a look that stray samples or a spell of noise cut in two.
+import ./fixations { Fixation }
+import ./labels { Label }
+import ./recording { Recording }
+import ./settings { Settings }
+
+// Labels the samples between each two parts that are joined as fixation. `parts` is the table for
+// `labels`, so each pair is judged by the centers that it had before any joining.
+pub fn join_parts(
+  recording: Recording,
+  labels: [Label],
+  parts: [Fixation],
+  settings: Settings,
+) -> List<Label> {
+  require labels.size == recording.size()
+
+  var joined = copy labels
+  for k in 1..parts.size {
+    (a, b) = (parts[k - 1], parts[k])
+    (first, end) = (a.end_sample, b.first_sample)
+
+    // No fixation may bridge a long loss, however close its two sides are.
+    if are_close(recording, a, b, settings) and not labels[first..end].has(:blink) {
+      joined[first..end].fill(:fixation)
+    }
+  }
+
+  joined
+}
+
+fn are_close(recording: Recording, a: Fixation, b: Fixation, settings: Settings) -> Bool {
+  require a.end_sample <= b.first_sample <= recording.size()
+
+  recording.duration(a.end_sample, b.first_sample) <= settings.join_time
+    and recording.trial.screen.degrees_between(a.center, b.center) <= settings.join_distance
+}

@@ -1,0 +1,139 @@
+// Checks that a look which was cut in two is joined, on small trials that were worked out by hand.
+import ../gaze { Analysis, analyze }
+import ../src/moves { Move }
+import ../src/regions { Region }
+import ../src/screen { Point }
+import ../src/settings { Settings }
+import ../src/sketch { Samples, monitor, sketch }
+
+const ms = 1000
+const lost = F64.nan()
+const lab = Settings { join_time: 100 * ms }
+const no_joining = Settings {}
+
+const columns: List<Region> = [0.0, 400.0, 800.0, 1200.0].map(left => Region {
+  left,
+  top: 0.0,
+  right: left + 400.0,
+  bottom: 1080.0,
+})
+
+// Samples come at 100 Hz. Each run is a count and an x.
+fn analyzed(runs: [(Int, F64)], settings: Settings = lab) -> Analysis {
+  var samples = Samples { period: 10 * ms }
+  for (count, x) in runs { samples.hold(count, x) }
+  analyze(samples.trial(), columns, settings)
+}
+
+// A look of 30 samples at each x.
+fn looks(xs: [F64]) -> List<(Int, F64)> { xs.map(x => (30, x)) }
+
+// Each fixation's start and duration in ms, and its x. None may be wide.
+fn rows(analysis: Analysis) -> List<(Int, Int, F64)> {
+  expect analysis.fixations.all(row => not row.is_wide)
+  analysis.fixations.map(row => (row.start / ms, row.duration / ms, row.center.x))
+}
+
+const cut_by_strays = [(30, 500.0), (2, 600.0), (30, 500.0)]
+
+test "a look that two strays cut stays in two if `join_time` is less than the cut" {
+  analysis = analyzed(cut_by_strays, Settings { join_time: each(0, 39 * ms, 40 * ms - 1) })
+  expect rows(analysis) == [(0, 290, 500.0), (330, 290, 500.0)]
+  expect analysis.label_times.saccade == 40 * ms and analysis.noise.threshold == 10.0
+}
+
+test "it's joined once `join_time` reaches the cut, even at a `join_distance` of 0" {
+  settings = Settings {
+    join_time: each(40 * ms, 100 * ms, Int.max_value()),
+    join_distance: each(0.5, 0.0),
+  }
+
+  analysis = analyzed(cut_by_strays, settings)
+  expect analysis.labels.all(label => label == :fixation)
+  expect rows(analysis) == [(0, 620, 500.0)] and analysis.noise.threshold == 10.0
+  expect analysis.items[1].fixation_count == 1 and analysis.items[1].looking_time == 620 * ms
+}
+
+test "fixations are joined only if their centers are within `join_distance`" {
+  expect rows(analyzed(looks([950.0, 965.0]))) == [(0, 600, 957.5)]
+
+  apart = looks([950.0, 975.0])
+  expect rows(analyzed(apart)) == [(0, 290, 950.0), (310, 290, 975.0)]
+  expect rows(analyzed(apart, Settings { ..lab, join_distance: 0.7 })) == [(0, 600, 962.5)]
+
+  limit = monitor.degrees_between(Point { x: 950.0, y: 540.0 }, Point { x: 975.0, y: 540.0 })
+  expect analyzed(apart, Settings { ..lab, join_distance: limit }).fixations.size == 1
+  expect analyzed(apart, Settings { ..lab, join_distance: limit - 1e-9 }).fixations.size == 2
+}
+
+test "a row of close fixations becomes one, which may be wide" {
+  expect rows(analyzed(looks([945.0, 960.0, 975.0]))) == [(0, 900, 960.0)]
+
+  steps = looks([915.0, 930.0, 945.0, 960.0, 975.0, 990.0, 1005.0])
+  joined = analyzed(steps)
+  expect joined.fixations.map(row => (row.duration, row.center.x, row.is_wide))
+    == [(2100 * ms, 960.0, true)]
+  expect not joined.is_usable and joined.has_too_much_wide and not joined.has_too_much_missing
+
+  apart = analyzed(steps, no_joining)
+  expect rows(apart).size == 7 and apart.is_usable
+}
+
+test "a pair is judged by its own centers, even where the joined one would be close" {
+  expect rows(analyzed([(60, 960.0), (20, 945.0), (30, 970.0)]))
+    == [(0, 790, 960.0), (810, 290, 970.0)]
+}
+
+test "a joined fixation counts for the item of its new center" {
+  runs = [(20, 790.0), (40, 805.0)]
+  apart = analyzed(runs, no_joining)
+  expect rows(apart).size == 2
+  expect apart.items.map(item => item.looking_time) == [0, 190 * ms, 390 * ms, 0]
+  expect apart.items[2].first_look == 210 * ms
+  expect apart.moves == [Move { from: 1, to: 2, count: 1 }]
+
+  joined = analyzed(runs)
+  expect rows(joined) == [(0, 600, 805.0)]
+  expect joined.items.map(item => item.looking_time) == [0, 0, 600 * ms, 0]
+  expect joined.items[2].first_look == 0 and joined.items[1].first_look is none
+  expect joined.moves.is_empty()
+}
+
+test "a glance is swallowed only if it's too short to be a fixation" {
+  kept = analyzed([(30, 500.0), (8, 1000.0), (30, 500.0)])
+  expect rows(kept) == [(0, 290, 500.0), (310, 60, 1000.0), (390, 290, 500.0)]
+  expect kept.items[1].return_count == 1
+  expect rows(analyzed([(30, 500.0), (7, 1000.0), (30, 500.0)])) == [(0, 670, 500.0)]
+}
+
+test "a rest that's too short for a fixation isn't joined for being near one" {
+  analysis = analyzed([(5, 500.0), (2, 600.0), (30, 500.0)], each(lab, no_joining))
+  expect rows(analysis) == [(80, 290, 500.0)] and analysis.label_times.saccade == 80 * ms
+}
+
+test "a short loss between two parts is joined over, and is still missing time" {
+  runs = [(30, 950.0), (1, lost), (30, 965.0)]
+  (apart, joined) = (analyzed(runs, no_joining), analyzed(runs))
+  expect rows(apart) == [(0, 290, 950.0), (320, 290, 965.0)]
+  expect rows(joined) == [(0, 610, 957.5)]
+  expect apart.missing_time == 10 * ms and joined.missing_time == 10 * ms
+}
+
+// Analyzes the sketch of a cut between two looks at one point.
+fn around(cut: Str, settings: Settings) -> Analysis {
+  look = "5".repeat(20)
+  analyze(sketch("{look}{cut}{look}").trial(), columns, settings)
+}
+
+test "close fixations aren't joined across a blink, until `max_gap` allows its loss" {
+  cut = each("........", "________", "....5...", "____5___")
+  analysis = around(cut, lab)
+  expect analysis == around(cut, no_joining)
+  expect rows(analysis).size == 2 and 0 < analysis.label_times.blink <= lab.join_time
+  expect rows(around(cut, Settings { ..lab, max_gap: 80 * ms })) == [(0, 480, 500.0)]
+}
+
+test "the time between joined parts is no pause, so `max_pause` doesn't keep them apart" {
+  analysis = analyzed(cut_by_strays, Settings { ..lab, max_pause: 0 })
+  expect rows(analysis) == [(0, 620, 500.0)] and analysis.visits.size == 1
+}
