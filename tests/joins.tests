@@ -133,6 +133,22 @@ test "close fixations aren't joined across a blink, until `max_gap` allows its l
   expect rows(around(cut, Settings { ..lab, max_gap: 80 * ms })) == [(0, 480, 500.0)]
 }
 
+test "nor are they joined across a long loss that only strays break up" {
+  cut = each(".......9.", "_______9_", "....9999....", "...999...111..")
+  settings = Settings { join_time: 200 * ms }
+  analysis = around(cut, settings)
+  expect analysis == around(cut, no_joining)
+  expect rows(analysis).size == 2 and analysis.label_times.blink == 0
+  expect rows(around(cut, Settings { ..settings, max_gap: 80 * ms })).size == 1
+}
+
+test "short losses don't add up across a position that's near either part" {
+  for (x, count) in [(925.0, 2), (935.0, 1), (980.0, 1), (990.0, 2)] {
+    runs = [(30, 950.0), (7, lost), (1, x), (1, lost), (30, 965.0)]
+    expect rows(analyzed(runs, Settings { join_time: 200 * ms })).size == count
+  }
+}
+
 test "the time between joined parts is no pause, so `max_pause` doesn't keep them apart" {
   analysis = analyzed(cut_by_strays, Settings { ..lab, max_pause: 0 })
   expect rows(analysis) == [(0, 620, 500.0)] and analysis.visits.size == 1

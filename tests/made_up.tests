@@ -155,7 +155,8 @@ test "no fixation bridges a long loss that's broken only by positions far away" 
   returned = reader.samples.end
   reader.glide(point, point, 1_000_000)
 
-  rows = analyze(reader.samples.trial(), menu, Settings {}).fixations.filter(row => row.region == 0)
+  settings = Settings { join_time: each(0, 100_000, 1_000_000) }
+  rows = analyze(reader.samples.trial(), menu, settings).fixations.filter(row => row.region == 0)
   if breaks.is_empty() { expect rows.size == 1 }
   if lost_ms > 75 {
     expect rows.size == 2
