@@ -7,7 +7,7 @@ import ../src/noise { Noise }
 import ../src/regions { Region }
 import ../src/screen { Point, Screen }
 import ../src/settings { Settings }
-import ../src/sketch { Samples, monitor }
+import ../src/sketch { Samples, halves, monitor }
 import ../src/trial { Trial }
 
 type Model { samples: Samples, screen: Screen, regions: List<Region>, settings: Settings }
@@ -204,6 +204,38 @@ fn Model.fixations(self, labels: [Label]) -> List<Fixation> {
   })
 }
 
+// Whether over `max_gap` is missing between two parts, with no position near either to end the
+// loss.
+fn Model.is_away_too_long(self, a: Fixation, b: Fixation) -> Bool {
+  centers = [a, b].map(row => @center_sight(row))
+  returns = indexes(a.end_sample, b.first_sample).filter(i => {
+    @is_seen(i)
+      and centers.any(center => degrees_apart(center, @sight([i])) <= @settings.join_distance)
+  })
+
+  edges = [a.end_sample] + returns + [b.first_sample]
+  indexes(1, edges.size).any(k => {
+    tracked = indexes(edges[k - 1], edges[k]).sum(i => @seen_for(i))
+    @time(edges[k]) - @time(edges[k - 1]) - tracked > @settings.max_gap
+  })
+}
+
+fn Model.center_sight(self, row: Fixation) -> List<F64> {
+  @sight(indexes(row.first_sample, row.end_sample).filter(i => @is_seen(i)))
+}
+
+fn Model.joined(self, labels: [Label]) -> List<Label> {
+  parts = @fixations(labels)
+  List.filled_by(@size(), i => {
+    if labels[i] != :saccade { return labels[i] }
+    a = parts.last_where(row => row.first_sample < i) else return Label.saccade
+    b = parts.first_where(row => row.first_sample > i) else return Label.saccade
+    is_close = b.start - (a.start + a.duration) <= @settings.join_time
+      and degrees_apart(@center_sight(a), @center_sight(b)) <= @settings.join_distance
+    if is_close and not @is_away_too_long(a, b) { Label.fixation } else { Label.saccade }
+  })
+}
+
 type Count = Int where 1 <= it <= 12
 type Axes = x | y | both
 type Code = nan | infinity | lowest_i16 | just_too_low | just_too_high
@@ -302,6 +334,8 @@ type Choices {
   factor: Count,
   lowest: u8,
   radius: Count,
+  join_time: Count,
+  join_distance: Count,
 }
 
 fn Choices.settings(self, period: Int) -> Settings {
@@ -313,6 +347,8 @@ fn Choices.settings(self, period: Int) -> Settings {
     noise_factor: 0.75 * F64(@factor - 1),
     min_threshold: F64(@lowest),
     max_radius: 0.01 * F64(@radius - 1).powi(3),
+    join_time: period * 2 * @join_time,
+    join_distance: 0.02 * F64(@join_distance - 1).powi(2),
   }
 }
 
@@ -328,14 +364,44 @@ test "the library agrees with the model" (
   samples = play(steps, screen, rate.period, start)
   trial = Trial { ..samples.trial(), screen }
   regions = patches.map(patch => patch.on(screen))
-  settings = choices.settings(rate.period)
+  drawn = choices.settings(rate.period)
+  settings = Settings { ..drawn, join_time: each(0, drawn.join_time) }
   if samples.times.is_empty() {
     expect analyze(trial, regions, settings) fails :no_samples
     return
   }
 
-  analysis = analyze(trial, regions, settings)
-  model = Model { samples, screen, regions, settings }
+  expect_agreement(Model { samples, screen, regions, settings })
+}
+
+// What may cut a look, and where the eye is after it.
+type Cut { steps: List<Step>, across: Quarter }
+
+// The steps above seldom leave two fixations close together.
+test "the library agrees with the model on looks that were cut" (
+  cuts: List<Cut>,
+  screen_index: ScreenIndex,
+  rate: Rate,
+  choices: Choices,
+) {
+  var steps: List<Step> = [:rest(12), :rest(12)]
+  for cut in cuts.first_items(5) {
+    steps.extend(cut.steps.first_items(5))
+    steps.extend([:jump(i8(cut.across), 0), :rest(12), :rest(12)])
+  }
+
+  screen = screens[screen_index]
+  expect_agreement(Model {
+    samples: play(steps, screen, rate.period, 0),
+    screen,
+    regions: halves,
+    settings: choices.settings(rate.period),
+  })
+}
+
+fn expect_agreement(model: Model) {
+  (samples, regions, settings) = (model.samples, model.regions, model.settings)
+  analysis = analyze(Trial { ..samples.trial(), screen: model.screen }, regions, settings)
   chains = model.long_chains()
   lost = List.filled_by(model.size(), i => {
     model.is_lost(i)
@@ -349,7 +415,7 @@ test "the library agrees with the model" (
   expect analysis.noise.spread.is_near(noise.spread, 1e-6)
   expect analysis.noise.threshold.is_near(noise.threshold, 1e-6)
 
-  labels = model.labels(speeds, noise.threshold)
+  labels = model.joined(model.labels(speeds, noise.threshold))
   rows = model.fixations(labels)
   expect analysis.labels == labels
   expect analysis.fixations == rows
@@ -362,7 +428,7 @@ test "the library agrees with the model" (
   missing = length - indexes(0, model.size()).sum(i => model.seen_for(i))
   expect analysis.missing_time == missing
 
-  is_complete = 100 * missing <= choices.missing * length
+  is_complete = 100 * missing <= settings.max_missing_percent * length
   (wide, narrow) = (rows.filter(row => row.is_wide), rows.filter(row => not row.is_wide))
   is_steady = 3 * wide.sum(row => row.duration) <= narrow.sum(row => row.duration)
   expect analysis.has_too_much_missing != is_complete and analysis.has_too_much_wide != is_steady
