@@ -219,6 +219,29 @@ void an_hour_at_1000_hz_is_one_trial() {
   std::printf("An hour gave %zu fixations in %.2f s.\n", analysis.fixations().size(), taken.count());
 }
 
+// Each second, the eye darts away and comes straight back.
+void an_hour_may_join_into_one_fixation() {
+  MadeUpTracker tracker(3);
+  tracker.look_at({500, 540}, 1000);
+  for (int i = 1; i < 3600; i++) {
+    tracker.look_at({600, 540}, 0);
+    tracker.look_at({500, 540}, 920);
+  }
+
+  gaze_Settings settings = gaze_default_settings();
+  Analysis apart(tracker.trial(), halves, settings);
+  EXPECT(apart.fixations().size() == 3600);
+
+  settings.join_time = 100'000;
+  auto start = std::chrono::steady_clock::now();
+  Analysis joined(tracker.trial(), halves, settings);
+  std::chrono::duration<double> taken = std::chrono::steady_clock::now() - start;
+
+  EXPECT(joined.fixations().size() == 1 && joined.region_times()[0] == 3'600'000'000);
+  EXPECT(joined->is_usable && joined->noise.threshold == apart->noise.threshold);
+  std::printf("An hour joined into one fixation in %.2f s.\n", taken.count());
+}
+
 // The regions are a grid of 100 by 100.
 void an_hour_may_have_10000_regions() {
   auto corner = [](int i) { return gaze_Point{19.0 * (i % 100), 10.0 * (i / 100)}; };
@@ -350,6 +373,7 @@ int main() {
   an_item_with_no_visit_has_no_first_look();
   times_may_span_the_whole_range();
   an_hour_at_1000_hz_is_one_trial();
+  an_hour_may_join_into_one_fixation();
   an_hour_may_have_10000_regions();
   several_threads_may_analyze_one_trial();
   EXPECT(live_blocks == 0);
