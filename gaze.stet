@@ -12,7 +12,7 @@ import ./src/fixations {
   list_fixations, mark_wide,
 }
 import ./src/items { are_items_for, count_items, is_item_count }
-import ./src/joins { join_parts }
+import ./src/joins { join_fixations }
 import ./src/labels { Label, LabelTimes, is_run, label_samples, time_labeled, total_by_label }
 import ./src/looking { LookingTimes, time_in, total_by_region, total_wide }
 import ./src/losses { Loss, are_losses_of, find_lost, is_in_long_chain, list_losses }
@@ -327,8 +327,7 @@ export fn analyze_with_items(
 
   motions = classify(recording, speeds, noise.threshold)
   unjoined = label_samples(recording, motions, settings.min_fixation)
-  parts = list_fixations(recording, unjoined, regions)
-  labels = join_parts(recording, unjoined, parts, settings)
+  labels = join_fixations(recording, unjoined, settings)
 
   // Without this, the prover takes a long search to find it at the end.
   prove every end in 0..=labels.size {
@@ -365,7 +364,7 @@ export fn analyze_with_items(
   }
 
   label_times = total_by_label(recording, labels)
-  unmarked = if labels == unjoined { parts } else { list_fixations(recording, labels, regions) }
+  unmarked = list_fixations(recording, labels, regions)
   looking_times = total_by_region(unmarked, regions.size)
   fixations = mark_wide(recording, unmarked, settings.max_radius)
 

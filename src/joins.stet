@@ -1,19 +1,18 @@
 // Joins the parts of a look that stray samples or a spell of noise cut in two.
-import ./fixations { Fixation }
+import ./fixations { Fixation, list_fixations }
 import ./labels { Label }
 import ./recording { Recording }
 import ./settings { Settings }
 
-// Labels the samples between each two parts that are joined as fixation. `parts` is the table for
-// `labels`, so each pair is judged by the centers that it had before any joining.
-pub fn join_parts(
-  recording: Recording,
-  labels: [Label],
-  parts: [Fixation],
-  settings: Settings,
-) -> List<Label> {
+// Labels the samples between each two close fixations as fixation.
+pub fn join_fixations(recording: Recording, labels: [Label], settings: Settings) -> List<Label> {
   require labels.size == recording.size()
 
+  // Nothing would be joined, and finding the centers takes time.
+  if settings.join_time == 0 { return labels }
+
+  // Each pair is judged by the centers that it had before any joining.
+  parts = list_fixations(recording, labels, [])
   var joined = copy labels
   for k in 1..parts.size {
     (a, b) = (parts[k - 1], parts[k])
