@@ -12,7 +12,7 @@ import ./src/fixations {
   list_fixations, mark_wide,
 }
 import ./src/items { are_items_for, count_items, is_item_count }
-import ./src/joins { join_fixations }
+import ./src/joins { is_joined, join_fixations }
 import ./src/labels { Label, LabelTimes, is_run, label_samples, time_labeled, total_by_label }
 import ./src/looking { LookingTimes, time_in, total_by_region, total_wide }
 import ./src/losses { Loss, are_losses_of, find_lost, is_in_long_chain, list_losses }
@@ -327,14 +327,13 @@ export fn analyze_with_items(
 
   motions = classify(recording, speeds, noise.threshold)
   unjoined = label_samples(recording, motions, settings.min_fixation)
-  labels = join_fixations(recording, unjoined, settings)
 
   // Without this, the prover takes a long search to find it at the end.
-  prove every end in 0..=labels.size {
+  prove every end in 0..=unjoined.size {
     every first in 0..end {
       if is_rest(trial, speeds, noise.threshold, first, end)
           and trial.time_at(end) - trial.time_at(first) >= settings.min_fixation {
-        every i in first..end { labels[i] == :fixation }
+        every i in first..end { unjoined[i] == :fixation }
       }
     }
   } by {
@@ -343,6 +342,29 @@ export fn analyze_with_items(
 
   // A blink has a sample with no speed. If none of it were lost, all of it would have been
   // measured.
+  prove every first in 0..unjoined.size {
+    every end in first + 1..=unjoined.size {
+      if is_run(unjoined, :blink, first, end) {
+        any i in first..end { is_lost[i] }
+      }
+    }
+  } by {
+    spec to = min(end, unjoined.size - 1)
+    prove any i in first..end { motions[i] == :lost }
+    prove is_lost[to] or trial.has_position(to) or speeds[to] is not none
+  }
+
+  // A rest ends at a position, so a fixation that holds an empty sample goes on past it.
+  prove every i in 0..unjoined.size {
+    if unjoined[i] == :fixation {
+      is_slow(trial, speeds, noise.threshold, i)
+        and (trial.has_position(i) or unjoined.get(i + 1) == :fixation)
+    }
+  }
+
+  labels = join_fixations(recording, unjoined, settings)
+
+  // Joining changes no blink, and leaves each fixation ending where one of its parts did.
   prove every first in 0..labels.size {
     every end in first + 1..=labels.size {
       if is_run(labels, :blink, first, end) {
@@ -350,17 +372,15 @@ export fn analyze_with_items(
       }
     }
   } by {
-    spec to = min(end, labels.size - 1)
-    prove any i in first..end { motions[i] == :lost }
-    prove is_lost[to] or trial.has_position(to) or speeds[to] is not none
+    prove is_run(unjoined, :blink, first, end)
   }
 
-  // A rest ends at a position, so a fixation that holds an empty sample goes on past it.
-  prove every i in 0..labels.size {
-    if labels[i] == :fixation {
-      is_slow(trial, speeds, noise.threshold, i)
-        and (trial.has_position(i) or labels.get(i + 1) == :fixation)
-    }
+  prove every i, label in labels {
+    if is_lost[i] { label == :blink }
+  }
+
+  prove every i, label in labels {
+    if label == :fixation { trial.has_position(i) or labels.get(i + 1) == :fixation }
   }
 
   label_times = total_by_label(recording, labels)
@@ -500,5 +520,49 @@ pub proof fn items_and_pauses_only_add(
   claim if analyze_with_items(trial, regions, settings, []) returns a
       and analyze_with_items(trial, regions, other, items) returns b {
     identical(a, Analysis { ..b, visits: a.visits, items: a.items, moves: a.moves })
+  }
+}
+
+// Joining fills in between close fixations, as a call that joins nothing would find them.
+pub proof fn only_close_fixations_join(
+  trial: Trial,
+  regions: [Region],
+  settings: Settings,
+  items: [Int],
+) {
+  spec no_joining = Settings { ..settings, join_time: 0 }
+
+  claim if analyze_with_items(trial, regions, no_joining, items) returns a
+      and analyze_with_items(trial, regions, settings, items) returns b {
+    parts = list_fixations(Recording.new(trial), a.labels, [])
+    is_joined(trial, a.labels, parts, settings, b.labels)
+  }
+
+  // It takes no sample out of a fixation, and changes no blink, threshold or missing time.
+  claim if analyze_with_items(trial, regions, no_joining, items) returns a
+      and analyze_with_items(trial, regions, settings, items) returns b {
+    identical(a.noise, b.noise)
+      and a.missing_time == b.missing_time
+      and every i, label in a.labels {
+        b.labels[i] == label or (label == :saccade and b.labels[i] == :fixation)
+      }
+  }
+}
+
+// With `join_time` at 0, `join_distance` changes no answer.
+pub proof fn join_distance_alone_does_nothing(
+  trial: Trial,
+  regions: [Region],
+  settings: Settings,
+  items: [Int],
+  join_distance: F64,
+) {
+  spec other = Settings { ..settings, join_distance }
+
+  require settings.join_time == 0
+
+  claim if analyze_with_items(trial, regions, settings, items) returns a
+      and analyze_with_items(trial, regions, other, items) returns b {
+    identical(a, b)
   }
 }

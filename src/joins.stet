@@ -1,12 +1,98 @@
 // Joins the parts of a look that stray samples or a spell of noise cut in two.
 import ./fixations { Fixation, list_fixations }
-import ./labels { Label }
+import ./labels { Label, are_fixations_whole, is_run }
 import ./recording { Recording }
+import ./runs { run_end }
 import ./settings { Settings }
+import ./trial { Trial }
+
+// Whether `joined` is `labels` with fixation between just those neighbors in `parts` that belong
+// together.
+pub spec fn is_joined(
+  trial: Trial,
+  labels: [Label],
+  parts: [Fixation],
+  settings: Settings,
+  joined: [Label],
+) -> Bool {
+  opaque
+  joined.size == labels.size and every i, label in joined {
+    label
+      == if is_in_join(trial, labels, parts, settings, parts.size, i) {
+        :fixation
+      } else {
+        labels[i]
+      }
+  }
+}
+
+// Whether sample `i` is between two neighbors that belong together, among the first `count` parts.
+spec fn is_in_join(
+  trial: Trial,
+  labels: [Label],
+  parts: [Fixation],
+  settings: Settings,
+  count: Int,
+  i: Int,
+) -> Bool {
+  any k in 1..min(count, parts.size) {
+    parts[k - 1].end_sample <= i < parts[k].first_sample
+      and belong_together(trial, labels, parts[k - 1], parts[k], settings)
+  }
+}
+
+// Whether two neighbors are close, and have no long loss between them.
+spec fn belong_together(
+  trial: Trial,
+  labels: [Label],
+  a: Fixation,
+  b: Fixation,
+  settings: Settings,
+) -> Bool {
+  b.start - (a.start + a.duration) <= settings.join_time
+    and trial.screen.degrees_between(a.center, b.center) <= settings.join_distance
+    and (every i in a.end_sample..b.first_sample { labels.get(i) != :blink })
+    and not has_broken_loss(trial, a, b, settings)
+}
+
+// Whether over `max_gap` is missing between two parts, with only strays to break it up.
+spec fn has_broken_loss(trial: Trial, a: Fixation, b: Fixation, settings: Settings) -> Bool {
+  opaque
+  any end in a.end_sample + 1..=b.first_sample {
+    any first in a.end_sample..end {
+      trial.missing_before(end) - trial.missing_before(first) > settings.max_gap
+        and every i in first + 1..end { not is_near(trial, a, b, settings.join_distance, i) }
+    }
+  }
+}
+
+spec fn is_near(trial: Trial, a: Fixation, b: Fixation, degrees: F64, i: Int) -> Bool {
+  trial.has_position(i)
+    and (trial.screen.degrees_between(a.center, trial.point(i)) <= degrees
+      or trial.screen.degrees_between(b.center, trial.point(i)) <= degrees)
+}
+
+// Whether the only changes are from saccade to fixation, and none is at a fixation's edge.
+spec fn fills_only_gaps(labels: [Label], joined: [Label]) -> Bool {
+  joined.size == labels.size and every i, label in joined {
+    label == labels[i]
+      or (labels[i] == :saccade
+        and label == :fixation
+        and joined.get(i - 1) == :fixation
+        and joined.get(i + 1) == :fixation)
+  }
+}
 
 // Labels the samples between each two close fixations as fixation.
 pub fn join_fixations(recording: Recording, labels: [Label], settings: Settings) -> List<Label> {
+  spec trial = recording.trial
+
   require labels.size == recording.size()
+  proved require are_fixations_whole(trial, labels, settings.min_fixation)
+  claim is_joined(trial, labels, list_fixations(recording, labels, []), settings, result)
+  claim if settings.join_time == 0 { result == labels }
+  claim fills_only_gaps(labels, result)
+  claim are_fixations_whole(trial, result, settings.min_fixation)
 
   // Nothing would be joined, and finding the centers takes time.
   if settings.join_time == 0 { return labels }
@@ -15,6 +101,11 @@ pub fn join_fixations(recording: Recording, labels: [Label], settings: Settings)
   parts = list_fixations(recording, labels, [])
   var joined = copy labels
   for k in 1..parts.size {
+    invariant fills_only_gaps(labels, joined)
+    invariant every i, label in joined {
+      label == if is_in_join(trial, labels, parts, settings, k, i) { :fixation } else { labels[i] }
+    }
+
     (a, b) = (parts[k - 1], parts[k])
     (first, end) = (a.end_sample, b.first_sample)
 
@@ -26,6 +117,7 @@ pub fn join_fixations(recording: Recording, labels: [Label], settings: Settings)
     }
   }
 
+  proof fixations_stay_whole(recording, labels, joined, settings.min_fixation)
   joined
 }
 
@@ -44,15 +136,37 @@ fn do_strays_hide_long_loss(
   b: Fixation,
   settings: Settings,
 ) -> Bool {
+  spec trial = recording.trial
+
   require a.end_sample <= b.first_sample <= recording.size()
+  claim result == has_broken_loss(trial, a, b, settings)
 
   screen = recording.trial.screen
   var missing = 0
+  spec var since = a.end_sample
   for i in a.end_sample..b.first_sample {
+    // `missing` is all that was lost since the last near position, and no loss so far is long.
+    invariant a.end_sample <= since <= i
+    invariant since == a.end_sample
+      or (since < i and is_near(trial, a, b, settings.join_distance, since))
+    invariant every j in since + 1..i { not is_near(trial, a, b, settings.join_distance, j) }
+    invariant missing == trial.missing_before(i) - trial.missing_before(since)
+    invariant 0 <= missing <= trial.time_at(i) - trial.time_at(0)
+    invariant every j in 0..=i { trial.missing_before(j) <= trial.missing_before(i) }
+    invariant every j in since..=i { trial.missing_before(since) <= trial.missing_before(j) }
+    invariant every end in a.end_sample + 1..=i {
+      every first in a.end_sample..end {
+        if every j in first + 1..end { not is_near(trial, a, b, settings.join_distance, j) } {
+          trial.missing_before(end) - trial.missing_before(first) <= settings.max_gap
+        }
+      }
+    }
+
     if recording.position(i) is some(point)
         and (screen.degrees_between(a.center, point) <= settings.join_distance
           or screen.degrees_between(b.center, point) <= settings.join_distance) {
       missing = 0
+      spec since = i
     }
 
     missing += recording.missing_in(i)
@@ -60,4 +174,30 @@ fn do_strays_hide_long_loss(
   }
 
   false
+}
+
+// A joined fixation begins with the whole of its first part.
+proof fn fixations_stay_whole(
+  recording: Recording,
+  labels: [Label],
+  joined: [Label],
+  min_fixation: Int,
+) {
+  spec trial = recording.trial
+
+  require labels.size == recording.size(), fills_only_gaps(labels, joined)
+  require are_fixations_whole(trial, labels, min_fixation)
+
+  claim are_fixations_whole(trial, joined, min_fixation)
+
+  prove every first in 0..joined.size {
+    every end in 0..=joined.size {
+      if is_run(joined, :fixation, first, end) {
+        trial.has_position(first) and trial.time_at(end) - trial.time_at(first) >= min_fixation
+      }
+    }
+  } by {
+    prove is_run(labels, :fixation, first, run_end(labels, first))
+    prove run_end(labels, first) <= end
+  }
 }

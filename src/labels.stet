@@ -18,7 +18,7 @@ pub spec fn is_run(labels: [Label], label: Label, first: Int, end: Int) -> Bool 
     and labels.get(end) != label
 }
 
-spec fn are_fixations_whole(trial: Trial, labels: [Label], min_fixation: Int) -> Bool {
+pub spec fn are_fixations_whole(trial: Trial, labels: [Label], min_fixation: Int) -> Bool {
   every first in 0..labels.size {
     every end in 0..=labels.size {
       if is_run(labels, :fixation, first, end) {
