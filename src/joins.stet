@@ -198,6 +198,5 @@ proof fn fixations_stay_whole(
     }
   } by {
     prove is_run(labels, :fixation, first, run_end(labels, first))
-    prove run_end(labels, first) <= end
   }
 }
