@@ -102,6 +102,22 @@ test "each planted fixation and blink is found, at any sample rate and noise" {
   for sample in reader.blinks { expect analysis.labels[sample] == :blink }
 }
 
+test "joining mends each planted look that strays cut, and never joins two looks" {
+  set_time_limit(120s)
+  var reader = read_menu(each(0..5), each(16_667, 4000, 1000), noise: each(0.0, 0.02))
+  for look in reader.looks {
+    middle = reader.samples.times.partition_point(time => 2 * time < look.start + look.end)
+    for i in middle..middle + 2 { reader.samples.xs[i] = look.point.x + 200.0 }
+  }
+
+  trial = reader.samples.trial()
+  expect analyze(trial, menu, Settings {}).fixations.size > reader.looks.size
+
+  analysis = analyze(trial, menu, Settings { join_time: 100_000 })
+  expect analysis.fixations.map(row => row.region) == reader.looks.map(look => Size.of(look.item))
+  for sample in reader.blinks { expect analysis.labels[sample] == :blink }
+}
+
 test "a jump of ten times the noise separates two fixations" {
   var reader = Reader {
     rng: random.new(each(0..5)),
