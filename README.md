@@ -105,12 +105,14 @@ compile, and nor does reaching the same arrays by its `->`.
 | `min_threshold` | 10 deg/s | The lowest threshold, for recordings with almost no noise |
 | `max_radius` | 1 degree | How far a fixation's positions may be from its center before it's wide |
 | `max_pause` | 500 ms | The longest pause between fixations that a visit or a move may span |
+| `join_time` | 0 | The longest time between two fixations that are joined. At 0, none are |
+| `join_distance` | 0.5 degrees | How far apart the centers of two fixations that are joined may be |
 
 A trial is refused if more than half of the intervals between its samples' times are shorter than
 half of `sample_period`, as when the period is in nanoseconds.
 
 The library keeps no state, so threads may call it at once. An hour at 1000 Hz takes about 0.5 s,
-or 0.6 s with 10,000 regions.
+or 0.6 s with 10,000 regions. Joining adds about 0.1 s, even if the whole hour becomes one fixation.
 
 ## How it decides
 
@@ -126,6 +128,7 @@ or 0.6 s with 10,000 regions.
    median absolute deviations. This assumes that most of the speeds are measured at rest.
 4. A run of samples at or below the threshold is a fixation if it lasts `min_fixation`. All that
    lies between two fixations is one saccade, or one blink if it holds a loss that can't be bridged.
+   Close fixations are then joined, if `join_time` is set, as the next section says.
 5. A fixation's whole duration counts for the first region that holds its median position.
 6. A fixation is *wide* if more than a quarter of its positions, as recorded, are more than
    `max_radius` from that center. Its row says so in `is_wide`, and it still counts in every total.
@@ -150,6 +153,37 @@ which has no upper limit: at 30 Hz, twenty looks of 100 ms come out as one fixat
 - A `sample_period` of up to twice the true one is accepted, and can hide up to two dropped samples
   at a time. One that's too short is accepted too, and looks like dropped samples. Times that were
   stamped as batches of three or more arrived don't fit the period, and are refused.
+
+## Joining a look that was cut in two
+
+Two stray samples or a spell of noise can cut one look into two fixations, which inflates their count
+and shortens their mean. To mend that, set `settings.join_time = 100'000`, which is 100 ms.
+
+Two neighboring fixations are *close* if the time from the first's end to the second's start is at
+most `join_time`, and the angle between their centers is at most `join_distance`. Close fixations are
+joined. Each pair is judged by the centers that it had before any joining, so a row of close ones
+becomes one. A rest that's too short to be a fixation is no neighbor, and isn't joined for being near.
+
+A joined fixation runs from its first part's start to its last part's end, and the samples between its
+parts are labeled fixation, however fast they moved. Its center, region and width come from all of its
+positions. The totals, visits, items, moves and usability follow from the joined table. The threshold
+and the missing time don't change.
+
+**A long loss of tracking is never joined over,** even if `join_time` is longer than `max_gap`. Close
+fixations stay apart if there's a blink between them, or if more than `max_gap` is missing there with
+only strays to break it up. Here a stray is a position that's over `join_distance` from both centers.
+
+### Limits of joining
+
+- A true small jump is swallowed like noise. If it crossed a region's edge, all of the time goes to
+  the region of the joined center, and the other may lose a visit, a move and its first look.
+- A glance that's too short to be a fixation can be swallowed, however far away it went. Its time then
+  counts as looking at the joined fixation's place.
+- A row of small steps can reach much further than `join_distance`. The joined fixation may then be
+  wide, and make a trial unusable that was usable without joining. Joining can also do the reverse.
+- The time between joined parts is no pause. So if `join_time` is longer than `max_pause`, what was a
+  long pause may no longer end a visit or cast doubt on a first look.
+- A look that was cut into pieces too short to be fixations isn't mended.
 
 ## Visits, items and moves
 
@@ -215,9 +249,15 @@ empty list, and for every input to that:
   dropped samples are judged by the `sample_period` that you pass. That stray positions can't hide
   a long loss that's too broken up to join is only tested.
 - No fixation includes any part of a chain of joined losses that's longer than `max_gap`.
-- A sample is in a fixation exactly when it's in a rest: a run that begins and ends with a position,
-  lasts `min_fixation`, and has only speeds within the threshold that's returned, both in it and just
-  after any loss in it. Measuring the speeds is only tested.
+- With `join_time` at 0, a sample is in a fixation exactly when it's in a rest: a run that begins and
+  ends with a position, lasts `min_fixation`, and has only speeds within the threshold that's returned,
+  both in it and just after any loss in it. Measuring the speeds is only tested. `join_distance` then
+  changes no answer, so long as it's accepted.
+- With any other `join_time`, the labels are the same, except for the samples between two neighboring
+  fixations that are close and have no long loss between them, as defined above. Those are all
+  fixation. So a sample that's in a fixation without joining is still in one. Measuring the angles is
+  only tested.
+- Joining never changes a blink, the noise, the threshold or the missing time.
 - That threshold is the median speed plus `noise_factor` spreads, or `min_threshold` if that's
   higher. The median and the spread are those of the speeds at the trial's positions, so long as
   those speeds and their differences are finite, which is only tested.
@@ -260,10 +300,12 @@ The tests compare the library with a slow model on generated trials, which vary 
 sample rate, the regions, every setting and the tracker's code for no data. They also use made-up
 recordings from 60 to 1000 Hz whose fixations are known, put far positions in and beside losses, and
 compare dropped samples with empty ones. Others draw merged looks, flicker and wrong periods, and
-judge the result by the raw samples. The visits, items and moves have a slow model of their own.
-Another test loses whole looks that are longer than `max_pause`, and judges the first looks and the
-moves by where the eye really was. No real recording has been tried.
+judge the result by the raw samples. The slow model joins fixations too, and another test cuts known
+looks with strays and expects each one back whole. The visits, items and moves have a slow model of
+their own. Another test loses whole looks that are longer than `max_pause`, and judges the first
+looks and the moves by where the eye really was. No real recording has been tried.
 
 The C++ side is tested by test/hosts.sh. That covers the defaults as C++ sees them, calls from
-several threads, an hour with 10,000 regions, that the class frees all that the library allocated,
-that a temporary won't lend its arrays, and both programs on this page.
+several threads, an hour with 10,000 regions, an hour that joins into one fixation, that the class
+frees all that the library allocated, that a temporary won't lend its arrays, and both programs on
+this page.

@@ -83,7 +83,7 @@ spec fn fills_only_gaps(labels: [Label], joined: [Label]) -> Bool {
   }
 }
 
-// Labels the samples between each two close fixations as fixation.
+// Labels the samples between each two close fixations as fixation, unless they hold a long loss.
 pub fn join_fixations(recording: Recording, labels: [Label], settings: Settings) -> List<Label> {
   spec trial = recording.trial
 

@@ -22,7 +22,8 @@ pub data Settings {
   // The longest time between two fixations that a visit or a move may span.
   max_pause: Int = 500_000,
   // Two neighboring fixations are joined if at most this much time lies between them, and their
-  // centers are at most `join_distance` degrees apart. At 0, none are.
+  // centers are at most `join_distance` degrees apart, but never across a long loss. With a
+  // `join_time` of 0, none are.
   join_time: Int = 0,
   join_distance: F64 = 0.5,
 }
