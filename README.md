@@ -237,61 +237,88 @@ that has one, as `from`, `to` and `count`, sorted by `from` and then by `to`, wi
 
 ## What's proved
 
-`gaze_default_settings` returns the defaults above. `gaze_analyze` is `gaze_analyze_with_items` with an
-empty list, and for every input to that:
+These rules hold for every input to `gaze_analyze_with_items`, and to `gaze_analyze`, which is the same
+call with an empty list of items. `gaze_default_settings` is proved to return the defaults above.
+
+The proofs take the angles and speeds as the library measures them. **That it measures them rightly is
+only tested.** So is the rule that the median of an even number of values is the mean of the middle
+two. The proofs allow any value between those two.
+
+### Labels and fixations
 
 - Every sample gets exactly one label. Each label's total is the time of its samples, and the three
   totals add up to the trial's length.
 - The fixation table has each run of fixation labels once, in order, with that run's times.
-- No fixation is shorter than `min_fixation`, or bridges a loss that's longer than `max_gap`. Its
-  first and last samples have positions. A sample has a position exactly when both of its coordinates
-  are numbers, at most a whole screen past an edge. A loss runs from one position to the next, and
-  dropped samples are judged by the `sample_period` that you pass. That stray positions can't hide
-  a long loss that's too broken up to join is only tested.
-- No fixation includes any part of a chain of joined losses that's longer than `max_gap`.
-- With `join_time` at 0, a sample is in a fixation exactly when it's in a rest: a run that begins and
-  ends with a position, lasts `min_fixation`, and has only speeds within the threshold that's returned,
-  both in it and just after any loss in it. Measuring the speeds is only tested. `join_distance` then
-  changes no answer, so long as it's accepted.
-- With any other `join_time`, the labels are the same, except for the samples between two neighboring
-  fixations that are close and have no long loss between them, as defined above. Those are all
-  fixation. So a sample that's in a fixation without joining is still in one. Measuring the angles is
-  only tested.
-- Joining never changes a blink, the noise, the threshold or the missing time.
-- That threshold is the median speed plus `noise_factor` spreads, or `min_threshold` if that's
-  higher. The median and the spread are those of the speeds at the trial's positions, so long as
-  those speeds and their differences are finite, which is only tested.
-- If the eye holds exactly one point for two samples or more and at least `min_fixation`, with only
-  losses that may be bridged, the whole trial is one fixation. This takes as given that the angle
-  from a point to itself is 0, which is only tested.
-- A loss or a chain that's longer than `max_gap`, or a loss at either end of the trial, is labeled a
-  blink. Every blink has one of those in it, and reaches to a fixation or the trial's end on each side.
-- A fixation's center is a median of its positions: on each axis, at most half of them are on either
-  side. Samples with no position don't count. That an even number of values gives the mean of the
-  middle two, and not some other value between them, is only tested.
+- No fixation is shorter than `min_fixation`, and each begins and ends with a position. A sample has a
+  position exactly when both of its coordinates are numbers, at most a whole screen past an edge.
+- Without joining, the fixations are exactly the rests that last `min_fixation`. A rest is a run of
+  samples that begins and ends with a position, and has no speed over the returned threshold, either
+  in it or just after a loss in it.
+- That threshold is the median speed plus `noise_factor` spreads, or `min_threshold` if that's higher.
+  The median and the spread are those of the speeds measured at positions. This assumes that the speeds
+  and their differences are finite, which is only tested.
+- A trial of two samples or more is all one fixation if the eye holds exactly one point, the trial
+  lasts `min_fixation`, and no loss makes a blink. This assumes that the angle from a point to itself
+  is 0.
+- A fixation's center is the median of its positions on each axis. Samples with no position don't count.
 - A fixation is wide exactly when more than a quarter of its positions are more than `max_radius`
-  from its center. Measuring those angles is only tested.
-- Two accepted calls that differ only in `max_radius` give the same labels, centers and times. In
-  the visits and the items, only `is_wide` and `is_first_look_doubtful` may differ.
+  from its center.
 - A trial is unusable exactly when more than `max_missing_percent` of its time is missing, or more
   than a quarter of its fixation time is wide. The result says which.
-- A region's time is that of the fixations whose centers it's the first to hold. With the time
-  elsewhere, those add up to the fixation time.
+
+### Losses of tracking
+
+A loss runs from one position to the next. Dropped samples are judged by the `sample_period` that you
+pass, and step 1 of "How it decides" says which losses form a chain.
+
+- No fixation includes any part of a loss, or a chain of losses, that's longer than `max_gap`.
+- Every such loss or chain is labeled a blink, and so is a loss at either end of the trial. Every blink
+  has one of those in it, and reaches to a fixation or the trial's end on each side.
+
+A fixation also mustn't bridge a long loss that stray positions break up. **That's proved only where
+the pieces form a chain.** Otherwise it's only tested, with strays above or below the look, and it can
+fail: three or four strays in different directions can let a fixation bridge the loss. Joining makes
+that likelier. REVIEWS.md has the cases.
+
+### Joining
+
+- Two neighboring fixations are joined exactly when they're close and no long loss lies between them,
+  as "Joining a look that was cut in two" defines those. Only the time missing *between* the two is
+  counted, and not a loss just inside either one.
+- Joining labels the samples between them as fixation, and changes no other label. So a sample that's in
+  a fixation without joining is still in one.
+- Joining never changes a blink, the noise, the threshold or the missing time.
+
+### Regions, visits, items and moves
+
+- A fixation's time goes to the first region that holds its center, or else to elsewhere. Those times
+  add up to the fixation time.
 - Every fixation is in exactly one visit. The visits are the whole runs of fixations in one place with
-  no long pause inside, in order, and each has its run's times and width.
-- The visits' looking times add up to the fixation time. An item's is that of its visits, and also
-  that of its regions. The visits to elsewhere have the time that's in no region.
+  no long pause inside, in order. Each has its run's times, and is wide if one of its fixations is.
+- The visits' looking times add up to the fixation time. An item's looking time is that of its visits,
+  and also that of its regions. The visits to elsewhere have the time that's in no region.
 - There's a row for each item, whose counts, returns, first look, first visit's time and doubt are as
   defined above. It has a first look and a first visit's time exactly when it has a visit.
 - The moves are just the neighboring visits with no long pause between them. Each pair of places that
   has one is listed once, with its count, in the order above.
-- Two accepted calls that differ only in the items and `max_pause` give the same answers, apart from
-  the visits, items and moves.
-- Input is refused exactly when it's malformed, as is a screen with a length under 1 mm or over
-  1 km, a `sample_period` that doesn't fit the times, a negative `max_pause` or a bad list of items.
-  Which reason is given is only tested.
-- A call always ends, and never panics. Running out of memory still aborts the process, unless the
-  call is inside `gaze_TRY`, and the arrays' sizes have to be true.
+
+### Settings and bad input
+
+The first three rules compare calls that are both accepted.
+
+- `max_radius` changes no label, center or time. In the visits and the items, it changes only `is_wide`
+  and `is_first_look_doubtful`.
+- The list of items and `max_pause` change nothing but the visits, items and moves.
+- With `join_time` at 0, `join_distance` changes nothing.
+- A call is refused exactly when it has one of these faults. Which reason is given is only tested.
+  - There are no samples, or the three arrays differ in size.
+  - The times don't increase, `end` isn't after the last one, or the length doesn't fit in 64 bits.
+  - `sample_period` isn't positive, or doesn't fit the times.
+  - The screen has a pixel count under 1, or a length that isn't from 1 mm to 1 km.
+  - A setting is negative, infinite or NaN, or `max_missing_percent` is over 100.
+  - A region is empty, or the list of items is bad, as "Call it" describes.
+- A call always ends, and never panics, so long as the arrays' sizes are true. Running out of memory
+  still aborts the process, unless the call is inside `gaze_TRY`.
 
 ## What's only tested
 
