@@ -276,7 +276,7 @@ pass, and step 1 of "How it decides" says which losses form a chain.
   has one of those in it, and reaches to a fixation or the trial's end on each side.
 
 A fixation also mustn't bridge a long loss that stray positions break up. **That's proved only where
-the pieces form a chain.** Otherwise it's only tested, with strays above or below the look, and it can
+the pieces form a chain.** Otherwise it's only tested, with strays along one axis, and it can
 fail: three or four strays in different directions can let a fixation bridge the loss. Joining makes
 that likelier. REVIEWS.md has the cases.
 
