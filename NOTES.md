@@ -1,10 +1,7 @@
 # Notes
 
 ## Open questions
-- Should close fixations be joined across a long loss of tracking? The lab's `join_time` of 100 ms is
-  over `max_gap`, so two fixations can be close with a blink of 80 ms between them. The ticket would
-  join them, but rules 4 and 9 forbid it and the ticket doesn't name those. So they stay apart, as they
-  do where only stray positions break up the loss. To bridge such losses, raise `max_gap`.
+None.
 
 ## Rules that must always hold
 1. Every sample gets exactly one label.
@@ -13,8 +10,8 @@
 4. No fixation bridges a long loss of tracking, whether the tracker sent empty samples or none, and
    even if a stray position interrupts it. No fixation includes any part of a chain of joined losses
    that's longer than `max_gap`.
-5. A trial is unusable exactly when too much of it is missing or too much of its fixation time is
-   wide, and the result says which.
+5. A trial is unusable exactly when too much of it is missing, too much of its fixation time is wide,
+   too much of it is in long saccades, or it has no fixation. The result gives every reason that applies.
 6. No looking time is lost or counted twice: the labels, the fixation table and the regions agree.
 7. Bad input is refused with a reason, and never crashes or hangs the experiment.
 8. Before joining, the fixations are exactly the rests that last the minimum and stay within the
@@ -30,13 +27,14 @@
 15. Neither the items nor `max_pause` changes the labels, the fixation table, the region times, the
     noise, the totals or whether a trial is usable.
 16. An item with no visit has no first look and no first visit's time, and never 0 for them.
-17. A first look is doubtful exactly when a long pause or a wide fixation could hide an earlier one.
-    That only warns, and changes no number.
+17. A first look is doubtful exactly when a long pause, a long saccade or a wide fixation could hide an
+    earlier one. That only warns, and changes no number.
 18. With `join_time` at 0, nothing is joined, and `join_distance` changes no answer.
 19. Two neighboring fixations are joined exactly when they're close, by the centers that they had
     before any joining, and rule 4 allows it. Joining only turns the samples between them into
     fixation, so a sample that's in a fixation without joining is still in one.
 20. Joining never changes the threshold or the missing time.
+21. `max_saccade` changes no label, fixation, visit, move or looking time.
 
 ## Other rules that a user would notice
 - A trial begins at its first sample. To begin it earlier, pass a NaN sample at that time.
@@ -68,7 +66,8 @@
 - A stray position isn't removed if it's the first or last one of a trial, or is beside a blink's loss.
 - A limit itself is allowed: a fixation of exactly the minimum, a bridged loss or chain of exactly
   `max_gap`, a pause of exactly `max_pause` inside a visit or a move, a join over exactly `join_time`
-  or `join_distance`, and a usable trial with exactly the allowed share missing.
+  or `join_distance`, a saccade of exactly `max_saccade`, and a usable trial with exactly the allowed
+  share missing or in long saccades.
 - An unusable trial still gets its labels, totals and every table.
 - A wide fixation later in an item's first visit doesn't make its first look doubtful.
 - A region has its left and top edges, but not its right and bottom ones. An empty one is refused.
