@@ -15,6 +15,13 @@ pub const monitor = Screen {
 pub const halves: List<Region> =
   [0.0, 960.0].map(left => Region { left, top: 0.0, right: left + 960.0, bottom: 1080.0 })
 
+pub const columns: List<Region> = [0.0, 400.0, 800.0, 1200.0].map(left => Region {
+  left,
+  top: 0.0,
+  right: left + 400.0,
+  bottom: 1080.0,
+})
+
 pub data Samples {
   times: List<Int> = [],
   xs: List<F64> = [],

@@ -1,22 +1,14 @@
 // Checks that a look which was cut in two is joined, on small trials that were worked out by hand.
 import ../gaze { Analysis, analyze }
 import ../src/moves { Move }
-import ../src/regions { Region }
 import ../src/screen { Point }
 import ../src/settings { Settings }
-import ../src/sketch { Samples, monitor, sketch }
+import ../src/sketch { Samples, columns, monitor, sketch }
 
 const ms = 1000
 const lost = F64.nan()
 const lab = Settings { join_time: 100 * ms }
 const no_joining = Settings {}
-
-const columns: List<Region> = [0.0, 400.0, 800.0, 1200.0].map(left => Region {
-  left,
-  top: 0.0,
-  right: left + 400.0,
-  bottom: 1080.0,
-})
 
 // Samples come at 100 Hz. Each run is a count and an x.
 fn analyzed(runs: [(Int, F64)], settings: Settings = lab) -> Analysis {

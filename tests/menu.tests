@@ -4,19 +4,12 @@ import ../src/attention { Item }
 import ../src/moves { Move }
 import ../src/regions { Region }
 import ../src/settings { Settings }
-import ../src/sketch { Samples }
+import ../src/sketch { Samples, columns }
 import ../src/trial { Trial }
 import ../src/visits { Visit }
 
 const ms = 1000
 const lost = F64.nan()
-
-const columns: List<Region> = [0.0, 400.0, 800.0, 1200.0].map(left => Region {
-  left,
-  top: 0.0,
-  right: left + 400.0,
-  bottom: 1080.0,
-})
 
 // Samples at 100 Hz. Each run is a count and an x.
 fn recorded(runs: [(Int, F64)], start: Int = 0) -> Samples {

@@ -1,0 +1,37 @@
+// Checks that a trial which lost its looks isn't passed off as good data.
+import ../gaze { Analysis, analyze }
+import ../src/settings { Settings }
+import ../src/sketch { Samples, columns }
+
+const ms = 1000
+
+fn analyzed(samples: Samples, settings: Settings = Settings {}) -> Analysis {
+  analyze(samples.trial(), columns, settings)
+}
+
+// Ten looks of `count` samples each, at two items in turn.
+fn back_and_forth(count: Int, period: Int) -> Samples {
+  var samples = Samples { period }
+  for _ in 0..5 {
+    samples.hold(count, 500.0)
+    samples.hold(count, 1000.0)
+  }
+
+  samples
+}
+
+test "a trial whose looks are all too short is unusable" {
+  analysis = analyzed(back_and_forth(5, period: 10 * ms))
+  expect analysis.fixations.is_empty() and not analysis.is_usable
+}
+
+test "a trial whose times are in ms by mistake is unusable" {
+  analysis = analyzed(back_and_forth(30, period: 10))
+  expect analysis.fixations.is_empty() and not analysis.is_usable
+}
+
+test "a trial with no position is unusable, even if all of it may be missing" {
+  var samples = Samples { period: 10 * ms }
+  samples.hold(30, F64.nan())
+  expect not analyzed(samples, Settings { max_missing_percent: 100 }).is_usable
+}
