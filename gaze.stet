@@ -268,6 +268,9 @@ export fn analyze_with_items(
       and result.is_usable == not (result.has_too_much_missing or result.has_too_much_wide)
   }
 
+  // A usable trial never adds only looking times of 0 to an average.
+  claim if succeeds and result.is_usable { result.label_times.fixation > 0 }
+
   // The visits are the whole runs of fixations in one place, with no long pause inside.
   claim if succeeds {
     are_visits_of(path_in(trial, settings, items, result.fixations), result.visits)
