@@ -50,6 +50,9 @@ Trial 2: 1640 ms, with 900 ms missing
 
 Trial 3: 840 ms, with 0 ms missing
   unusable: too much wide
+
+Trial 4: 120 ms, with 0 ms missing
+  unusable: no fixation
 ```
 
 ## Call it
@@ -133,7 +136,8 @@ or 0.6 s with 10,000 regions. Joining adds about 0.1 s, even if the whole hour b
 6. A fixation is *wide* if more than a quarter of its positions, as recorded, are more than
    `max_radius` from that center. Its row says so in `is_wide`, and it still counts in every total.
 7. A trial is unusable if more than `max_missing_percent` of it is missing (`has_too_much_missing`),
-   or if wide fixations hold more than a quarter of its fixation time (`has_too_much_wide`).
+   if wide fixations hold more than a quarter of its fixation time (`has_too_much_wide`), or if it
+   has no fixation (`has_no_fixation`). Every reason that applies is given.
 
 The window can take up to half its width from each end of a fixation, along with any short loss that
 falls there. Jumps of ten times the noise's standard deviation are nearly always found, but much

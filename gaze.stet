@@ -30,12 +30,14 @@ import ./src/visits { Visit, are_same_but_width, are_visits_of, list_visits, wid
 
 // What was found in one trial. Times are in microseconds.
 pub data Analysis {
-  // False for either or both of the next two reasons. The rest is still filled in, for inspection.
+  // False for any of the next three reasons. The rest is still filled in, for inspection.
   is_usable: Bool,
   // More than `max_missing_percent` of the trial's time is missing.
   has_too_much_missing: Bool,
   // Wide fixations hold more than a quarter of the fixation time.
   has_too_much_wide: Bool,
+  // No fixation was found, as when the times aren't in microseconds.
+  has_no_fixation: Bool,
   length: Int,
   // The time that has no position, whether the tracker sent empty samples or none.
   missing_time: Int,
@@ -257,7 +259,7 @@ export fn analyze_with_items(
       and looking.by_region.sum() + looking.elsewhere == result.label_times.fixation
   }
 
-  // A trial is unusable exactly when too much of it is missing or wide, and the result says which.
+  // A trial is unusable exactly when one of the reasons applies, and the result says which do.
   claim if succeeds {
     wide_time = result.fixations.sum(row => if row.is_wide { row.duration } else { 0 })
     result.length == trial.end - trial.times[0]
@@ -265,7 +267,9 @@ export fn analyze_with_items(
       and result.has_too_much_missing
         == (100 * result.missing_time > settings.max_missing_percent * result.length)
       and result.has_too_much_wide == (4 * wide_time > result.label_times.fixation)
-      and result.is_usable == not (result.has_too_much_missing or result.has_too_much_wide)
+      and result.has_no_fixation == result.fixations.is_empty()
+      and result.is_usable
+        == not (result.has_too_much_missing or result.has_too_much_wide or result.has_no_fixation)
   }
 
   // A usable trial never adds only looking times of 0 to an average.
@@ -410,10 +414,12 @@ export fn analyze_with_items(
   has_too_much_missing =
     100 * i128(missing_time) > i128(settings.max_missing_percent) * i128(length)
   has_too_much_wide = total_wide(fixations) > label_times.fixation / 4
+  has_no_fixation = fixations.is_empty()
   Analysis {
-    is_usable: not (has_too_much_missing or has_too_much_wide),
+    is_usable: not (has_too_much_missing or has_too_much_wide or has_no_fixation),
     has_too_much_missing,
     has_too_much_wide,
+    has_no_fixation,
     length,
     missing_time,
     noise,

@@ -432,5 +432,6 @@ fn expect_agreement(model: Model) {
   (wide, narrow) = (rows.filter(row => row.is_wide), rows.filter(row => not row.is_wide))
   is_steady = 3 * wide.sum(row => row.duration) <= narrow.sum(row => row.duration)
   expect analysis.has_too_much_missing != is_complete and analysis.has_too_much_wide != is_steady
-  expect analysis.is_usable == (is_complete and is_steady)
+  expect analysis.has_no_fixation != labels.has(:fixation)
+  expect analysis.is_usable == (is_complete and is_steady and labels.has(:fixation))
 }

@@ -73,7 +73,7 @@ test "a trial may be unusable for both reasons, but has nothing wide if it has n
 
   empty = analyzed(sketch("...."))
   expect not empty.is_usable and empty.has_too_much_missing and not empty.has_too_much_wide
-  expect analyzed(sketch("19")).is_usable
+  expect not analyzed(sketch("19")).has_too_much_wide
 }
 
 // Whether each fixation of a sketch is wide, under a threshold that nothing passes.

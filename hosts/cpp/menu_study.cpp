@@ -1,4 +1,4 @@
-// A small experiment program. It records three made-up readers of a menu, and reports on each.
+// A small experiment program. It records some made-up readers of a menu, and reports on each.
 #include <cinttypes>
 #include <cstdio>
 
@@ -49,6 +49,7 @@ void report(const char* title, const gaze_Trial& trial) {
   if (!analysis->is_usable) {
     if (analysis->has_too_much_missing) std::puts("  unusable: too much missing");
     if (analysis->has_too_much_wide) std::puts("  unusable: too much wide");
+    if (analysis->has_no_fixation) std::puts("  unusable: no fixation");
     return;
   }
 
@@ -98,4 +99,10 @@ int main() {
   noisy.look_at({700, 350}, 400);
   noisy.look_at({700, 450}, 400);
   report("Trial 3", noisy.trial());
+  std::puts("");
+
+  MadeUpTracker restless(3);  // No look is long enough.
+  restless.look_at({700, 250}, 40);
+  restless.look_at({750, 500}, 40);
+  report("Trial 4", restless.trial());
 }
