@@ -1,4 +1,5 @@
 // Checks that a trial which lost its looks isn't passed off as good data.
+import random
 import ../gaze { Analysis, analyze }
 import ../src/settings { Settings }
 import ../src/sketch { Samples, columns }
@@ -45,4 +46,26 @@ test "a trial with no position is unusable, even if all of it may be missing" {
   samples.hold(30, F64.nan())
   expect reasons(analyzed(samples, Settings { max_missing_percent: 100 })) == ["no fixation"]
   expect reasons(analyzed(samples)) == ["missing", "no fixation"]
+}
+
+// Looks of 300 ms at 1000 Hz. The noise is in pixels.
+fn with_noise(seed: Int, over_item_3: F64, elsewhere: F64) -> Analysis {
+  var samples = Samples { period: ms }, rng = random.new(seed)
+  for _ in 0..4 {
+    for x in [200.0, 600.0, 1000.0, 1400.0, 600.0] {
+      noise = if x == 1400.0 { over_item_3 } else { elsewhere }
+      for _ in 0..300 {
+        samples.add(x + noise * rng.normal(), 540.0 + noise * rng.normal())
+      }
+    }
+  }
+
+  analyzed(samples, Settings { join_time: 100 * ms })
+}
+
+test "a trial is unusable if the tracker is much noisier over one item" {
+  seed = each(0..5)
+  expect not with_noise(seed, over_item_3: 12.0, elsewhere: 3.0).is_usable
+  expect with_noise(seed, over_item_3: 3.0, elsewhere: 3.0).is_usable
+  expect with_noise(seed, over_item_3: 12.0, elsewhere: 12.0).is_usable
 }
