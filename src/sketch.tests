@@ -57,6 +57,13 @@ pub fn Samples.hold(edit self, count: Int, x: F64) {
   for _ in 0..count { @add(x, 540.0) }
 }
 
+// Adds some samples that shake 10 px to each side of `x`, which at 100 Hz is too fast for a rest.
+pub fn Samples.wobble(edit self, count: Int, x: F64) {
+  for i in 0..count {
+    @hold(1, if i % 4 < 2 { x - 10.0 } else { x + 10.0 })
+  }
+}
+
 pub fn Samples.skip(edit self) { @end += @period }
 
 pub fn Samples.trial(self) -> Trial {

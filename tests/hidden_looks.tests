@@ -1,22 +1,14 @@
-// Checks that lost tracking can't spoil a first look or a move unnoticed. The judge is the script
-// that the eye followed, and not the fixation table.
+// Checks that lost or noisy tracking can't spoil a first look or a move unnoticed. The judge is the
+// script that the eye followed, and not the fixation table.
 import ../gaze { analyze }
-import ../src/regions { Region }
 import ../src/settings { Settings }
-import ../src/sketch { Samples }
+import ../src/sketch { Samples, columns }
 
 type Dish = Int where 0 <= it <= 3
 type Tracking = tracked | empty | dropped
 
 // A look lasts 510 ms, which is just over `max_pause`, and `extra` samples more.
 type Look { dish: Dish, extra: u8, tracking: Tracking }
-
-const menu: List<Region> = [0.0, 400.0, 800.0, 1200.0].map(left => Region {
-  left,
-  top: 0.0,
-  right: left + 400.0,
-  bottom: 1080.0,
-})
 
 test "a long look that was lost makes no false move, and no false first look that's trusted" (
   looks: List<Look>,
@@ -34,7 +26,7 @@ test "a long look that was lost makes no false move, and no false first look tha
     }
   }
 
-  analysis = analyze(samples.trial(), menu, Settings {})
+  analysis = analyze(samples.trial(), columns, Settings {})
   for dish, item in analysis.items {
     if item.is_first_look_doubtful {
       expect looks.any(look => look.tracking != :tracked)
@@ -49,5 +41,40 @@ test "a long look that was lost makes no false move, and no false first look tha
   for move in analysis.moves {
     made = List.filled_by(looks.size - 1, k => (looks[k].dish, looks[k + 1].dish))
     expect move.count <= made.count(((from, to)) => move.from == from and move.to == to)
+  }
+}
+
+// A look of 160 ms, which is just over `max_saccade`, and `extra` samples more.
+type Glance { dish: Dish, extra: Extra, is_noisy: Bool }
+type Extra = Int where 0 <= it <= 50
+
+test "a look that noise hid makes no false first look that's trusted, and few in a usable trial" (
+  glances: List<Glance>,
+) {
+  var samples = Samples { period: 10_000 }, starts = List<Int>(), hidden = 0
+  for glance in glances {
+    starts.push(samples.end)
+    (count, x) = (16 + glance.extra, 400.0 * F64(glance.dish) + 200.0)
+    if glance.is_noisy {
+      samples.wobble(count, x)
+      hidden += count
+    } else {
+      samples.hold(count, x)
+    }
+  }
+
+  // Most of the trial is quiet, so the threshold is.
+  samples.hold(100 + 2 * hidden, 1800.0)
+
+  analysis = analyze(samples.trial(), columns, Settings {})
+  if analysis.is_usable { expect 20 * hidden <= samples.times.size }
+  for dish, item in analysis.items {
+    if item.is_first_look_doubtful {
+      expect hidden > 0
+    } else if glances.find_where(glance => glance.dish == dish) is some(first) {
+      expect item.first_look is some(time) and 0 <= time - starts[first] <= samples.period
+    } else {
+      expect item.first_look is none
+    }
   }
 }
