@@ -4,8 +4,8 @@
 must not panic
 
 import ./src/attention {
-  Item, agree_on_time, are_same_but_doubt, are_totals_of, times_agree, total_by_item,
-  width_keeps_items,
+  Item, agree_on_time, are_same_but_doubt, are_totals_of, doubt_keeps_items, times_agree,
+  total_by_item,
 }
 import ./src/fixations {
   Fixation, are_in_order, differ_only_in_width, is_center_of, is_row_for, is_width_marked,
@@ -22,6 +22,7 @@ import ./src/noise { Noise, is_noise_of, learn_noise }
 import ./src/problem { Problem }
 import ./src/recording { Recording }
 import ./src/regions { Region, check_regions, is_region_of }
+import ./src/saccades { find_long_saccades, first_long_saccade, long_saccade_time }
 import ./src/scanpath { Scanpath }
 import ./src/settings { Settings }
 import ./src/speeds { measure_speeds, own_speeds, speeds_at_positions }
@@ -30,17 +31,21 @@ import ./src/visits { Visit, are_same_but_width, are_visits_of, list_visits, wid
 
 // What was found in one trial. Times are in microseconds.
 pub data Analysis {
-  // False for any of the next three reasons. The rest is still filled in, for inspection.
+  // False for any of the next four reasons. The rest is still filled in, for inspection.
   is_usable: Bool,
   // More than `max_missing_percent` of the trial's time is missing.
   has_too_much_missing: Bool,
   // Wide fixations hold more than a quarter of the fixation time.
   has_too_much_wide: Bool,
+  // Long saccades hold more than a twentieth of the trial's length.
+  has_too_much_long_saccade: Bool,
   // No fixation was found, as when the times aren't in microseconds.
   has_no_fixation: Bool,
   length: Int,
   // The time that has no position, whether the tracker sent empty samples or none.
   missing_time: Int,
+  // The time in saccades that last longer than `max_saccade`.
+  long_saccade_time: Int,
   noise: Noise,
   // One for each sample.
   labels: List<Label>,
@@ -70,6 +75,7 @@ export fn default_settings() -> Settings {
     max_pause: 500_000,
     join_time: 0,
     join_distance: 0.5,
+    max_saccade: 150_000,
   }
 
   Settings {}
@@ -264,12 +270,18 @@ export fn analyze_with_items(
     wide_time = result.fixations.sum(row => if row.is_wide { row.duration } else { 0 })
     result.length == trial.end - trial.times[0]
       and result.missing_time == trial.missing_before(trial.times.size)
+      and result.long_saccade_time
+        == long_saccade_time(trial, result.labels, settings.max_saccade, trial.times.size)
       and result.has_too_much_missing
         == (100 * result.missing_time > settings.max_missing_percent * result.length)
       and result.has_too_much_wide == (4 * wide_time > result.label_times.fixation)
+      and result.has_too_much_long_saccade == (20 * result.long_saccade_time > result.length)
       and result.has_no_fixation == result.fixations.is_empty()
       and result.is_usable
-        == not (result.has_too_much_missing or result.has_too_much_wide or result.has_no_fixation)
+        == not (result.has_too_much_missing
+          or result.has_too_much_wide
+          or result.has_too_much_long_saccade
+          or result.has_no_fixation)
   }
 
   // A usable trial never adds only looking times of 0 to an average.
@@ -296,8 +308,9 @@ export fn analyze_with_items(
   // Each item has the totals and the returns of its visits, and a first look only if it has one.
   claim if succeeds {
     path = path_in(trial, settings, items, result.fixations)
+    long_saccade = first_long_saccade(trial, result.labels, settings.max_saccade, trial.times.size)
     is_item_count(items, regions.size, result.items.size)
-      and are_totals_of(path, result.visits, result.items)
+      and are_totals_of(path, long_saccade, result.visits, result.items)
   }
 
   // The moves are the neighboring visits with no long pause between them.
@@ -391,6 +404,7 @@ export fn analyze_with_items(
   }
 
   label_times = total_by_label(recording, labels)
+  long_saccades = find_long_saccades(recording, labels, settings.max_saccade)
   unmarked = list_fixations(recording, labels, regions)
   looking_times = total_by_region(unmarked, regions.size)
   fixations = mark_wide(recording, unmarked, settings.max_radius)
@@ -406,22 +420,28 @@ export fn analyze_with_items(
   prove path.is_well_formed()
   prove every row in fixations { row.region is not some(region) or region < regions.size }
   visits = list_visits(path)
-  totals = total_by_item(path, visits, item_count)
-  proof times_agree(path, looking_times, visits, totals)
+  totals = total_by_item(path, long_saccades.first_sample, visits, item_count)
+  proof times_agree(path, long_saccades.first_sample, looking_times, visits, totals)
 
   length = recording.duration(0, recording.size())
   missing_time = recording.missing_time()
   has_too_much_missing =
     100 * i128(missing_time) > i128(settings.max_missing_percent) * i128(length)
   has_too_much_wide = total_wide(fixations) > label_times.fixation / 4
+  has_too_much_long_saccade = long_saccades.time > length / 20
   has_no_fixation = fixations.is_empty()
   Analysis {
-    is_usable: not (has_too_much_missing or has_too_much_wide or has_no_fixation),
+    is_usable: not (has_too_much_missing
+      or has_too_much_wide
+      or has_too_much_long_saccade
+      or has_no_fixation),
     has_too_much_missing,
     has_too_much_wide,
+    has_too_much_long_saccade,
     has_no_fixation,
     length,
     missing_time,
+    long_saccade_time: long_saccades.time,
     noise,
     labels,
     label_times,
@@ -512,7 +532,10 @@ pub proof fn max_radius_only_casts_doubt(
     other_path = path_in(trial, other, items, b.fixations)
     width_keeps_visits(path, other_path, a.visits, b.visits, min(a.visits.size, b.visits.size))
     prove a.items.size == b.items.size
-    width_keeps_items(path, other_path, a.visits, b.visits, a.items, b.items)
+    long_saccade = first_long_saccade(trial, a.labels, settings.max_saccade, trial.times.size)
+    doubt_keeps_items(
+      path, other_path, long_saccade, long_saccade, a.visits, b.visits, a.items, b.items,
+    )
   }
 }
 

@@ -192,6 +192,7 @@ test "the noise is learned from the samples that have a position" {
 test "a setting that's out of range is named" {
   expect analyzed("1", Settings { min_fixation: -1 }) fails :bad_setting(:min_fixation)
   expect analyzed("1", Settings { max_gap: -1 }) fails :bad_setting(:max_gap)
+  expect analyzed("1", Settings { max_saccade: each(-1, -1000) }) fails :bad_setting(:max_saccade)
   expect analyzed("1", Settings { speed_window: -1 }) fails :bad_setting(:speed_window)
   expect analyzed("1", Settings { max_missing_percent: each(-1, 101) }) fails :bad_setting(
     :max_missing_percent
@@ -219,4 +220,5 @@ expect explain(:bad_setting(:max_radius)) == "the setting max_radius is out of r
 expect explain(:bad_setting(:max_pause)) == "the setting max_pause is out of range"
 expect explain(:bad_setting(:join_time)) == "the setting join_time is out of range"
 expect explain(:bad_setting(:join_distance)) == "the setting join_distance is out of range"
+expect explain(:bad_setting(:max_saccade)) == "the setting max_saccade is out of range"
 expect explain(:item_negative(3)) == "the list of items has a negative number for region 3"

@@ -25,6 +25,7 @@ pub type Setting =
   | max_pause
   | join_time
   | join_distance
+  | max_saccade
 
 Problem is Shown {
   fn text(self) -> Text {

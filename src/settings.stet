@@ -26,6 +26,8 @@ pub data Settings {
   // `join_time` of 0, none are.
   join_time: Int = 0,
   join_distance: F64 = 0.5,
+  // A saccade that lasts longer than this is long, and may be a look that noise hid.
+  max_saccade: Int = 150_000,
 }
 
 // This and `check` leave out `max_pause`.
@@ -35,6 +37,7 @@ pub spec fn Settings.are_in_range(self) -> Bool {
     and 0 <= @max_missing_percent <= 100
     and @speed_window >= 0
     and @join_time >= 0
+    and @max_saccade >= 0
     and [@noise_factor, @min_threshold, @max_radius, @join_distance].all(
       number => number.is_finite() and number >= 0.0
     )
@@ -52,6 +55,7 @@ pub fn Settings.check(self) fails Problem {
   if not is_amount(@max_radius) { fail :bad_setting(:max_radius) }
   if @join_time < 0 { fail :bad_setting(:join_time) }
   if not is_amount(@join_distance) { fail :bad_setting(:join_distance) }
+  if @max_saccade < 0 { fail :bad_setting(:max_saccade) }
 }
 
 // This is apart from `check`, because a fault in the regions or the trial is reported before it.

@@ -1,15 +1,23 @@
-// Compares the visits, items and moves with a slow version that starts from the library's fixation
-// table, which model.tests checks, and calls none of the library's other code.
+// Compares the visits, items and moves with a slow version that starts from the library's labels
+// and fixation table, which model.tests checks, and calls none of the library's other code.
 import ../gaze { Analysis, analyze, analyze_with_items }
 import ../src/attention { Item }
 import ../src/fixations { Fixation }
+import ../src/labels { Label }
 import ../src/moves { Move }
 import ../src/regions { Region }
 import ../src/settings { Settings }
 import ../src/sketch { Samples }
 import ../src/visits { Visit }
 
-type Model { samples: Samples, rows: List<Fixation>, items: List<Int>, max_pause: Int }
+type Model {
+  samples: Samples,
+  labels: List<Label>,
+  rows: List<Fixation>,
+  items: List<Int>,
+  max_pause: Int,
+  max_saccade: Int,
+}
 
 fn indexes(first: Int, end: Int) -> List<Int> { List.filled_by(end - first, i => first + i) }
 
@@ -17,14 +25,20 @@ fn Model.time(self, i: Int) -> Int { @samples.times.get(i) else @samples.end }
 
 fn Model.place(self, k: Int) -> Size? { @items[try @rows[k].region] }
 
-// Adds up the samples that have just `k` fixations before them, and are in none.
-fn Model.is_pause_long(self, k: Int) -> Bool {
-  samples = indexes(0, @samples.times.size).filter(
+// The samples that have just `k` fixations before them, and are in none.
+fn Model.pause(self, k: Int) -> List<Int> {
+  indexes(0, @samples.times.size).filter(
     i => @rows.count(row => row.first_sample <= i) == k
       and @rows.count(row => row.end_sample <= i) == k
   )
+}
 
-  samples.sum(i => @time(i + 1) - @time(i)) > @max_pause
+fn Model.duration(self, samples: [Int]) -> Int { samples.sum(i => @time(i + 1) - @time(i)) }
+
+fn Model.is_pause_long(self, k: Int) -> Bool { @duration(@pause(k)) > @max_pause }
+
+fn Model.is_saccade_long(self, k: Int) -> Bool {
+  @duration(@pause(k).filter(i => @labels[i] == :saccade)) > @max_saccade
 }
 
 fn Model.visits(self) -> List<Visit> {
@@ -57,7 +71,7 @@ fn Model.item(self, visits: [Visit], item: Int) -> Item {
     return_count: own.count(v => v != own[0] and not own.has(v - 1)),
     first_look: rows.first().map(k => @rows[k].start - @time(0)),
     first_visit_time: own.first().map(v => visits[v].looking_time),
-    is_first_look_doubtful: indexes(0, reach + 1).any(k => @is_pause_long(k))
+    is_first_look_doubtful: indexes(0, reach + 1).any(k => @is_pause_long(k) or @is_saccade_long(k))
       or @rows.first_items(reach + 1).any(row => row.is_wide),
   }
 }
@@ -115,7 +129,7 @@ fn columns(count: Int) -> List<Region> {
 // The threshold is fixed, so that a drift is always under it and a jump between columns is over it.
 const base = Settings { noise_factor: 0.0, min_threshold: 35.0 }
 
-// `max_pause` is a whole number of samples, so pauses often equal it.
+// `max_pause` and `max_saccade` are whole numbers of samples, so pauses often equal them.
 type PauseLimit = Int where 0 <= it <= 12
 
 test "the library agrees with the model" (
@@ -124,26 +138,35 @@ test "the library agrees with the model" (
   names: List<Name>,
   has_items: Bool,
   limit: PauseLimit,
+  saccade_limit: PauseLimit,
 ) {
   samples = play(steps, start)
   regions = columns(names.size % 6)
   items = if has_items { numbered(names[..regions.size]) } else { indexes(0, regions.size) }
-  max_pause = limit * samples.period
+  (max_pause, max_saccade) = (limit * samples.period, saccade_limit * samples.period)
   analysis = analyze_with_items(
     samples.trial(),
     regions,
-    Settings { ..base, max_pause },
+    Settings { ..base, max_pause, max_saccade },
     if has_items { items[..] } else { [] },
   )
 
-  model = Model { samples, rows: analysis.fixations, items, max_pause }
+  model = Model {
+    samples,
+    labels: analysis.labels,
+    rows: analysis.fixations,
+    items,
+    max_pause,
+    max_saccade,
+  }
+
   (visits, item_count) = (model.visits(), Set.of(items).size)
   expect analysis.visits == visits
   expect analysis.items == indexes(0, item_count).map(item => model.item(visits, item))
   expect analysis.moves == model.moves(item_count)
 
   // Neither the items nor `max_pause` changes any other answer.
-  plain = analyze(samples.trial(), regions, base)
+  plain = analyze(samples.trial(), regions, Settings { ..base, max_saccade })
   expect plain
     == Analysis { ..analysis, visits: plain.visits, items: plain.items, moves: plain.moves }
 }

@@ -336,6 +336,7 @@ type Choices {
   radius: Count,
   join_time: Count,
   join_distance: Count,
+  saccade: Count,
 }
 
 fn Choices.settings(self, period: Int) -> Settings {
@@ -349,6 +350,7 @@ fn Choices.settings(self, period: Int) -> Settings {
     max_radius: 0.01 * F64(@radius - 1).powi(3),
     join_time: period * 2 * @join_time,
     join_distance: 0.02 * F64(@join_distance - 1).powi(2),
+    max_saccade: period * (@saccade - 1),
   }
 }
 
@@ -432,6 +434,17 @@ fn expect_agreement(model: Model) {
   (wide, narrow) = (rows.filter(row => row.is_wide), rows.filter(row => not row.is_wide))
   is_steady = 3 * wide.sum(row => row.duration) <= narrow.sum(row => row.duration)
   expect analysis.has_too_much_missing != is_complete and analysis.has_too_much_wide != is_steady
+
+  in_long_saccades = indexes(0, model.size()).sum(i => {
+    (first, end) = run_around(labels, i)
+    is_long = labels[i] == :saccade and model.time(end) - model.time(first) > settings.max_saccade
+    if is_long { model.time(i + 1) - model.time(i) } else { 0 }
+  })
+
+  has_its_looks = 100 * in_long_saccades <= 5 * length
+  expect analysis.long_saccade_time == in_long_saccades
+  expect analysis.has_too_much_long_saccade != has_its_looks
   expect analysis.has_no_fixation != labels.has(:fixation)
-  expect analysis.is_usable == (is_complete and is_steady and labels.has(:fixation))
+  expect analysis.is_usable
+    == (is_complete and is_steady and has_its_looks and labels.has(:fixation))
 }

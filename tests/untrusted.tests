@@ -1,8 +1,9 @@
 // Checks that a trial which lost its looks isn't passed off as good data.
 import random
 import ../gaze { Analysis, analyze }
+import ../src/moves { Move }
 import ../src/settings { Settings }
-import ../src/sketch { Samples, columns }
+import ../src/sketch { Samples, columns, sketch }
 
 const ms = 1000
 
@@ -15,6 +16,7 @@ fn reasons(analysis: Analysis) -> List<Text> {
   var given = List<Text>()
   if analysis.has_too_much_missing { given.push("missing") }
   if analysis.has_too_much_wide { given.push("wide") }
+  if analysis.has_too_much_long_saccade { given.push("long saccades") }
   if analysis.has_no_fixation { given.push("no fixation") }
   expect analysis.is_usable == given.is_empty()
   given
@@ -33,7 +35,8 @@ fn back_and_forth(count: Int, period: Int) -> Samples {
 
 test "a trial whose looks are all too short is unusable" {
   analysis = analyzed(back_and_forth(5, period: 10 * ms))
-  expect analysis.fixations.is_empty() and reasons(analysis) == ["no fixation"]
+  expect analysis.fixations.is_empty() and reasons(analysis) == ["long saccades", "no fixation"]
+  expect analysis.long_saccade_time == 500 * ms
 }
 
 test "a trial whose times are in ms by mistake is unusable" {
@@ -65,7 +68,79 @@ fn with_noise(seed: Int, over_item_3: F64, elsewhere: F64) -> Analysis {
 
 test "a trial is unusable if the tracker is much noisier over one item" {
   seed = each(0..5)
-  expect not with_noise(seed, over_item_3: 12.0, elsewhere: 3.0).is_usable
+  expect reasons(with_noise(seed, over_item_3: 12.0, elsewhere: 3.0)) == ["long saccades"]
   expect with_noise(seed, over_item_3: 3.0, elsewhere: 3.0).is_usable
   expect with_noise(seed, over_item_3: 12.0, elsewhere: 12.0).is_usable
+}
+
+// At 100 Hz: a look at item 1, a wobble over item 3, and a look at `x`.
+fn with_wobble(before: Int, wobble: Int, after: Int, x: F64 = 1000.0) -> Samples {
+  var samples = Samples { period: 10 * ms }
+  samples.hold(before, 500.0)
+  samples.wobble(wobble, 1400.0)
+  samples.hold(after, x)
+  samples
+}
+
+// The items whose first looks are doubtful.
+fn doubtful(analysis: Analysis) -> List<Int> {
+  [0, 1, 2, 3].filter(i => analysis.items[i].is_first_look_doubtful)
+}
+
+fn spans(analysis: Analysis) -> List<(Int, Int)> {
+  analysis.fixations.map(row => (row.start / ms, row.duration / ms))
+}
+
+test "a long saccade casts doubt on every later first look, but doesn't prevent a move" {
+  analysis = analyzed(with_wobble(100, 32, 100))
+  expect spans(analysis) == [(0, 990), (1330, 990)]
+  expect analysis.moves == [Move { from: 1, to: 2, count: 1 }]
+  expect analysis.long_saccade_time == 340 * ms and reasons(analysis) == ["long saccades"]
+  expect doubtful(analysis) == [0, 2, 3]
+}
+
+test "a long saccade doesn't end a visit" {
+  analysis = analyzed(with_wobble(100, 32, 100, x: 500.0))
+  expect analysis.fixations.size == 2 and analysis.visits.size == 1
+  expect doubtful(analysis) == [0, 2, 3]
+}
+
+test "a long saccade at the start casts doubt on every item, and at the end on those with no visit" {
+  expect doubtful(analyzed(with_wobble(0, 32, 100))) == [0, 1, 2, 3]
+  expect doubtful(analyzed(with_wobble(100, 32, 0))) == [0, 2, 3]
+}
+
+test "a saccade of exactly `max_saccade` isn't long" {
+  (wobble, settings) = each((32, Settings { max_saccade: 340 * ms }), (13, Settings {}))
+  analysis = analyzed(with_wobble(100, wobble, 100), settings)
+  expect analysis.label_times.saccade == settings.max_saccade
+  expect analysis.long_saccade_time == 0 and reasons(analysis) == [] and doubtful(analysis) == []
+}
+
+test "a trial is unusable once over a twentieth of it is in long saccades" {
+  at_limit = analyzed(with_wobble(153, 14, 153))
+  expect at_limit.long_saccade_time == 160 * ms and reasons(at_limit) == []
+  expect doubtful(at_limit) == [0, 2, 3]
+  expect reasons(analyzed(with_wobble(153, 14, 152))) == ["long saccades"]
+}
+
+test "what's joined over is no long saccade" {
+  analysis = analyzed(with_wobble(100, 14, 100, x: 500.0), Settings { join_time: 160 * ms })
+  expect spans(analysis) == [(0, 2140)]
+  expect analysis.long_saccade_time == 0 and reasons(analysis) == [] and doubtful(analysis) == []
+}
+
+test "a wobble beside a blink is part of the blink, and no long saccade" {
+  var samples = with_wobble(100, 32, 0)
+  samples.hold(10, F64.nan())
+  samples.hold(100, 1000.0)
+
+  analysis = analyzed(samples)
+  expect analysis.long_saccade_time == 0 and reasons(analysis) == [] and doubtful(analysis) == []
+}
+
+test "a trial may be unusable for three reasons at once" {
+  settings = Settings { min_threshold: 200.0, max_saccade: 0 }
+  expect reasons(analyzed(sketch("1111222299999999........"), settings))
+    == ["missing", "wide", "long saccades"]
 }
