@@ -555,6 +555,38 @@ pub proof fn items_and_pauses_only_add(
   }
 }
 
+// `max_saccade` changes only the time in long saccades, and the warnings that come of it.
+pub proof fn max_saccade_only_warns(
+  trial: Trial,
+  regions: [Region],
+  settings: Settings,
+  items: [Int],
+  max_saccade: Int,
+) {
+  spec other = Settings { ..settings, max_saccade }
+
+  claim if analyze_with_items(trial, regions, settings, items) returns a
+      and analyze_with_items(trial, regions, other, items) returns b {
+    are_same_but_doubt(a.items, b.items) and identical(a, Analysis {
+      ..b,
+      is_usable: a.is_usable,
+      has_too_much_long_saccade: a.has_too_much_long_saccade,
+      long_saccade_time: a.long_saccade_time,
+      items: a.items,
+    })
+  }
+
+  if analyze_with_items(trial, regions, settings, items) returns a
+      and analyze_with_items(trial, regions, other, items) returns b {
+    path = path_in(trial, settings, items, a.fixations)
+    long_saccade = first_long_saccade(trial, a.labels, settings.max_saccade, trial.times.size)
+    other_saccade = first_long_saccade(trial, b.labels, max_saccade, trial.times.size)
+    prove identical(a.fixations, b.fixations) and a.visits == b.visits
+    prove a.items.size == b.items.size
+    doubt_keeps_items(path, path, long_saccade, other_saccade, a.visits, b.visits, a.items, b.items)
+  }
+}
+
 // Joining fills in between close fixations, as a call that joins nothing would find them.
 pub proof fn only_close_fixations_join(
   trial: Trial,

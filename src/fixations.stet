@@ -77,6 +77,7 @@ pub fn list_fixations(recording: Recording, labels: [Label], regions: [Region]) 
 
   claim are_in_order(result)
   claim result.sum(row => row.duration) == time_labeled(trial, labels, :fixation, labels.size)
+  claim result.size <= time_labeled(trial, labels, :fixation, labels.size)
 
   var rows = List<Fixation>(), first = 0
   while first < labels.size {
