@@ -53,6 +53,9 @@ Trial 3: 840 ms, with 0 ms missing
 
 Trial 4: 120 ms, with 0 ms missing
   unusable: no fixation
+
+Trial 5: 2180 ms, with 0 ms missing
+  unusable: 346 ms in long saccades
 ```
 
 ## Call it
@@ -110,6 +113,10 @@ compile, and nor does reaching the same arrays by its `->`.
 | `max_pause` | 500 ms | The longest pause between fixations that a visit or a move may span |
 | `join_time` | 0 | The longest time between two fixations that are joined. At 0, none are |
 | `join_distance` | 0.5 degrees | How far apart the centers of two fixations that are joined may be |
+| `max_saccade` | 150 ms | The longest saccade that isn't suspected of hiding a look |
+
+Start from `gaze_default_settings()`. A setting that an initializer leaves out is 0, and with a
+`max_saccade` of 0 every saccade is long.
 
 A trial is refused if more than half of the intervals between its samples' times are shorter than
 half of `sample_period`, as when the period is in nanoseconds.
@@ -135,9 +142,14 @@ or 0.6 s with 10,000 regions. Joining adds about 0.1 s, even if the whole hour b
 5. A fixation's whole duration counts for the first region that holds its median position.
 6. A fixation is *wide* if more than a quarter of its positions, as recorded, are more than
    `max_radius` from that center. Its row says so in `is_wide`, and it still counts in every total.
-7. A trial is unusable if more than `max_missing_percent` of it is missing (`has_too_much_missing`),
-   if wide fixations hold more than a quarter of its fixation time (`has_too_much_wide`), or if it
-   has no fixation (`has_no_fixation`). Every reason that applies is given.
+7. A whole run of saccade labels, after any joining, is a *long saccade* if it lasts longer than
+   `max_saccade`. It may be a look where the tracker was noisier than in the rest of the trial. No item
+   gets that time, and `long_saccade_time` has its total.
+8. A trial is unusable for any of four reasons, and the result gives every one that applies:
+   - `has_too_much_missing`: more than `max_missing_percent` of it is missing.
+   - `has_too_much_wide`: wide fixations hold more than a quarter of its fixation time.
+   - `has_too_much_long_saccade`: long saccades hold more than a twentieth of its length.
+   - `has_no_fixation`: it has none, as when its times and period are in ms by mistake.
 
 The window can take up to half its width from each end of a fixation, along with any short loss that
 falls there. Jumps of ten times the noise's standard deviation are nearly always found, but much
@@ -152,6 +164,8 @@ which has no upper limit: at 30 Hz, twenty looks of 100 ms come out as one fixat
 - One true look is wide if the tracker's noise is large beside `max_radius`.
 - A usable trial may have up to a quarter of its fixation time in wide fixations, whose centers may
   never have been looked at.
+- **A look can still hide in a saccade that's no longer than `max_saccade`, or beside a blink,** since
+  all that lies between two fixations is then part of the blink. Neither is a long saccade.
 - Flicker still counts as looking where the tracked time between two short losses is as long as
   either of them, or as `min_fixation`. Only `max_missing_percent` warns of that.
 - A `sample_period` of up to twice the true one is accepted, and can hide up to two dropped samples
@@ -217,23 +231,25 @@ A *visit* is a whole run of neighboring fixations in one place, with no long pau
 | `is_first_look_doubtful` | Whether it may have been looked at unseen |
 
 An item with no visit has no `first_look` and no `first_visit_time`. **Test `is_some` before you read
-`value`,** or it will spoil an average. A first look is doubtful if a long pause or a wide fixation
-comes anywhere before the item's first fixation, or if that fixation is wide. With no visit, it's
-doubtful if the trial has any long pause or wide fixation. This only warns, and changes no number.
+`value`,** or it will spoil an average. A first look is doubtful if a long pause, a long saccade or a wide
+fixation comes anywhere before the item's first fixation, or if that fixation is wide. With no visit,
+it's doubtful if the trial has any of those. This only warns, and changes no number. A long saccade
+doesn't end a visit or prevent a move, unless it's a long pause too.
 
 A *move* is two neighboring visits with no long pause between them. `moves()` has each pair of places
 that has one, as `from`, `to` and `count`, sorted by `from` and then by `to`, with elsewhere last.
 
 ### Limits of these measures
 
-- A look can hide in a pause that isn't long, and nothing warns of it. That item's first look may
-  then be late or missing, a move from A to B may have gone by way of C, and one visit may have been
-  two. A lower `max_pause` hides less, but then more blinks split visits and cast doubt. One that's
-  shorter than a jump leaves no moves at all.
+- A look can hide in a pause that's neither long nor a long saccade, and nothing warns of it. That
+  item's first look may then be late or missing, a move from A to B may have gone by way of C, and one
+  visit may have been two. A lower `max_pause` hides less, but then more blinks split visits and cast
+  doubt. One that's shorter than a jump leaves no moves at all.
 - A look can also hide in a loss that a fixation bridges, which is no pause, or in merged looks that
   `is_wide` misses. A rest that's shorter than `min_fixation` is no look.
-- Only the first look has a warning. A long pause may hide visits, returns and moves too, and may cut
-  a first visit short. If the eye is on the same item after it, that's a new visit but no return.
+- Only the first look has a warning. A long pause or a long saccade may hide visits, returns and moves
+  too. A long pause may also cut a first visit short. If the eye is on the same item after it, that's a
+  new visit but no return.
 - A wide fixation counts for the place of its center, in the visits, returns and moves alike.
 - Elsewhere is a place. One fixation in a gap between a dish's name and its price makes two moves and
   a return, so let a dish's regions touch.
@@ -267,8 +283,9 @@ two. The proofs allow any value between those two.
 - A fixation's center is the median of its positions on each axis. Samples with no position don't count.
 - A fixation is wide exactly when more than a quarter of its positions are more than `max_radius`
   from its center.
-- A trial is unusable exactly when more than `max_missing_percent` of its time is missing, or more
-  than a quarter of its fixation time is wide. The result says which.
+- `long_saccade_time` is the time of the whole runs of saccade labels that last over `max_saccade`.
+- A trial is unusable exactly when one of the four reasons in "How it decides" applies, and the result
+  says which do. A usable trial has some fixation time.
 
 ### Losses of tracking
 
@@ -308,12 +325,14 @@ that likelier. REVIEWS.md has the cases.
 
 ### Settings and bad input
 
-The first three rules compare calls that are both accepted.
+The first four rules compare calls that are both accepted.
 
 - `max_radius` changes no label, center or time. In the visits and the items, it changes only `is_wide`
   and `is_first_look_doubtful`.
 - The list of items and `max_pause` change nothing but the visits, items and moves.
 - With `join_time` at 0, `join_distance` changes nothing.
+- `max_saccade` changes only `long_saccade_time`, `has_too_much_long_saccade`, `is_usable` and
+  `is_first_look_doubtful`.
 - A call is refused exactly when it has one of these faults. Which reason is given is only tested.
   - There are no samples, or the three arrays differ in size.
   - The times don't increase, `end` isn't after the last one, or the length doesn't fit in 64 bits.
@@ -333,8 +352,8 @@ recordings from 60 to 1000 Hz whose fixations are known, put far positions in an
 compare dropped samples with empty ones. Others draw merged looks, flicker and wrong periods, and
 judge the result by the raw samples. The slow model joins fixations too, and another test cuts known
 looks with strays and expects each one back whole. The visits, items and moves have a slow model of
-their own. Another test loses whole looks that are longer than `max_pause`, and judges the first
-looks and the moves by where the eye really was. No real recording has been tried.
+their own. Two more tests hide whole looks, in a long loss or in noise, and judge the result by where
+the eye really was. No real recording has been tried.
 
 The C++ side is tested by test/hosts.sh. That covers the defaults as C++ sees them, calls from
 several threads, an hour with 10,000 regions, an hour that joins into one fixation, that the class

@@ -18,6 +18,8 @@ class MadeUpTracker {
     glide(target, ms);
   }
 
+  void set_noise(double noise_px) { noise_px_ = noise_px; }
+
   void lose_tracking(int ms) {
     for (int i = 0; i < ms; i++) record(NAN, NAN);
   }

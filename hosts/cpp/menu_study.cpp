@@ -49,6 +49,9 @@ void report(const char* title, const gaze_Trial& trial) {
   if (!analysis->is_usable) {
     if (analysis->has_too_much_missing) std::puts("  unusable: too much missing");
     if (analysis->has_too_much_wide) std::puts("  unusable: too much wide");
+    if (analysis->has_too_much_long_saccade) {
+      std::printf("  unusable: %.0f ms in long saccades\n", ms(analysis->long_saccade_time));
+    }
     if (analysis->has_no_fixation) std::puts("  unusable: no fixation");
     return;
   }
@@ -105,4 +108,12 @@ int main() {
   restless.look_at({700, 250}, 40);
   restless.look_at({750, 500}, 40);
   report("Trial 4", restless.trial());
+  std::puts("");
+
+  MadeUpTracker uneven(3);
+  uneven.look_at({700, 250}, 900);
+  uneven.look_at({750, 500}, 900);
+  uneven.set_noise(15);  // The tracker is worse near the bottom of the screen.
+  uneven.look_at({800, 1000}, 300);
+  report("Trial 5", uneven.trial());
 }

@@ -67,6 +67,7 @@ void the_defaults_are_those_in_the_readme() {
   EXPECT(settings.max_pause == 500'000);
   EXPECT(settings.join_time == 0);
   EXPECT(settings.join_distance == 0.5);
+  EXPECT(settings.max_saccade == 150'000);
 }
 
 void a_trial_with_too_much_missing_is_unusable() {
@@ -126,6 +127,10 @@ void the_wrapper_throws_the_reason() {
   EXPECT(refusal(half_missing, halves, settings) == "the setting join_distance is out of range");
 
   settings = gaze_default_settings();
+  settings.max_saccade = -1;
+  EXPECT(refusal(half_missing, halves, settings) == "the setting max_saccade is out of range");
+
+  settings = gaze_default_settings();
   EXPECT(refusal(half_missing, halves, settings, {0}) ==
          "the list of items must be empty, or have one number for each region");
   EXPECT(refusal(half_missing, halves, settings, {0, INT64_MAX}) == "the list of items skips item 1");
@@ -142,6 +147,17 @@ void a_trial_with_too_much_wide_is_unusable() {
   settings.max_radius = 20;
   Analysis lenient(tracker.trial(), halves, settings);
   EXPECT(lenient->is_usable && !lenient.fixations()[0].is_wide);
+}
+
+void a_trial_that_lost_its_looks_gives_every_reason() {
+  MadeUpTracker tracker(3);
+  tracker.look_at({500, 540}, 50);
+  gaze_Settings settings = gaze_default_settings();
+  settings.max_saccade = 49'999;
+  Analysis analysis(tracker.trial(), halves, settings);
+  EXPECT(!analysis->is_usable && analysis->has_no_fixation && analysis->has_too_much_long_saccade);
+  EXPECT(!analysis->has_too_much_missing && !analysis->has_too_much_wide);
+  EXPECT(analysis->long_saccade_time == 50'000 && analysis.items()[0].is_first_look_doubtful);
 }
 
 void an_item_with_no_visit_has_no_first_look() {
@@ -368,6 +384,7 @@ int main() {
   the_defaults_are_those_in_the_readme();
   a_trial_with_too_much_missing_is_unusable();
   a_trial_with_too_much_wide_is_unusable();
+  a_trial_that_lost_its_looks_gives_every_reason();
   a_bad_trial_is_refused_with_its_reason();
   the_wrapper_throws_the_reason();
   an_item_with_no_visit_has_no_first_look();
