@@ -8,7 +8,7 @@ import ./src/attention {
   total_by_item,
 }
 import ./src/fixations {
-  Fixation, are_in_order, differ_only_in_width, is_center_of, is_row_for, is_width_marked,
+  Fixation, are_in_order, differ_only_in_width, is_center_of, is_placed_without, is_row_for, is_width_marked,
   list_fixations, mark_wide,
 }
 import ./src/items { are_items_for, count_items, is_item_count }
@@ -247,6 +247,15 @@ export fn analyze_with_items(
   claim if succeeds {
     every row in result.fixations {
       is_center_of(trial, row.first_sample, row.end_sample, row.center)
+    }
+  }
+
+  // One stray position never takes a fixation to where its other positions aren't.
+  claim if succeeds {
+    every row in result.fixations {
+      every i in row.first_sample..row.end_sample {
+        if trial.is_stray(i) { is_placed_without(trial, row, i) }
+      }
     }
   }
 

@@ -40,6 +40,19 @@ spec fn at_positions(trial: Trial, axis: [F64], first: Int, end: Int) -> [F64] {
   range_list(first, end).filter(i => trial.has_position(i)).map(i => axis.get(i) else 0.0)
 }
 
+// Whether, on each axis, a row's center is within the range of its positions other than `stray`.
+pub spec fn is_placed_without(trial: Trial, row: Fixation, stray: Int) -> Bool {
+  opaque
+  (first, end) = (row.first_sample, row.end_sample)
+  is_among_others(trial, trial.xs, first, end, stray, row.center.x)
+    and is_among_others(trial, trial.ys, first, end, stray, row.center.y)
+}
+
+spec fn is_among_others(trial: Trial, axis: [F64], first: Int, end: Int, stray: Int, at: F64) -> Bool {
+  (any i in first..end { i != stray and trial.has_position(i) and (axis.get(i) else 0.0) <= at })
+    and any i in first..end { i != stray and trial.has_position(i) and (axis.get(i) else 0.0) >= at }
+}
+
 // Whether a row says that it's wide exactly when it is.
 pub spec fn is_width_marked(trial: Trial, row: Fixation, max_radius: F64) -> Bool {
   (first, end) = (row.first_sample, row.end_sample)

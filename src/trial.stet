@@ -55,6 +55,22 @@ pub spec fn Trial.count_positions(self, first: Int, end: Int) -> Int {
   range_list(first, end).count(i => @has_position(i))
 }
 
+// Whether two samples have positions, and none between them has.
+pub spec fn Trial.are_neighbors(self, i: Int, j: Int) -> Bool {
+  i != j
+    and @has_position(i)
+    and @has_position(j)
+    and every k in min(i, j) + 1..max(i, j) { not @has_position(k) }
+}
+
+// Whether sample `i`'s position has a neighbor, and is more than 1 degree from each that it has.
+pub spec fn Trial.is_stray(self, i: Int) -> Bool {
+  opaque
+  (any j in 0..@times.size { @are_neighbors(i, j) }) and every j in 0..@times.size {
+    if @are_neighbors(i, j) { @screen.degrees_between(@point(i), @point(j)) > 1.0 }
+  }
+}
+
 // How much of sample `i`'s time has no data. If the next sample is over half a period late, the
 // tracker dropped some, and all but one period is missing.
 pub spec fn Trial.missing_in(self, i: Int) -> Int {

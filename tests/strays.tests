@@ -53,3 +53,39 @@ test "one stray position before a short loss is no look" {
   ]
   expect_no_look(analyzed(recorded(runs, period)), item: 3)
 }
+
+table Rate | period: Int {
+  hz_30    | 33_333
+  hz_60    | 16_667
+  hz_100   | 10_000
+  hz_1000  | 1000
+}
+
+// In samples.
+type Few = Int where 1 <= it <= 3
+type Several = Int where 0 <= it <= 7
+
+// A few positions on item 1 or 2, and the loss after them.
+type Glance { count: Few, is_on_item_2: Bool, loss: Several }
+
+fn Glance.runs(self) -> List<Run> {
+  [at(@count, if @is_on_item_2 { 1000.0 } else { 500.0 }), lost(@loss)]
+}
+
+test "an item that only one stray position fell on never gets a look" (
+  before: List<Glance>,
+  is_on_item_0: Bool,
+  loss: Several,
+  after: List<Glance>,
+  rate: Rate,
+  shortest: Several,
+) {
+  (item, x) = if is_on_item_0 { (0, 100.0) } else { (3, 1500.0) }
+  runs = [at(30, 500.0)]
+    + before.first_items(3).flat_map(glance => glance.runs())
+    + [at(1, x), lost(loss)]
+    + after.first_items(3).flat_map(glance => glance.runs())
+    + [at(30, 500.0)]
+  settings = Settings { min_fixation: shortest * rate.period, min_threshold: each(10.0, 1000.0) }
+  expect_no_look(analyzed(recorded(runs, rate.period), settings), item)
+}
