@@ -15,7 +15,7 @@ None.
 6. No looking time is lost or counted twice: the labels, the fixation table and the regions agree.
 7. Bad input is refused with a reason, and never crashes or hangs the experiment.
 8. Before joining, the fixations are exactly the rests that last the minimum and stay within the
-   returned threshold.
+   returned threshold, except where rule 22 forbids one.
 9. Every blink has a loss of tracking in it that couldn't be bridged, and every such loss is a blink.
    No saccade borders a blink.
 10. A fixation's center comes from its positions alone, and never from a code for no data.
@@ -35,6 +35,7 @@ None.
     fixation, so a sample that's in a fixation without joining is still in one.
 20. Joining never changes the threshold or the missing time.
 21. `max_saccade` changes no label, fixation, visit, move or looking time.
+22. One stray position never gives an item a look.
 
 ## Other rules that a user would notice
 - A trial begins at its first sample. To begin it earlier, pass a NaN sample at that time.
@@ -50,7 +51,8 @@ None.
 - Samples were dropped if the next one is over half a period late. All but one period of that time is
   missing. The sample before it takes the loss's label. If that's a blink, its position isn't used,
   so a short loss just before that sample is part of the blink too. A fixation can thus be shorter
-  than if empty samples had been sent, or fall under the minimum.
+  than if empty samples had been sent, or fall under the minimum. That one position can also decide
+  whether a rest is too few positions to outvote a stray.
 - A loss at either end of a trial is a blink, however short. So is a lone position between blinks.
 - A loss at either end joins a chain like any other, but doesn't make a blink of a short chain.
 - The positions inside a long chain aren't used for speeds or noise, but aren't missing time either.

@@ -8,8 +8,8 @@ import ./src/attention {
   total_by_item,
 }
 import ./src/fixations {
-  Fixation, are_in_order, differ_only_in_width, is_center_of, is_placed_without, is_row_for, is_width_marked,
-  list_fixations, mark_wide,
+  Fixation, are_in_order, differ_only_in_width, is_center_of, is_placed_without, is_row_for,
+  is_width_marked, list_fixations, mark_wide,
 }
 import ./src/items { are_items_for, count_items, is_item_count }
 import ./src/joins { is_joined, join_fixations }
@@ -26,6 +26,7 @@ import ./src/saccades { find_long_saccades, first_long_saccade, long_saccade_tim
 import ./src/scanpath { Scanpath }
 import ./src/settings { Settings }
 import ./src/speeds { measure_speeds, own_speeds, speeds_at_positions }
+import ./src/strays { may_hang_on_stray }
 import ./src/trial { Trial }
 import ./src/visits { Visit, are_same_but_width, are_visits_of, list_visits, width_keeps_visits }
 
@@ -156,13 +157,15 @@ export fn analyze_with_items(
     }
   }
 
-  // Every such rest that lasts the minimum is labeled a fixation.
+  // Every such rest that lasts the minimum is labeled a fixation, unless one stray could set its
+  // center.
   claim if succeeds {
     speeds = speeds_in(trial, settings)
     every end in 0..=result.labels.size {
       every first in 0..end {
         if is_rest(trial, speeds, result.noise.threshold, first, end)
-            and trial.time_at(end) - trial.time_at(first) >= settings.min_fixation {
+            and trial.time_at(end) - trial.time_at(first) >= settings.min_fixation
+            and not may_hang_on_stray(trial, first, end) {
           every i in first..end { result.labels[i] == :fixation }
         }
       }
@@ -361,7 +364,8 @@ export fn analyze_with_items(
   prove every end in 0..=unjoined.size {
     every first in 0..end {
       if is_rest(trial, speeds, noise.threshold, first, end)
-          and trial.time_at(end) - trial.time_at(first) >= settings.min_fixation {
+          and trial.time_at(end) - trial.time_at(first) >= settings.min_fixation
+          and not may_hang_on_stray(trial, first, end) {
         every i in first..end { unjoined[i] == :fixation }
       }
     }

@@ -48,9 +48,20 @@ pub spec fn is_placed_without(trial: Trial, row: Fixation, stray: Int) -> Bool {
     and is_among_others(trial, trial.ys, first, end, stray, row.center.y)
 }
 
-spec fn is_among_others(trial: Trial, axis: [F64], first: Int, end: Int, stray: Int, at: F64) -> Bool {
-  (any i in first..end { i != stray and trial.has_position(i) and (axis.get(i) else 0.0) <= at })
-    and any i in first..end { i != stray and trial.has_position(i) and (axis.get(i) else 0.0) >= at }
+spec fn is_among_others(
+  trial: Trial,
+  axis: [F64],
+  first: Int,
+  end: Int,
+  stray: Int,
+  at: F64,
+) -> Bool {
+  (any i in first..end {
+    i != stray and trial.has_position(i) and (axis.get(i) else 0.0) <= at
+  })
+    and any i in first..end {
+      i != stray and trial.has_position(i) and (axis.get(i) else 0.0) >= at
+    }
 }
 
 // Whether a row says that it's wide exactly when it is.

@@ -2,6 +2,7 @@
 import ./motion { Motion, rests_begin_at_positions }
 import ./recording { Recording }
 import ./runs { run_end }
+import ./strays { hangs_on_stray, may_hang_on_stray, would_stray_set_center }
 import ./trial { Trial }
 
 // A saccade is a rapid jump.
@@ -22,7 +23,9 @@ pub spec fn are_fixations_whole(trial: Trial, labels: [Label], min_fixation: Int
   every first in 0..labels.size {
     every end in 0..=labels.size {
       if is_run(labels, :fixation, first, end) {
-        trial.has_position(first) and trial.time_at(end) - trial.time_at(first) >= min_fixation
+        trial.has_position(first)
+          and trial.time_at(end) - trial.time_at(first) >= min_fixation
+          and not hangs_on_stray(trial, first, end)
       }
     }
   }
@@ -37,7 +40,8 @@ spec fn are_long_rests_fixations(
   every end in 0..=labels.size {
     every first in 0..end {
       if (every i in first..end { motions.get(i) == :resting })
-          and trial.time_at(end) - trial.time_at(first) >= min_fixation {
+          and trial.time_at(end) - trial.time_at(first) >= min_fixation
+          and not may_hang_on_stray(trial, first, end) {
         every i in first..end { labels[i] == :fixation }
       }
     }
@@ -100,7 +104,8 @@ pub fn label_samples(recording: Recording, motions: [Motion], min_fixation: Int)
   labels
 }
 
-// Labels each rest that's long enough as a fixation, and all else as a saccade.
+// Labels each rest that's long enough as a fixation, unless one stray would set its center, and all
+// else as a saccade.
 fn label_without_blinks(recording: Recording, motions: [Motion], min_fixation: Int) -> List<Label> {
   require motions.size == recording.size()
   proved require rests_begin_at_positions(recording, motions)
@@ -118,7 +123,9 @@ fn label_without_blinks(recording: Recording, motions: [Motion], min_fixation: I
 
     first = labels.size
     end = run_end(motions, first)
-    is_fixation = motions[first] == :resting and recording.duration(first, end) >= min_fixation
+    is_fixation = motions[first] == :resting
+      and recording.duration(first, end) >= min_fixation
+      and not would_stray_set_center(recording, first, end)
     labels.grow_to(end, if is_fixation { :fixation } else { :saccade })
   }
 

@@ -67,7 +67,7 @@ pub fn list_losses(recording: Recording) -> List<Loss> {
 }
 
 // Returns the first sample after `start` that has a position, or else the number of samples.
-fn next_position(recording: Recording, start: Size) -> Size {
+pub fn next_position(recording: Recording, start: Size) -> Size {
   require start < recording.size()
   claim start < result <= recording.size()
   claim every i in start + 1..result { not recording.trial.has_position(i) }

@@ -150,6 +150,15 @@ fn Model.noise(self, speeds: [F64?]) -> Noise {
   Noise { speed_count: measured.size, median_speed: typical, spread, threshold }
 }
 
+fn Model.is_stray(self, i: Int) -> Bool {
+  before = indexes(0, i).filter(k => @is_seen(k))
+  after = indexes(i + 1, @size()).filter(k => @is_seen(k))
+  neighbors = before.last_items(1) + after.first_items(1)
+  @is_seen(i)
+    and not neighbors.is_empty()
+    and neighbors.all(k => degrees_apart(@sight([i]), @sight([k])) > 1.0)
+}
+
 type State = gone | fast | slow
 
 // Whether the position at `i` is slow, and so is the next one if there's a loss in `i`'s own time.
@@ -174,7 +183,10 @@ fn Model.labels(self, speeds: [F64?], threshold: F64) -> List<Label> {
 
   fixated = List.filled_by(@size(), i => {
     (first, end) = run_around(states, i)
-    states[i] == :slow and @time(end) - @time(first) >= @settings.min_fixation
+    seen = indexes(first, end).filter(k => @is_seen(k))
+    states[i] == :slow
+      and @time(end) - @time(first) >= @settings.min_fixation
+      and (seen.size > 2 or not seen.any(k => @is_stray(k)))
   })
 
   List.filled_by(@size(), i => {

@@ -89,3 +89,8 @@ test "an item that only one stray position fell on never gets a look" (
   settings = Settings { min_fixation: shortest * rate.period, min_threshold: each(10.0, 1000.0) }
   expect_no_look(analyzed(recorded(runs, rate.period), settings), item)
 }
+
+test "a slow tracker's fixation may have just two positions, if neither is a stray" {
+  analysis = analyzed(recorded([at(30, 500.0), at(4, 1000.0), at(30, 500.0)], period: 33_333))
+  expect analysis.items[2].looking_time == 66_666
+}

@@ -1,0 +1,79 @@
+// Tells the positions that are far from their neighbors, which may be the tracker's mistakes.
+import ./losses { next_position }
+import ./recording { Recording }
+import ./trial { Trial }
+
+// In degrees. This is no setting, as neither `max_radius` nor an unused `join_distance` may change
+// a label.
+const stray_distance = 1.0
+
+pub fn is_stray(recording: Recording, i: Size) -> Bool {
+  spec trial = recording.trial
+
+  require i < recording.size()
+  claim result == trial.is_stray(i)
+
+  if recording.position(i) is none { return false }
+  (before, after) = (previous_position(recording, i), next_position(recording, i))
+  prove every j in 0..recording.size() { trial.are_neighbors(i, j) == (j == before or j == after) }
+  (has_before, has_after) = (before >= 0, after < recording.size())
+  (has_before or has_after)
+    and (not has_before or are_far(recording, i, before))
+    and (not has_after or are_far(recording, i, after))
+}
+
+// Returns the last sample before `end` that has a position, or else -1.
+fn previous_position(recording: Recording, end: Size) -> Int {
+  require end <= recording.size()
+  claim -1 <= result < end
+  claim every i in result + 1..end { not recording.trial.has_position(i) }
+  claim result == -1 or recording.trial.has_position(result)
+
+  for i in reverse 0..end {
+    if recording.position(i) is not none { return i }
+  }
+
+  -1
+}
+
+fn are_far(recording: Recording, i: Size, j: Size) -> Bool {
+  require i < recording.size(), j < recording.size()
+
+  recording.position(i) is some(a)
+    and recording.position(j) is some(b)
+    and recording.trial.screen.degrees_between(a, b) > stray_distance
+}
+
+// Whether the samples in `first..end` have a stray, and too few positions for a median to outvote
+// it.
+pub spec fn hangs_on_stray(trial: Trial, first: Int, end: Int) -> Bool {
+  opaque
+  trial.count_positions(first, end) < 3 and any i in first..end { trial.is_stray(i) }
+}
+
+// Whether they do, or would with some of the samples around them.
+pub spec fn may_hang_on_stray(trial: Trial, first: Int, end: Int) -> Bool {
+  opaque
+  any from in 0..=first {
+    any to in end..=trial.times.size { hangs_on_stray(trial, from, to) }
+  }
+}
+
+pub fn would_stray_set_center(recording: Recording, first: Size, end: Size) -> Bool {
+  spec trial = recording.trial
+
+  require first <= end <= recording.size()
+  claim result == hangs_on_stray(trial, first, end)
+
+  var positions = 0, has_stray = false
+  for i in first..end {
+    invariant positions == trial.count_positions(first, i) and positions < 3
+    invariant has_stray == any j in first..i { trial.is_stray(j) }
+
+    if recording.position(i) is not none { positions += 1 }
+    if positions == 3 { return false }
+    if is_stray(recording, i) { has_stray = true }
+  }
+
+  has_stray
+}
