@@ -94,3 +94,53 @@ test "a slow tracker's fixation may have just two positions, if neither is a str
   analysis = analyzed(recorded([at(30, 500.0), at(4, 1000.0), at(30, 500.0)], period: 33_333))
   expect analysis.items[2].looking_time == 66_666
 }
+
+// Each is over 7 degrees from the look at x = 500.
+const scattered: List<Run> = [at(1, 800.0), at(1, 500.0, 840.0), at(1, 200.0), at(1, 500.0, 240.0)]
+
+// Expects just two fixations, both at x = 500, with none of the time between `left` and `returned`.
+fn expect_apart(analysis: Analysis, left: Int, returned: Int) {
+  rows = analysis.fixations
+  expect rows.map(row => row.center) == List.filled(2, Point { x: 500.0, y: 540.0 })
+  expect rows[0].start + rows[0].duration <= left and rows[1].start >= returned
+}
+
+test "four scattered strays don't let a fixation bridge a long loss" {
+  runs = [at(30, 500.0), lost(7)] + scattered + [lost(4), at(30, 500.0)]
+  expect_apart(analyzed(recorded(runs)), left: 300 * ms, returned: 450 * ms)
+}
+
+test "nor do three, and neither fixation has a part of that loss" {
+  runs = [at(30, 500.0), lost(7)] + scattered[..3] + [lost(3), at(30, 500.0)]
+  expect_apart(analyzed(recorded(runs)), left: 300 * ms, returned: 430 * ms)
+}
+
+test "nor does a whole second of them" {
+  var runs: List<Run> = [at(300, 500.0)]
+  for _ in 0..12 { runs += [lost(4)] + scattered }
+  runs += [lost(4), at(300, 500.0)]
+  expect_apart(analyzed(recorded(runs)), left: 3000 * ms, returned: 4000 * ms)
+}
+
+test "nor do strays on both sides of the look, with their mean on it" {
+  runs = [
+    at(30, 500.0),
+    at(2, 200.0),
+    at(1, 800.0),
+    lost(3),
+    at(1, 200.0),
+    lost(1),
+    at(1, 200.0),
+    lost(1),
+    at(30, 500.0),
+  ]
+  samples = recorded(runs, period: 16_667)
+  rows = analyzed(samples).fixations
+  expect rows[0].first_sample == 0 and rows[0].end_sample <= 30
+  expect rows[rows.size - 1].end_sample == samples.times.size
+}
+
+test "the same losses are bridged if the positions between them are on the look" {
+  runs = [at(30, 500.0), lost(7), at(4, 500.0), lost(4), at(30, 500.0)]
+  expect analyzed(recorded(runs)).fixations.map(row => row.duration) == [750 * ms]
+}
