@@ -207,6 +207,17 @@ export fn analyze_with_items(
     }
   }
 
+  // No fixation includes any part of a long loss that only strays break up.
+  claim if succeeds {
+    every end in 0..=result.labels.size {
+      every first in 0..end {
+        if trial.is_broken_loss(first, end, settings.max_gap) {
+          every i in first..end { result.labels[i] != :fixation }
+        }
+      }
+    }
+  }
+
   // No fixation includes any part of a long chain of joined losses.
   claim if succeeds {
     losses = losses_in(trial)

@@ -144,3 +144,35 @@ test "the same losses are bridged if the positions between them are on the look"
   runs = [at(30, 500.0), lost(7), at(4, 500.0), lost(4), at(30, 500.0)]
   expect analyzed(recorded(runs)).fixations.map(row => row.duration) == [750 * ms]
 }
+
+type Direction = Int where 0 <= it <= 3
+
+// Some far positions, and the loss after them. Each is a turn further round the look than the last.
+type Burst { turn: Direction, turns: List<Direction>, loss: Several }
+
+test "no fixation bridges a long loss, however the far positions in it are scattered" (
+  first_loss: Several,
+  bursts: List<Burst>,
+  rate: Rate,
+) {
+  // At 1000 Hz, a short loss is many samples.
+  scale = if rate == :hz_1000 { 10 } else { 1 }
+  var middle: List<Run> = [lost(scale * first_loss)], direction = 0
+  for burst in bursts.first_items(4) {
+    for turn in [burst.turn] + burst.turns.first_items(5) {
+      direction = (direction + 1 + turn) % 4
+      middle.push(scattered[direction])
+    }
+
+    middle.push(lost(scale * burst.loss))
+  }
+
+  look = at(60 * scale, 500.0)
+  rows = analyzed(recorded([look] + middle + [look], rate.period)).fixations
+  left = look.count * rate.period
+  returned = left + middle.sum(run => run.count) * rate.period
+  missing = middle.filter(run => run.point.x.is_nan()).sum(run => run.count) * rate.period
+  if missing > 75 * ms {
+    expect rows.all(row => row.start >= left or row.start + row.duration <= returned)
+  }
+}
