@@ -8,14 +8,14 @@ None.
 2. The labeled durations add up to the trial's length.
 3. No fixation is shorter than the minimum.
 4. No fixation bridges a long loss of tracking, whether the tracker sent empty samples or none, and
-   even if a stray position interrupts it. No fixation includes any part of a chain of joined losses
-   that's longer than `max_gap`.
+   however the strays in it are scattered. No fixation includes any part of such a loss, or of a chain
+   of joined losses that's longer than `max_gap`.
 5. A trial is unusable exactly when too much of it is missing, too much of its fixation time is wide,
    too much of it is in long saccades, or it has no fixation. The result gives every reason that applies.
 6. No looking time is lost or counted twice: the labels, the fixation table and the regions agree.
 7. Bad input is refused with a reason, and never crashes or hangs the experiment.
 8. Before joining, the fixations are exactly the rests that last the minimum and stay within the
-   returned threshold, except where rule 22 forbids one.
+   returned threshold, less what rules 4 and 22 forbid for their strays.
 9. Every blink has a loss of tracking in it that couldn't be bridged, and every such loss is a blink.
    No saccade borders a blink.
 10. A fixation's center comes from its positions alone, and never from a code for no data.
@@ -52,7 +52,7 @@ None.
   missing. The sample before it takes the loss's label. If that's a blink, its position isn't used,
   so a short loss just before that sample is part of the blink too. A fixation can thus be shorter
   than if empty samples had been sent, or fall under the minimum. That one position can also decide
-  whether a rest is too few positions to outvote a stray.
+  whether a rest has too few positions to outvote a stray, or whether strays break up a long loss.
 - A loss at either end of a trial is a blink, however short. So is a lone position between blinks.
 - A loss at either end joins a chain like any other, but doesn't make a blink of a short chain.
 - The positions inside a long chain aren't used for speeds or noise, but aren't missing time either.

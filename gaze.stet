@@ -7,6 +7,7 @@ import ./src/attention {
   Item, agree_on_time, are_same_but_doubt, are_totals_of, doubt_keeps_items, times_agree,
   total_by_item,
 }
+import ./src/broken_losses { is_safe_from_strays, without_broken_losses }
 import ./src/fixations {
   Fixation, are_in_order, differ_only_in_width, is_center_of, is_placed_without, is_row_for,
   is_width_marked, list_fixations, mark_wide,
@@ -26,7 +27,6 @@ import ./src/saccades { find_long_saccades, first_long_saccade, long_saccade_tim
 import ./src/scanpath { Scanpath }
 import ./src/settings { Settings }
 import ./src/speeds { measure_speeds, own_speeds, speeds_at_positions }
-import ./src/strays { may_hang_on_stray }
 import ./src/trial { Trial }
 import ./src/visits { Visit, are_same_but_width, are_visits_of, list_visits, width_keeps_visits }
 
@@ -157,15 +157,14 @@ export fn analyze_with_items(
     }
   }
 
-  // Every such rest that lasts the minimum is labeled a fixation, unless one stray could set its
-  // center.
+  // Every such rest that lasts the minimum is labeled a fixation, unless strays could spoil it.
   claim if succeeds {
     speeds = speeds_in(trial, settings)
     every end in 0..=result.labels.size {
       every first in 0..end {
         if is_rest(trial, speeds, result.noise.threshold, first, end)
             and trial.time_at(end) - trial.time_at(first) >= settings.min_fixation
-            and not may_hang_on_stray(trial, first, end) {
+            and is_safe_from_strays(trial, first, end, settings.max_gap) {
           every i in first..end { result.labels[i] == :fixation }
         }
       }
@@ -368,7 +367,8 @@ export fn analyze_with_items(
     prove noise.threshold >= 0.0
   }
 
-  motions = classify(recording, speeds, noise.threshold)
+  by_speed = classify(recording, speeds, noise.threshold)
+  motions = without_broken_losses(recording, by_speed, settings.min_fixation, settings.max_gap)
   unjoined = label_samples(recording, motions, settings.min_fixation)
 
   // Without this, the prover takes a long search to find it at the end.
@@ -376,7 +376,7 @@ export fn analyze_with_items(
     every first in 0..end {
       if is_rest(trial, speeds, noise.threshold, first, end)
           and trial.time_at(end) - trial.time_at(first) >= settings.min_fixation
-          and not may_hang_on_stray(trial, first, end) {
+          and is_safe_from_strays(trial, first, end, settings.max_gap) {
         every i in first..end { unjoined[i] == :fixation }
       }
     }

@@ -4,6 +4,7 @@ import ./labels { Label, are_fixations_whole, is_run }
 import ./recording { Recording }
 import ./runs { run_end }
 import ./settings { Settings }
+import ./strays { is_stray }
 import ./trial { Trial }
 
 // Whether `joined` is `labels` with fixation between just those neighbors in `parts` that belong
@@ -55,7 +56,7 @@ spec fn belong_together(
     and not has_broken_loss(trial, a, b, settings)
 }
 
-// Whether over `max_gap` is missing between two parts, with only strays to break it up.
+// Whether over `max_gap` is missing between two parts, with no near position to break it up.
 spec fn has_broken_loss(trial: Trial, a: Fixation, b: Fixation, settings: Settings) -> Bool {
   opaque
   any end in a.end_sample + 1..=b.first_sample {
@@ -68,6 +69,7 @@ spec fn has_broken_loss(trial: Trial, a: Fixation, b: Fixation, settings: Settin
 
 spec fn is_near(trial: Trial, a: Fixation, b: Fixation, degrees: F64, i: Int) -> Bool {
   trial.has_position(i)
+    and not trial.is_stray(i)
     and (trial.screen.degrees_between(a.center, trial.point(i)) <= degrees
       or trial.screen.degrees_between(b.center, trial.point(i)) <= degrees)
 }
@@ -128,8 +130,8 @@ fn are_close(recording: Recording, a: Fixation, b: Fixation, settings: Settings)
     and recording.trial.screen.degrees_between(a.center, b.center) <= settings.join_distance
 }
 
-// Short losses with strays between them are a saccade, however much they add up to. Here a stray is
-// a position that's further than `join_distance` from both parts.
+// Short losses with strays between them are a saccade, however much they add up to. Only a position
+// that's no stray, and is within `join_distance` of either part, ends such a loss.
 fn do_strays_hide_long_loss(
   recording: Recording,
   a: Fixation,
@@ -164,7 +166,8 @@ fn do_strays_hide_long_loss(
 
     if recording.position(i) is some(point)
         and (screen.degrees_between(a.center, point) <= settings.join_distance
-          or screen.degrees_between(b.center, point) <= settings.join_distance) {
+          or screen.degrees_between(b.center, point) <= settings.join_distance)
+        and not is_stray(recording, i) {
       missing = 0
       spec since = i
     }

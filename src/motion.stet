@@ -71,7 +71,7 @@ fn motion_at(recording: Recording, speeds: [F64?], threshold: F64, i: Size) -> M
 }
 
 // Gives the empty samples at either end of a rest to the movement beside it.
-fn trim_rests(recording: Recording, edit motions: List<Motion>) {
+pub fn trim_rests(recording: Recording, edit motions: List<Motion>) {
   require motions.size == recording.size()
   claim is_trimmed(recording.trial, old motions, motions)
   claim rests_begin_at_positions(recording, motions)

@@ -23,7 +23,7 @@ pub fn is_stray(recording: Recording, i: Size) -> Bool {
 }
 
 // Returns the last sample before `end` that has a position, or else -1.
-fn previous_position(recording: Recording, end: Size) -> Int {
+pub fn previous_position(recording: Recording, end: Size) -> Int {
   require end <= recording.size()
   claim -1 <= result < end
   claim every i in result + 1..end { not recording.trial.has_position(i) }

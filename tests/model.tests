@@ -169,6 +169,36 @@ fn Model.rests_at(self, speeds: [F64?], threshold: F64, i: Int) -> Bool {
     == needed
 }
 
+fn Model.missing_in(self, i: Int) -> Int { @time(i + 1) - @time(i) - @seen_for(i) }
+
+// Whether each sample is in a rest that makes a fixation. A rest begins and ends with a position.
+fn Model.fixated(self, is_slow: [Bool]) -> List<Bool> {
+  List.filled_by(@size(), i => {
+    (from, to) = run_around(is_slow, i)
+    seen = indexes(from, to).filter(k => @is_seen(k))
+    if not is_slow[i] or seen.is_empty() { return false }
+    (first, end) = (seen[0], seen[seen.size - 1] + 1)
+    first <= i < end
+      and @time(end) - @time(first) >= @settings.min_fixation
+      and (seen.size > 2 or not seen.any(k => @is_stray(k)))
+  })
+}
+
+fn Model.is_on_look(self, fixated: [Bool], i: Int) -> Bool {
+  before = indexes(0, i).last_where(k => @is_seen(k))
+  @is_seen(i)
+    and not @is_stray(i)
+    and (fixated[i] or (before is some(k) and fixated[k] and @missing_in(k) > 0))
+}
+
+// Whether sample `i` is among losses that add up to over `max_gap`, between two of `on_looks`.
+fn Model.is_in_broken_loss(self, on_looks: [Int], i: Int) -> Bool {
+  from = on_looks.last_where(k => k <= i) else 0
+  to = on_looks.first_where(k => k > i) else @size()
+  holes = indexes(from, to).filter(k => @missing_in(k) > 0)
+  holes.sum(k => @missing_in(k)) > @settings.max_gap and holes[0] <= i <= holes[holes.size - 1]
+}
+
 fn Model.labels(self, speeds: [F64?], threshold: F64) -> List<Label> {
   states = List.filled_by(@size(), i => {
     is_alone = @size() == 1 and not @is_lost(0)
@@ -181,14 +211,10 @@ fn Model.labels(self, speeds: [F64?], threshold: F64) -> List<Label> {
     if [before, after].all(k => @rests_at(speeds, threshold, k)) { State.slow } else { State.fast }
   })
 
-  fixated = List.filled_by(@size(), i => {
-    (first, end) = run_around(states, i)
-    seen = indexes(first, end).filter(k => @is_seen(k))
-    states[i] == :slow
-      and @time(end) - @time(first) >= @settings.min_fixation
-      and (seen.size > 2 or not seen.any(k => @is_stray(k)))
-  })
-
+  draft = @fixated(states.map(state => state == :slow))
+  on_looks = indexes(0, @size()).filter(i => @is_on_look(draft, i))
+  is_kept = List.filled_by(@size(), i => states[i] == :slow and not @is_in_broken_loss(on_looks, i))
+  fixated = @fixated(is_kept)
   List.filled_by(@size(), i => {
     if fixated[i] { return Label.fixation }
     (first, end) = run_around(fixated, i)
@@ -222,6 +248,7 @@ fn Model.is_away_too_long(self, a: Fixation, b: Fixation) -> Bool {
   centers = [a, b].map(row => @center_sight(row))
   returns = indexes(a.end_sample, b.first_sample).filter(i => {
     @is_seen(i)
+      and not @is_stray(i)
       and centers.any(center => degrees_apart(center, @sight([i])) <= @settings.join_distance)
   })
 

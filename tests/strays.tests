@@ -176,3 +176,33 @@ test "no fixation bridges a long loss, however the far positions in it are scatt
     expect rows.all(row => row.start >= left or row.start + row.duration <= returned)
   }
 }
+
+test "a slow drift has no strays, however much of it is lost or however far it goes" {
+  var runs: List<Run> = []
+  for i in 0..30 { runs += [at(3, 500.0 + 6.0 * F64(i)), lost(1)] }
+  runs += [at(3, 680.0), lost(10), at(30, 1000.0)]
+  row = analyzed(recorded(runs)).fixations[0]
+  expect row.start == 0 and row.duration >= 1220 * ms and row.is_wide
+}
+
+test "strays don't break a fixation until the losses around them are over `max_gap`" {
+  samples = recorded([at(30, 500.0), lost(7)] + scattered + [lost(4), at(30, 500.0)])
+  (max_gap, count) = each((110 * ms, 1), (110 * ms - 1, 2))
+  expect analyzed(samples, Settings { max_gap }).fixations.size == count
+}
+
+test "neither a high threshold nor a wide `join_distance` lets strays hide a long loss" {
+  samples = recorded([at(30, 500.0), lost(7)] + scattered + [lost(4), at(30, 500.0)])
+  settings = Settings { min_threshold: each(10.0, 1e6), join_time: 1000 * ms, join_distance: 90.0 }
+  expect_apart(analyze(samples.trial(), columns, settings), left: 300 * ms, returned: 450 * ms)
+}
+
+test "a fixation has no part of a loss that strays link to a blink" {
+  runs = [at(30, 500.0), lost(2)] + scattered + scattered + [lost(10), at(30, 500.0)]
+  expect_apart(analyzed(recorded(runs)), left: 300 * ms, returned: 500 * ms)
+}
+
+test "dropped samples at a fixation's end don't add up with those after the next position" {
+  runs = [at(30, 500.0), lost(1), at(1, 500.0), lost(7), at(1, 500.0), at(30, 1000.0)]
+  expect analyzed(recorded(runs)).fixations[0].duration >= 310 * ms
+}
