@@ -7,10 +7,10 @@ import ./src/attention {
   Item, agree_on_time, are_same_but_doubt, are_totals_of, doubt_keeps_items, times_agree,
   total_by_item,
 }
-import ./src/broken_losses { is_safe_from_strays, without_broken_losses }
+import ./src/broken_losses { is_safe_from_strays, still_is_safe, without_broken_losses }
 import ./src/fixations {
   Fixation, are_in_order, differ_only_in_width, is_center_of, is_placed_without, is_row_for,
-  is_width_marked, list_fixations, mark_wide,
+  is_width_marked, list_fixations, mark_wide, median_outvotes_one,
 }
 import ./src/items { are_items_for, count_items, is_item_count }
 import ./src/joins { is_joined, join_fixations }
@@ -27,6 +27,7 @@ import ./src/saccades { find_long_saccades, first_long_saccade, long_saccade_tim
 import ./src/scanpath { Scanpath }
 import ./src/settings { Settings }
 import ./src/speeds { measure_speeds, own_speeds, speeds_at_positions }
+import ./src/strays { hangs_on_stray }
 import ./src/trial { Trial }
 import ./src/visits { Visit, are_same_but_width, are_visits_of, list_visits, width_keeps_visits }
 
@@ -361,7 +362,10 @@ export fn analyze_with_items(
       and trial.times.size > 1
       and every i in 0..is_lost.size { not is_lost[i] } {
     is_rest(trial, speeds, noise.threshold, 0, speeds.size)
+      and is_safe_from_strays(trial, 0, speeds.size, settings.max_gap)
   } by {
+    prove trial.missing_in(speeds.size - 1) == 0
+    still_is_safe(recording, settings.max_gap)
     prove trial.has_position(speeds.size - 1)
     prove every speed in speeds_at_positions(recording, speeds) { speed == 0.0 }
     prove noise.threshold >= 0.0
@@ -381,6 +385,7 @@ export fn analyze_with_items(
       }
     }
   } by {
+    prove every i in first..end { by_speed[i] == :resting }
     prove every i in first..end { motions[i] == :resting }
   }
 
@@ -427,11 +432,30 @@ export fn analyze_with_items(
     if label == :fixation { trial.has_position(i) or labels.get(i + 1) == :fixation }
   }
 
+  prove every end in 0..=labels.size {
+    every first in 0..end {
+      if trial.is_broken_loss(first, end, settings.max_gap) {
+        every i in first..end { labels[i] != :fixation }
+      }
+    }
+  } by {
+    prove every i in first..end { unjoined[i] != :fixation }
+  }
+
   label_times = total_by_label(recording, labels)
   long_saccades = find_long_saccades(recording, labels, settings.max_saccade)
   unmarked = list_fixations(recording, labels, regions)
   looking_times = total_by_region(unmarked, regions.size)
   fixations = mark_wide(recording, unmarked, settings.max_radius)
+
+  prove every row in fixations {
+    every i in row.first_sample..row.end_sample {
+      if trial.is_stray(i) { is_placed_without(trial, row, i) }
+    }
+  } by {
+    prove not hangs_on_stray(trial, row.first_sample, row.end_sample)
+    median_outvotes_one(trial, row, i)
+  }
 
   path = Scanpath {
     rows: fixations,

@@ -203,3 +203,40 @@ proof fn fixation_time_of_run(trial: Trial, labels: [Label], first: Int, end: In
 
   if first < end { fixation_time_of_run(trial, labels, first, end - 1) }
 }
+
+pub proof fn median_outvotes_one(trial: Trial, row: Fixation, stray: Int) {
+  spec first = row.first_sample
+  spec end = row.end_sample
+
+  require first <= end,
+    trial.count_positions(first, end) >= 3,
+    is_center_of(trial, first, end, row.center)
+
+  claim is_placed_without(trial, row, stray)
+
+  others_on_one_side(trial, trial.xs, first, end, stray, row.center.x)
+  others_on_one_side(trial, trial.ys, first, end, stray, row.center.y)
+}
+
+// If no other position is on one side of `at`, then all but one are on the other.
+proof fn others_on_one_side(trial: Trial, axis: [F64], first: Int, end: Int, stray: Int, at: F64) {
+  spec values = at_positions(trial, axis, first, end)
+  spec most = values.size - Int(first <= stray < end)
+
+  decreases end - first
+  require first <= end, at.is_finite()
+  require every i in first..end {
+    if trial.has_position(i) { (axis.get(i) else 0.0).is_finite() }
+  }
+
+  claim values.size == trial.count_positions(first, end)
+  claim values.count(value => value > at) >= most or any i in first..end {
+    i != stray and trial.has_position(i) and (axis.get(i) else 0.0) <= at
+  }
+
+  claim values.count(value => value < at) >= most or any i in first..end {
+    i != stray and trial.has_position(i) and (axis.get(i) else 0.0) >= at
+  }
+
+  if first < end { others_on_one_side(trial, axis, first, end - 1, stray, at) }
+}

@@ -4,7 +4,7 @@ import ./labels { Label, are_fixations_whole, is_run }
 import ./recording { Recording }
 import ./runs { run_end }
 import ./settings { Settings }
-import ./strays { is_stray }
+import ./strays { hangs_on_stray, is_stray }
 import ./trial { Trial }
 
 // Whether `joined` is `labels` with fixation between just those neighbors in `parts` that belong
@@ -85,6 +85,18 @@ spec fn fills_only_gaps(labels: [Label], joined: [Label]) -> Bool {
   }
 }
 
+// Whether each long loss that only strays break up stays out of the fixations, if it was before.
+spec fn keeps_broken_losses(trial: Trial, labels: [Label], max_gap: Int, joined: [Label]) -> Bool {
+  every end in 0..=min(labels.size, joined.size) {
+    every first in 0..end {
+      if trial.is_broken_loss(first, end, max_gap)
+          and (every i in first..end { labels[i] != :fixation }) {
+        every i in first..end { joined[i] != :fixation }
+      }
+    }
+  }
+}
+
 // Labels the samples between each two close fixations as fixation, unless they hold a long loss.
 pub fn join_fixations(recording: Recording, labels: [Label], settings: Settings) -> List<Label> {
   spec trial = recording.trial
@@ -94,6 +106,7 @@ pub fn join_fixations(recording: Recording, labels: [Label], settings: Settings)
   claim is_joined(trial, labels, list_fixations(recording, labels, []), settings, result)
   claim if settings.join_time == 0 { result == labels }
   claim fills_only_gaps(labels, result)
+  claim keeps_broken_losses(trial, labels, settings.max_gap, result)
   claim are_fixations_whole(trial, result, settings.min_fixation)
 
   // Nothing would be joined, and finding the centers takes time.
@@ -104,6 +117,7 @@ pub fn join_fixations(recording: Recording, labels: [Label], settings: Settings)
   var joined = copy labels
   for k in 1..parts.size {
     invariant fills_only_gaps(labels, joined)
+    invariant keeps_broken_losses(trial, labels, settings.max_gap, joined)
     invariant every i, label in joined {
       label == if is_in_join(trial, labels, parts, settings, k, i) { :fixation } else { labels[i] }
     }
@@ -115,6 +129,11 @@ pub fn join_fixations(recording: Recording, labels: [Label], settings: Settings)
     if are_close(recording, a, b, settings)
         and not labels[first..end].has(:blink)
         and not do_strays_hide_long_loss(recording, a, b, settings) {
+      prove labels[first - 1] == :fixation and labels[end] == :fixation
+      prove every to in first + 1..=end {
+        every from in first..to { not trial.is_broken_loss(from, to, settings.max_gap) }
+      }
+
       joined[first..end].fill(:fixation)
     }
   }
@@ -173,6 +192,8 @@ fn do_strays_hide_long_loss(
     }
 
     missing += recording.missing_in(i)
+    prove every j in since + 1..=i { not is_near(trial, a, b, settings.join_distance, j) }
+    prove missing == trial.missing_before(i + 1) - trial.missing_before(since)
     if missing > settings.max_gap { return true }
   }
 
@@ -196,10 +217,61 @@ proof fn fixations_stay_whole(
   prove every first in 0..joined.size {
     every end in 0..=joined.size {
       if is_run(joined, :fixation, first, end) {
-        trial.has_position(first) and trial.time_at(end) - trial.time_at(first) >= min_fixation
+        trial.has_position(first)
+          and trial.time_at(end) - trial.time_at(first) >= min_fixation
+          and not hangs_on_stray(trial, first, end)
       }
     }
   } by {
-    prove is_run(labels, :fixation, first, run_end(labels, first))
+    spec first_end = run_end(labels, first)
+    spec last_start = run_start(labels, end - 1)
+    prove is_run(labels, :fixation, first, first_end)
+    prove is_run(labels, :fixation, last_start, end)
+    prove first_end == end or first_end < last_start
+    if first_end < last_start {
+      ends_outvote_strays(trial, first, first_end, last_start, end)
+    }
   }
+}
+
+spec fn run_start(labels: [Label], last: Int) -> Int {
+  claim if last >= 0 { 0 <= result <= last }
+  claim every i in result..=last { labels.get(i) == labels.get(last) }
+  claim result <= 0 or labels.get(result - 1) != labels.get(last)
+
+  if last > 0 and labels.get(last - 1) == labels.get(last) {
+    run_start(labels, last - 1)
+  } else {
+    last
+  }
+}
+
+// With a position in each of two parts, a stray between them is a third.
+proof fn ends_outvote_strays(trial: Trial, first: Int, first_end: Int, last_start: Int, end: Int) {
+  require 0 <= first < first_end < last_start < end
+  require trial.has_position(first), not hangs_on_stray(trial, first, first_end)
+  require trial.has_position(last_start), not hangs_on_stray(trial, last_start, end)
+  claim not hangs_on_stray(trial, first, end)
+
+  prove trial.count_positions(first, end)
+    == trial.count_positions(first, first_end)
+      + trial.count_positions(first_end, last_start)
+      + trial.count_positions(last_start, end)
+
+  positions_count(trial, first, first_end)
+  positions_count(trial, first_end, last_start)
+  positions_count(trial, last_start, end)
+  prove every i in first_end..last_start {
+    if trial.is_stray(i) { trial.has_position(i) }
+  }
+}
+
+proof fn positions_count(trial: Trial, first: Int, end: Int) {
+  decreases end - first
+  require first <= end
+  claim every i in first..end {
+    if trial.has_position(i) { trial.count_positions(first, end) >= 1 }
+  }
+
+  if first < end { positions_count(trial, first, end - 1) }
 }
