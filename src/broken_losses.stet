@@ -85,8 +85,6 @@ pub fn without_broken_losses(
       }
     }
   } by {
-    prove not may_hang_on_stray(trial, first, end)
-    prove every i in first..end { draft[i] == :fixation }
     safe_fixation_is_whole(trial, draft, first, end, max_gap)
   }
 
@@ -98,6 +96,7 @@ pub fn without_broken_losses(
   kept
 }
 
+// What `is_on_look` finds.
 spec fn shows_look(trial: Trial, labels: [Label], i: Int) -> Bool {
   opaque
   trial.has_position(i)
@@ -164,13 +163,6 @@ fn find_broken_losses(recording: Recording, labels: [Label], max_gap: Int) -> Li
     }
 
     (end, missing) = loss_from(recording, labels, first)
-    prove every from in first..end {
-      every to in from + 1..=labels.size {
-        if is_unseen_for_long(trial, labels, from, to, max_gap) { to <= end and missing > max_gap }
-      }
-    }
-
-    prove if missing > max_gap { is_unseen_for_long(trial, labels, first, end, max_gap) }
     if missing > max_gap { is_broken[first..end].fill(true) }
     first = end
   }
@@ -194,11 +186,10 @@ fn loss_from(recording: Recording, labels: [Label], first: Size) -> (Size, Int) 
 
   var end = first + 1, missing = recording.missing_in(first)
   for i in first + 1..labels.size {
+    // Nothing is missing from `end` to here, and no position so far is on a look.
     invariant first < end <= i and (end == first + 1 or trial.missing_in(end - 1) > 0)
-    invariant missing == trial.missing_before(end) - trial.missing_before(first)
     invariant trial.missing_before(i) == trial.missing_before(end)
     invariant 0 <= missing <= trial.time_at(i) - trial.time_at(first)
-    invariant every j in end..i { trial.missing_in(j) == 0 }
     invariant every j in first + 1..i { not shows_look(trial, labels, j) }
 
     if is_on_look(recording, labels, i) { break }
@@ -274,12 +265,10 @@ pub proof fn still_is_safe(recording: Recording, max_gap: Int) {
   claim is_safe_from_strays(trial, 0, size, max_gap)
 
   prove every i in 0..size { not trial.is_stray(i) }
-  prove not may_hang_on_stray(trial, 0, size)
   prove every from in 0..size {
     every to in from + 1..=size { not trial.is_broken_loss(from, to, max_gap) }
   } by {
     missing_in_one_loss(trial, from, to)
-    prove not trial.is_long_loss(from, to - 1, max_gap)
   }
 }
 

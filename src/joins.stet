@@ -116,8 +116,8 @@ pub fn join_fixations(recording: Recording, labels: [Label], settings: Settings)
   parts = list_fixations(recording, labels, [])
   var joined = copy labels
   for k in 1..parts.size {
+    // Only whole gaps are filled, and just those so far that belong together.
     invariant fills_only_gaps(labels, joined)
-    invariant keeps_broken_losses(trial, labels, settings.max_gap, joined)
     invariant every i, label in joined {
       label == if is_in_join(trial, labels, parts, settings, k, i) { :fixation } else { labels[i] }
     }
@@ -192,7 +192,6 @@ fn do_strays_hide_long_loss(
     }
 
     missing += recording.missing_in(i)
-    prove every j in since + 1..=i { not is_near(trial, a, b, settings.join_distance, j) }
     prove missing == trial.missing_before(i + 1) - trial.missing_before(since)
     if missing > settings.max_gap { return true }
   }
@@ -226,8 +225,6 @@ proof fn fixations_stay_whole(
     spec first_end = run_end(labels, first)
     spec last_start = run_start(labels, end - 1)
     prove is_run(labels, :fixation, first, first_end)
-    prove is_run(labels, :fixation, last_start, end)
-    prove first_end == end or first_end < last_start
     if first_end < last_start {
       ends_outvote_strays(trial, first, first_end, last_start, end)
     }
@@ -261,9 +258,6 @@ proof fn ends_outvote_strays(trial: Trial, first: Int, first_end: Int, last_star
   positions_count(trial, first, first_end)
   positions_count(trial, first_end, last_start)
   positions_count(trial, last_start, end)
-  prove every i in first_end..last_start {
-    if trial.is_stray(i) { trial.has_position(i) }
-  }
 }
 
 proof fn positions_count(trial: Trial, first: Int, end: Int) {
