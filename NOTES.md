@@ -64,8 +64,10 @@ None.
   Drift during a short loss counts as a sudden step, so 3 deg/s across 70 ms can split one.
 - Short losses with a far position between them are part of a saccade, and not a blink, unless they
   join into a long chain. That saccade can become part of a joined fixation if they add up to at most
-  `max_gap`.
-- A stray position isn't removed if it's the first or last one of a trial, or is beside a blink's loss.
+  `max_gap`. It's a long saccade like any other, if it lasts.
+- The position that follows the samples dropped at a fixation's end counts as in it for ending a loss,
+  unless it's a stray.
+- The median of three doesn't remove a position if it's a trial's first or last, or is beside a blink's loss.
 - A limit itself is allowed: a fixation of exactly the minimum, a bridged loss or chain of exactly
   `max_gap`, a pause of exactly `max_pause` inside a visit or a move, a join over exactly `join_time`
   or `join_distance`, a saccade of exactly `max_saccade`, and a usable trial with exactly the allowed

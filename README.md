@@ -136,9 +136,9 @@ or 0.6 s with 10,000 regions. Joining adds about 0.1 s, even if the whole hour b
    than `max_gap` is missing, that goes for a stray position too.
 3. The threshold is the trial's median speed plus `noise_factor` spreads, where a spread is 1.4826
    median absolute deviations. This assumes that most of the speeds are measured at rest.
-4. A run of samples at or below the threshold is a fixation if it lasts `min_fixation`. All that
-   lies between two fixations is one saccade, or one blink if it holds a loss that can't be bridged.
-   Close fixations are then joined, if `join_time` is set, as the next section says.
+4. A run of samples at or below the threshold is a fixation if it lasts `min_fixation`, except as
+   "Stray positions" says. All that lies between two fixations is one saccade, or one blink if it holds
+   a loss that step 1 makes a blink. Close fixations are then joined, if `join_time` is set.
 5. A fixation's whole duration counts for the first region that holds its median position.
 6. A fixation is *wide* if more than a quarter of its positions, as recorded, are more than
    `max_radius` from that center. Its row says so in `is_wide`, and it still counts in every total.
@@ -172,6 +172,32 @@ which has no upper limit: at 30 Hz, twenty looks of 100 ms come out as one fixat
   at a time. One that's too short is accepted too, and looks like dropped samples. Times that were
   stamped as batches of three or more arrived don't fit the period, and are refused.
 
+## Stray positions
+
+A *stray* is a position that's **more than 1 degree from both of its neighbors**, which are the
+positions before and after it, across any loss. A trial's first and last positions have just one. No
+setting changes that distance. A stray inside a look does no harm, but two rules keep strays from making
+looking time:
+
+- **Strays don't end a loss.** Missing time adds up until the next position that's in a fixation and is
+  no stray. If that's more than `max_gap`, no fixation has any of the time from the first loss to the
+  last. It's labeled a saccade, unless it holds a blink or borders one.
+- **One stray is no look.** A rest with only one or two positions is no fixation if one of them is a
+  stray, and no item gets its time. With three or more, the median outvotes it.
+
+### Limits of these two rules
+
+- Two positions within 1 degree of each other aren't strays, however far they are from the look. They're
+  left to the threshold, which nearly always finds them moving. If it takes them for rest, they do end a
+  loss, and a fixation can bridge it. That can happen within about 2 degrees of the look at 8 px of
+  noise, and further out with more noise or a high `min_threshold`. If they last, they can be a look.
+- So a position within 1 degree of the look isn't a stray, unless it lies between two far ones. Flicker
+  on the look, or in a slow drift, is bridged.
+- Where the noise is itself over about half a degree, many true positions are strays, and heavy flicker
+  can cut a look.
+- A fixation that merges two looks has its center between them, on whatever position or item is there.
+  Only `is_wide` warns of that.
+
 ## Joining a look that was cut in two
 
 Two stray samples or a spell of noise can cut one look into two fixations, which inflates their count
@@ -189,7 +215,8 @@ and the missing time don't change.
 
 **A long loss of tracking is never joined over,** even if `join_time` is longer than `max_gap`. Close
 fixations stay apart if there's a blink between them, or if more than `max_gap` is missing there with
-only strays to break it up. Here a stray is a position that's over `join_distance` from both centers.
+no position on the look to break it up. Such a position is within `join_distance` of either center, and
+is no stray.
 
 ### Limits of joining
 
@@ -271,9 +298,12 @@ two. The proofs allow any value between those two.
 - The fixation table has each run of fixation labels once, in order, with that run's times.
 - No fixation is shorter than `min_fixation`, and each begins and ends with a position. A sample has a
   position exactly when both of its coordinates are numbers, at most a whole screen past an edge.
-- Without joining, the fixations are exactly the rests that last `min_fixation`. A rest is a run of
-  samples that begins and ends with a position, and has no speed over the returned threshold, either
-  in it or just after a loss in it.
+- Without joining, every fixation is a rest. That's a run of samples that begins and ends with a
+  position, and has no speed over the returned threshold, either in it or just after a loss in it.
+- Every rest that lasts `min_fixation` is in a fixation, unless strays could spoil it. They could if
+  one is at either end of it or follows samples dropped at its end, if a long loss that they break up
+  begins in it, or if it has just one position and that's next to a stray. What becomes of those rests
+  is only tested, beyond the other rules here.
 - That threshold is the median speed plus `noise_factor` spreads, or `min_threshold` if that's higher.
   The median and the spread are those of the speeds measured at positions. This assumes that the speeds
   and their differences are finite, which is only tested.
@@ -281,6 +311,7 @@ two. The proofs allow any value between those two.
   lasts `min_fixation`, and no loss makes a blink. This assumes that the angle from a point to itself
   is 0.
 - A fixation's center is the median of its positions on each axis. Samples with no position don't count.
+- One stray never places a fixation: on each axis, the center is within the range of its other positions.
 - A fixation is wide exactly when more than a quarter of its positions are more than `max_radius`
   from its center.
 - `long_saccade_time` is the time of the whole runs of saccade labels that last over `max_saccade`.
@@ -295,11 +326,11 @@ pass, and step 1 of "How it decides" says which losses form a chain.
 - No fixation includes any part of a loss, or a chain of losses, that's longer than `max_gap`.
 - Every such loss or chain is labeled a blink, and so is a loss at either end of the trial. Every blink
   has one of those in it, and reaches to a fixation or the trial's end on each side.
+- No fixation includes any part of a run of losses that add up to more than `max_gap` with only strays
+  between them, whatever the settings, and with joining or without.
 
-A fixation also mustn't bridge a long loss that stray positions break up. **That's proved only where
-the pieces form a chain.** Otherwise it's only tested, with strays along one axis, and it can
-fail: three or four strays in different directions can let a fixation bridge the loss. Joining makes
-that likelier. REVIEWS.md has the cases.
+Far positions that agree with a neighbor aren't strays. **That they don't hide a long loss is only
+tested,** and has the limit that "Stray positions" gives.
 
 ### Joining
 
@@ -348,7 +379,7 @@ The first four rules compare calls that are both accepted.
 That the real fixations are found is only tested, because the proofs stop at the angles and speeds.
 The tests compare the library with a slow model on generated trials, which vary the screen, the
 sample rate, the regions, every setting and the tracker's code for no data. They also use made-up
-recordings from 60 to 1000 Hz whose fixations are known, put far positions in and beside losses, and
+recordings from 60 to 1000 Hz whose fixations are known, scatter far positions in and beside losses, and
 compare dropped samples with empty ones. Others draw merged looks, flicker and wrong periods, and
 judge the result by the raw samples. The slow model joins fixations too, and another test cuts known
 looks with strays and expects each one back whole. The visits, items and moves have a slow model of
