@@ -151,10 +151,21 @@ or 0.6 s with 10,000 regions. Joining adds about 0.1 s, even if the whole hour b
    - `has_too_much_long_saccade`: long saccades hold more than a twentieth of its length.
    - `has_no_fixation`: it has none, as when its times and period are in ms by mistake.
 
-The window can take up to half its width from each end of a fixation, along with any short loss that
-falls there. Jumps of ten times the noise's standard deviation are nearly always found, but much
-smaller ones can't be told from noise. Short looks at a low sample rate raise the threshold too,
-which has no upper limit: at 30 Hz, twenty looks of 100 ms come out as one fixation.
+The window is `speed_window` rounded down to an even number of sample periods, and is at least two. A
+jump takes up to half of it from the look on each side, along with any short loss that falls there. And
+a jump is found only if it's over the threshold across the whole window, however quiet the tracker is.
+With the defaults, the example's screen and no noise, a slow tracker loses more:
+
+| Sample rate | A jump costs each look | The shortest look between two jumps | The smallest jump |
+|-|-|-|-|
+| 30 Hz | 33 ms | 133 ms | 26 px, or 0.7 degrees |
+| 60 Hz | 17 ms | 100 ms | 13 px, or 0.3 degrees |
+| 1000 Hz | 10 ms | 80 ms | 8 px, or 0.2 degrees |
+
+Noise raises the threshold. A jump of ten times the noise's standard deviation is usually found if it's
+also well over that smallest jump, as with 5 px of noise. It's missed with 1 px of noise at 60 Hz, or
+0.5 px at 1000 Hz. Short looks at a low sample rate raise the threshold too, which has no upper limit:
+at 30 Hz, twenty looks of 100 ms come out as one fixation.
 
 ### Limits of these rules
 
@@ -169,8 +180,10 @@ which has no upper limit: at 30 Hz, twenty looks of 100 ms come out as one fixat
 - Flicker still counts as looking where the tracked time between two short losses is as long as
   either of them, or as `min_fixation`. Only `max_missing_percent` warns of that.
 - A `sample_period` of up to twice the true one is accepted, and can hide up to two dropped samples
-  at a time. One that's too short is accepted too, and looks like dropped samples. Times that were
-  stamped as batches of three or more arrived don't fit the period, and are refused.
+  at a time. One that's too short is accepted too, and looks like dropped samples.
+- Times that were stamped as batches arrived are refused only if that makes most of the intervals too
+  short for the period. An occasional batch is accepted. It looks like dropped samples and then a very
+  fast movement, and can cut a look in two. Joining mends such cuts.
 
 ## Stray positions
 
