@@ -11,7 +11,8 @@ None.
    however the strays in it are scattered. No fixation includes any part of such a loss, or of a chain
    of joined losses that's longer than `max_gap`.
 5. A trial is unusable exactly when too much of it is missing, too much of its fixation time is wide,
-   too much of it is in long saccades, or it has no fixation. The result gives every reason that applies.
+   too much of it is in long saccades, or it has no fixation. The result gives every reason that
+   applies.
 6. No looking time is lost or counted twice: the labels, the fixation table and the regions agree.
 7. Bad input is refused with a reason, and never crashes or hangs the experiment.
 8. Before joining, the fixations are exactly the rests that last the minimum and stay within the
@@ -64,10 +65,11 @@ None.
   Drift during a short loss counts as a sudden step, so 3 deg/s across 70 ms can split one.
 - Short losses with a far position between them are part of a saccade, and not a blink, unless they
   join into a long chain. That saccade can become part of a joined fixation if they add up to at most
-  `max_gap`. It's a long saccade like any other, if it lasts.
+  `max_gap`.
 - The position that follows the samples dropped at a fixation's end counts as in it for ending a loss,
   unless it's a stray.
-- The median of three doesn't remove a position if it's a trial's first or last, or is beside a blink's loss.
+- The median of three doesn't remove a position if it's a trial's first or last, or is beside a
+  blink's loss.
 - A limit itself is allowed: a fixation of exactly the minimum, a bridged loss or chain of exactly
   `max_gap`, a pause of exactly `max_pause` inside a visit or a move, a join over exactly `join_time`
   or `join_distance`, a saccade of exactly `max_saccade`, and a usable trial with exactly the allowed

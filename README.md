@@ -130,10 +130,10 @@ or 0.6 s with 10,000 regions. Joining adds about 0.1 s, even if the whole hour b
    times show that the tracker dropped some. Two neighboring losses are *joined* if the tracked time
    between them is shorter than each of the two, and than `min_fixation`. A loss, or a chain of
    joined ones, that's longer than `max_gap` from its start to its end is a blink.
-2. A median of three removes stray positions. Speed is the angle between the lines of sight at the
-   two ends of `speed_window`, over the time that was tracked between them. Where more time is
+2. A median of three removes lone far positions. Speed is the angle between the lines of sight at
+   the two ends of `speed_window`, over the time that was tracked between them. Where more time is
    missing than tracked, the angle to the sample's own position is used if it's wider. Where more
-   than `max_gap` is missing, that goes for a stray position too.
+   than `max_gap` is missing, that goes for a position that the median removed too.
 3. The threshold is the trial's median speed plus `noise_factor` spreads, where a spread is 1.4826
    median absolute deviations. This assumes that most of the speeds are measured at rest.
 4. A run of samples at or below the threshold is a fixation if it lasts `min_fixation`, except as
@@ -189,14 +189,14 @@ at 30 Hz, twenty looks of 100 ms come out as one fixation.
 
 A *stray* is a position that's **more than 1 degree from both of its neighbors**, which are the
 positions before and after it, across any loss. A trial's first and last positions have just one. No
-setting changes that distance. A stray inside a look does no harm, but two rules keep strays from making
-looking time:
+setting changes that distance. A fixation may hold strays, but two rules keep them from making looking
+time:
 
 - **Strays don't end a loss.** Missing time adds up until the next position that's in a fixation and is
   no stray. If that's more than `max_gap`, no fixation has any of the time from the first loss to the
   last. It's labeled a saccade, unless it holds a blink or borders one.
 - **One stray is no look.** A rest with only one or two positions is no fixation if one of them is a
-  stray, and no item gets its time. With three or more, the median outvotes it.
+  stray. Its time goes to the jump or blink around it. With three or more, the median outvotes a stray.
 
 ### Limits of these two rules
 
@@ -204,17 +204,16 @@ looking time:
   left to the threshold, which nearly always finds them moving. If it takes them for rest, they do end a
   loss, and a fixation can bridge it. That can happen within about 2 degrees of the look at 8 px of
   noise, and further out with more noise or a high `min_threshold`. If they last, they can be a look.
-- So a position within 1 degree of the look isn't a stray, unless it lies between two far ones. Flicker
-  on the look, or in a slow drift, is bridged.
-- Where the noise is itself over about half a degree, many true positions are strays, and heavy flicker
-  can cut a look.
+- Flicker on the look, or in a slow drift, has no strays and is bridged. But a true position is a stray
+  if it lies between two far ones. That's common once the noise nears half a degree, and heavy flicker
+  can then cut a look.
 - A fixation that merges two looks has its center between them, on whatever position or item is there.
   Only `is_wide` warns of that.
 
 ## Joining a look that was cut in two
 
-Two stray samples or a spell of noise can cut one look into two fixations, which inflates their count
-and shortens their mean. To mend that, set `settings.join_time = 100'000`, which is 100 ms.
+Two far samples in a row or a spell of noise can cut one look into two fixations, which inflates their
+count and shortens their mean. To mend that, set `settings.join_time = 100'000`, which is 100 ms.
 
 Two neighboring fixations are *close* if the time from the first's end to the second's start is at
 most `join_time`, and the angle between their centers is at most `join_distance`. Close fixations are
@@ -240,7 +239,8 @@ is no stray.
 - A row of small steps can reach much further than `join_distance`. The joined fixation may then be
   wide, and make a trial unusable that was usable without joining. Joining can also do the reverse.
 - The time between joined parts is no pause. So if `join_time` is longer than `max_pause`, what was a
-  long pause may no longer end a visit or cast doubt on a first look.
+  long pause may no longer end a visit or cast doubt on a first look. Likewise, a saccade that's
+  joined over is no long saccade.
 - A look that was cut into pieces too short to be fixations isn't mended.
 
 ## Visits, items and moves
@@ -271,10 +271,10 @@ A *visit* is a whole run of neighboring fixations in one place, with no long pau
 | `is_first_look_doubtful` | Whether it may have been looked at unseen |
 
 An item with no visit has no `first_look` and no `first_visit_time`. **Test `is_some` before you read
-`value`,** or it will spoil an average. A first look is doubtful if a long pause, a long saccade or a wide
-fixation comes anywhere before the item's first fixation, or if that fixation is wide. With no visit,
-it's doubtful if the trial has any of those. This only warns, and changes no number. A long saccade
-doesn't end a visit or prevent a move, unless it's a long pause too.
+`value`,** or it will spoil an average. A first look is doubtful if a long pause, a long saccade or a
+wide fixation comes anywhere before the item's first fixation, or if that fixation is wide. With no
+visit, it's doubtful if the trial has any of those. This only warns, and changes no number. A long
+saccade doesn't end a visit or prevent a move, unless it's a long pause too.
 
 A *move* is two neighboring visits with no long pause between them. `moves()` has each pair of places
 that has one, as `from`, `to` and `count`, sorted by `from` and then by `to`, with elsewhere last.
@@ -324,7 +324,8 @@ two. The proofs allow any value between those two.
   lasts `min_fixation`, and no loss makes a blink. This assumes that the angle from a point to itself
   is 0.
 - A fixation's center is the median of its positions on each axis. Samples with no position don't count.
-- One stray never places a fixation: on each axis, the center is within the range of its other positions.
+- One stray never places a fixation: on each axis, the center is within the range of its other
+  positions.
 - A fixation is wide exactly when more than a quarter of its positions are more than `max_radius`
   from its center.
 - `long_saccade_time` is the time of the whole runs of saccade labels that last over `max_saccade`.
@@ -395,7 +396,7 @@ sample rate, the regions, every setting and the tracker's code for no data. They
 recordings from 60 to 1000 Hz whose fixations are known, scatter far positions in and beside losses, and
 compare dropped samples with empty ones. Others draw merged looks, flicker and wrong periods, and
 judge the result by the raw samples. The slow model joins fixations too, and another test cuts known
-looks with strays and expects each one back whole. The visits, items and moves have a slow model of
+looks with far samples and expects each back whole. The visits, items and moves have a slow model of
 their own. Two more tests hide whole looks, in a long loss or in noise, and judge the result by where
 the eye really was. No real recording has been tried.
 
