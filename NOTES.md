@@ -1,42 +1,38 @@
 # Notes
 
-## Open questions
-None.
-
 ## Rules that must always hold
-1. Every sample gets exactly one label.
-2. The labeled durations add up to the trial's length.
-3. No fixation is shorter than the minimum.
-4. No fixation bridges a long loss of tracking, whether the tracker sent empty samples or none, and
-   however the strays in it are scattered. No fixation includes any part of such a loss, or of a chain
-   of joined losses that's longer than `max_gap`.
-5. A trial is unusable exactly when too much of it is missing, too much of its fixation time is wide,
-   too much of it is in long saccades, or it has no fixation. The result gives every reason that
-   applies.
-6. No looking time is lost or counted twice: the labels, the fixation table and the regions agree.
-7. Bad input is refused with a reason, and never crashes or hangs the experiment.
-8. Before joining, the fixations are exactly the rests that last the minimum and stay within the
-   returned threshold, less what rules 4 and 22 forbid for their strays.
-9. Every blink has a loss of tracking in it that couldn't be bridged, and every such loss is a blink.
+1. Every sample gets exactly one label, and the labeled durations add up to the trial's length.
+2. No fixation is shorter than the minimum. Before joining, the fixations are exactly the rests that
+   last the minimum and stay within the returned threshold, less what rules 3 and 5 forbid for their
+   strays.
+3. No fixation includes any part of a long loss of tracking, whether the tracker sent empty samples or
+   none, and however the strays in it are scattered. That goes for a chain of losses that's longer than
+   `max_gap` too.
+4. Every blink has a loss of tracking in it that couldn't be bridged, and every such loss is a blink.
    No saccade borders a blink.
-10. A fixation's center comes from its positions alone, and never from a code for no data.
-11. `max_radius` never changes a label, a center or a time.
-12. In C++, taking the labels, fixations, region times, visits, items or moves from a temporary never
-    gives garbage.
-13. Every fixation is in exactly one visit, and the visits, items and regions agree on looking time.
-14. No visit or move spans a long pause.
-15. Neither the items nor `max_pause` changes the labels, the fixation table, the region times, the
-    noise, the totals or whether a trial is usable.
-16. An item with no visit has no first look and no first visit's time, and never 0 for them.
-17. A first look is doubtful exactly when a long pause, a long saccade or a wide fixation could hide an
+5. A fixation's center comes from its positions alone, and never from a code for no data. One stray
+   position never gives an item a look.
+6. Two neighboring fixations are joined exactly when they're close, by the centers that they had
+   before any joining, and rule 3 allows it.
+7. No looking time is lost or counted twice. Every fixation is in exactly one visit, and the labels,
+   the fixation table, the regions, the visits and the items all agree.
+8. No visit or move spans a long pause.
+9. An item with no visit has no first look and no first visit's time, and never 0 for them.
+10. A first look is doubtful exactly when a long pause, a long saccade or a wide fixation could hide an
     earlier one. That only warns, and changes no number.
-18. With `join_time` at 0, nothing is joined, and `join_distance` changes no answer.
-19. Two neighboring fixations are joined exactly when they're close, by the centers that they had
-    before any joining, and rule 4 allows it. Joining only turns the samples between them into
-    fixation, so a sample that's in a fixation without joining is still in one.
-20. Joining never changes the threshold or the missing time.
-21. `max_saccade` changes no label, fixation, visit, move or looking time.
-22. One stray position never gives an item a look.
+11. A trial is unusable exactly when too much of it is missing, too much of its fixation time is wide,
+    too much of it is in long saccades, or it has no fixation. The result gives every reason that
+    applies.
+12. A setting changes only what it's for:
+    - `max_radius` and `max_saccade` only warn. Neither changes a label, a center, a looking time or
+      a move, nor anything in a fixation or a visit but whether `max_radius` makes it wide.
+    - `max_pause` and the list of items change only the visits, the items and the moves.
+    - Joining only turns the samples between two fixations into fixation, and never changes the
+      threshold or the missing time. With `join_time` at 0, nothing is joined, and `join_distance`
+      changes no answer.
+13. Bad input is refused with a reason, and never crashes or hangs the experiment.
+14. In C++, taking the labels, fixations, region times, visits, items or moves from a temporary never
+    gives garbage.
 
 ## Other rules that a user would notice
 - A trial begins at its first sample. To begin it earlier, pass a NaN sample at that time.
