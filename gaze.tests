@@ -1,5 +1,5 @@
 import ./src/screen { Point, Screen }
-import ./src/sketch { Samples, monitor, sketch }
+import ./src/sketch { Run, Samples, at, lost, monitor, ms, recorded, sketch }
 
 fn analyzed(line: Str, settings: Settings = Settings {}) -> Analysis {
   analyze(sketch(line).trial(), [], settings)
@@ -50,20 +50,23 @@ test "a short loss doesn't join fixations in different places" {
 }
 
 // The y of each fixation at 1000 Hz, when these runs of samples interrupt a look at y = 300.
-fn heights_around(runs: [(Int, F64)]) -> List<F64> {
-  var samples = Samples { period: 1000 }
-  for (count, y) in [(300, 300.0)] + runs + [(300, 300.0)] {
-    for _ in 0..count { samples.add(700.0, y) }
-  }
-
+fn heights_around(runs: [Run]) -> List<F64> {
+  look = at(300, 700.0, 300.0)
+  samples = recorded([look] + runs + [look], period: ms)
   analyze(samples.trial(), [], Settings {}).fixations.map(row => row.center.y)
 }
 
 test "a short loss doesn't make a fixation of a few far positions" {
-  lost = F64.nan()
-  expect heights_around([(60, lost), (8, 800.0)]) == [300.0, 300.0]
-  expect heights_around([(11, 800.0), (21, lost), (3, -200.0), (33, lost), (12, 800.0)])
-    == [300.0, 300.0]
+  expect heights_around([lost(60), at(8, 700.0, 800.0)]) == [300.0, 300.0]
+
+  below_and_above = [
+    at(11, 700.0, 800.0),
+    lost(21),
+    at(3, 700.0, -200.0),
+    lost(33),
+    at(12, 700.0, 800.0),
+  ]
+  expect heights_around(below_and_above) == [300.0, 300.0]
 }
 
 test "a short loss doesn't begin or end a fixation" {

@@ -1,8 +1,10 @@
-// Builds small trials for tests from a line of text, with a character for each 10 ms.
+// Builds small trials for tests, from a line of text or from runs of samples.
 import ./recording { Recording }
 import ./regions { Region }
-import ./screen { Screen }
+import ./screen { Point, Screen }
 import ./trial { Trial }
+
+pub const ms = 1000
 
 pub const monitor = Screen {
   width_px: 1920,
@@ -30,15 +32,48 @@ pub data Samples {
   period: Int,
 }
 
-// A digit is a look at 100 times that x, `.` is a sample with no position, and `_` is a sample that
-// the tracker dropped.
+// Each character is 10 ms. A digit is a look at 100 times that x, `.` is a sample with no position,
+// and `_` is a sample that the tracker dropped.
 pub fn sketch(line: Str) -> Samples {
-  var samples = Samples { period: 10_000 }
+  var samples = Samples { period: 10 * ms }
   for mark in line.bytes {
     match mark {
       '_' => samples.skip()
       '.' => samples.add(F64.nan(), F64.nan())
       else => samples.add(100.0 * F64(mark - '0'), 540.0)
+    }
+  }
+
+  samples
+}
+
+// Some samples at one point, or `sway` pixels to each side of it.
+pub data Run { count: Int, point: Point, sway: F64 = 0.0 }
+
+pub fn at(count: Int, x: F64, y: F64 = 540.0) -> Run { Run { count, point: Point { x, y } } }
+pub fn lost(count: Int) -> Run { at(count, F64.nan()) }
+
+// At 100 Hz, this is too fast for a rest.
+pub fn wobble(count: Int, x: F64) -> Run { Run { ..at(count, x), sway: 10.0 } }
+
+// A look of 30 samples at each x.
+pub fn looks(xs: [F64]) -> List<Run> { xs.map(x => at(30, x)) }
+
+// The lost samples are sent with no position, or aren't sent at all if `drops_lost`.
+pub fn recorded(
+  runs: [Run],
+  period: Int = 10 * ms,
+  start: Int = 0,
+  drops_lost: Bool = false,
+) -> Samples {
+  var samples = Samples { period, end: start }
+  for run in runs {
+    for i in 0..run.count {
+      if drops_lost and run.point.x.is_nan() {
+        samples.skip()
+      } else {
+        samples.add(run.point.x + if i % 4 < 2 { -run.sway } else { run.sway }, run.point.y)
+      }
     }
   }
 
@@ -55,13 +90,6 @@ pub fn Samples.add(edit self, x: F64, y: F64) {
 // Adds some samples at one place, halfway down the screen. They're empty if `x` is NaN.
 pub fn Samples.hold(edit self, count: Int, x: F64) {
   for _ in 0..count { @add(x, 540.0) }
-}
-
-// Adds some samples that shake 10 px to each side of `x`, which at 100 Hz is too fast for a rest.
-pub fn Samples.wobble(edit self, count: Int, x: F64) {
-  for i in 0..count {
-    @hold(1, if i % 4 < 2 { x - 10.0 } else { x + 10.0 })
-  }
 }
 
 pub fn Samples.skip(edit self) { @end += @period }

@@ -1,7 +1,7 @@
 // Checks that tracking which flickers on and off isn't counted as looking.
 import ../gaze { Analysis, analyze }
 import ../src/settings { Settings }
-import ../src/sketch { Samples, halves, sketch }
+import ../src/sketch { Samples, at, halves, lost, recorded, sketch }
 
 fn analyzed(samples: Samples) -> Analysis { analyze(samples.trial(), halves, Settings {}) }
 
@@ -25,13 +25,7 @@ test "one position every 75 ms is a blink" {
 test "two losses are joined only if the time between them is shorter than they are" {
   (between, fixations, blink): (Int, List<Int>, Int) =
     each((3, [200_000, 200_000], 110_000), (4, [520_000], 0))
-  var samples = Samples { period: 10_000 }
-  samples.hold(20, 500.0)
-  samples.hold(4, F64.nan())
-  samples.hold(between, 500.0)
-  samples.hold(4, F64.nan())
-  samples.hold(20, 500.0)
-
+  samples = recorded([at(20, 500.0), lost(4), at(between, 500.0), lost(4), at(20, 500.0)])
   analysis = analyzed(samples)
   expect durations(analysis) == fixations and analysis.label_times.blink == blink
   expect analysis.missing_time == 80_000

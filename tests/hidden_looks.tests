@@ -2,7 +2,7 @@
 // script that the eye followed, and not the fixation table.
 import ../gaze { analyze }
 import ../src/settings { Settings }
-import ../src/sketch { Samples, columns }
+import ../src/sketch { Run, Samples, at, columns, ms, recorded, wobble }
 
 type Dish = Int where 0 <= it <= 3
 type Tracking = tracked | empty | dropped
@@ -51,20 +51,16 @@ type Extra = Int where 0 <= it <= 50
 test "a look that noise hid makes no false first look that's trusted, and few in a usable trial" (
   glances: List<Glance>,
 ) {
-  var samples = Samples { period: 10_000 }, starts = List<Int>(), hidden = 0
+  var runs = List<Run>(), starts = List<Int>(), hidden = 0
   for glance in glances {
-    starts.push(samples.end)
+    starts.push(10 * ms * runs.sum(run => run.count))
     (count, x) = (16 + glance.extra, 400.0 * F64(glance.dish) + 200.0)
-    if glance.is_noisy {
-      samples.wobble(count, x)
-      hidden += count
-    } else {
-      samples.hold(count, x)
-    }
+    runs.push(if glance.is_noisy { wobble(count, x) } else { at(count, x) })
+    if glance.is_noisy { hidden += count }
   }
 
   // Most of the trial is quiet, so the threshold is.
-  samples.hold(100 + 2 * hidden, 1800.0)
+  samples = recorded(runs + [at(100 + 2 * hidden, 1800.0)])
 
   analysis = analyze(samples.trial(), columns, Settings {})
   if analysis.is_usable { expect 20 * hidden <= samples.times.size }

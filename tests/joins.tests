@@ -3,22 +3,14 @@ import ../gaze { Analysis, analyze }
 import ../src/moves { Move }
 import ../src/screen { Point }
 import ../src/settings { Settings }
-import ../src/sketch { Samples, columns, monitor, sketch }
+import ../src/sketch { Run, at, columns, looks, lost, monitor, ms, recorded, sketch }
 
-const ms = 1000
-const lost = F64.nan()
 const lab = Settings { join_time: 100 * ms }
 const no_joining = Settings {}
 
-// Samples come at 100 Hz. Each run is a count and an x.
-fn analyzed(runs: [(Int, F64)], settings: Settings = lab) -> Analysis {
-  var samples = Samples { period: 10 * ms }
-  for (count, x) in runs { samples.hold(count, x) }
-  analyze(samples.trial(), columns, settings)
+fn analyzed(runs: [Run], settings: Settings = lab) -> Analysis {
+  analyze(recorded(runs).trial(), columns, settings)
 }
-
-// A look of 30 samples at each x.
-fn looks(xs: [F64]) -> List<(Int, F64)> { xs.map(x => (30, x)) }
 
 // Each fixation's start and duration in ms, and its x. None may be wide.
 fn rows(analysis: Analysis) -> List<(Int, Int, F64)> {
@@ -26,7 +18,7 @@ fn rows(analysis: Analysis) -> List<(Int, Int, F64)> {
   analysis.fixations.map(row => (row.start / ms, row.duration / ms, row.center.x))
 }
 
-const cut_by_strays = [(30, 500.0), (2, 600.0), (30, 500.0)]
+const cut_by_strays = [at(30, 500.0), at(2, 600.0), at(30, 500.0)]
 
 test "a look that two strays cut stays in two if `join_time` is less than the cut" {
   analysis = analyzed(cut_by_strays, Settings { join_time: each(0, 39 * ms, 40 * ms - 1) })
@@ -72,12 +64,12 @@ test "a row of close fixations becomes one, which may be wide" {
 }
 
 test "a pair is judged by its own centers, even where the joined one would be close" {
-  expect rows(analyzed([(60, 960.0), (20, 945.0), (30, 970.0)]))
+  expect rows(analyzed([at(60, 960.0), at(20, 945.0), at(30, 970.0)]))
     == [(0, 790, 960.0), (810, 290, 970.0)]
 }
 
 test "a joined fixation counts for the item of its new center" {
-  runs = [(20, 790.0), (40, 805.0)]
+  runs = [at(20, 790.0), at(40, 805.0)]
   apart = analyzed(runs, no_joining)
   expect rows(apart).size == 2
   expect apart.items.map(item => item.looking_time) == [0, 190 * ms, 390 * ms, 0]
@@ -92,19 +84,19 @@ test "a joined fixation counts for the item of its new center" {
 }
 
 test "a glance is swallowed only if it's too short to be a fixation" {
-  kept = analyzed([(30, 500.0), (8, 1000.0), (30, 500.0)])
+  kept = analyzed([at(30, 500.0), at(8, 1000.0), at(30, 500.0)])
   expect rows(kept) == [(0, 290, 500.0), (310, 60, 1000.0), (390, 290, 500.0)]
   expect kept.items[1].return_count == 1
-  expect rows(analyzed([(30, 500.0), (7, 1000.0), (30, 500.0)])) == [(0, 670, 500.0)]
+  expect rows(analyzed([at(30, 500.0), at(7, 1000.0), at(30, 500.0)])) == [(0, 670, 500.0)]
 }
 
 test "a rest that's too short for a fixation isn't joined for being near one" {
-  analysis = analyzed([(5, 500.0), (2, 600.0), (30, 500.0)], each(lab, no_joining))
+  analysis = analyzed([at(5, 500.0), at(2, 600.0), at(30, 500.0)], each(lab, no_joining))
   expect rows(analysis) == [(80, 290, 500.0)] and analysis.label_times.saccade == 80 * ms
 }
 
 test "a short loss between two parts is joined over, and is still missing time" {
-  runs = [(30, 950.0), (1, lost), (30, 965.0)]
+  runs = [at(30, 950.0), lost(1), at(30, 965.0)]
   (apart, joined) = (analyzed(runs, no_joining), analyzed(runs))
   expect rows(apart) == [(0, 290, 950.0), (320, 290, 965.0)]
   expect rows(joined) == [(0, 610, 957.5)]
@@ -136,7 +128,7 @@ test "nor are they joined across a long loss that only strays break up" {
 
 test "short losses don't add up across a position that's near either part" {
   for (x, count) in [(925.0, 2), (935.0, 1), (980.0, 1), (990.0, 2)] {
-    runs = [(30, 950.0), (7, lost), (1, x), (1, lost), (30, 965.0)]
+    runs = [at(30, 950.0), lost(7), at(1, x), lost(1), at(30, 965.0)]
     expect rows(analyzed(runs, Settings { join_time: 200 * ms })).size == count
   }
 }

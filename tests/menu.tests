@@ -4,22 +4,9 @@ import ../src/attention { Item }
 import ../src/moves { Move }
 import ../src/regions { Region }
 import ../src/settings { Settings }
-import ../src/sketch { Samples, columns }
+import ../src/sketch { Samples, at, columns, looks, lost, ms, recorded }
 import ../src/trial { Trial }
 import ../src/visits { Visit }
-
-const ms = 1000
-const lost = F64.nan()
-
-// Samples at 100 Hz. Each run is a count and an x.
-fn recorded(runs: [(Int, F64)], start: Int = 0) -> Samples {
-  var samples = Samples { period: 10 * ms, end: start }
-  for (count, x) in runs { samples.hold(count, x) }
-  samples
-}
-
-// A look of 30 samples at each x.
-fn looks(xs: [F64], start: Int = 0) -> Samples { recorded(xs.map(x => (30, x)), start) }
 
 const dishes = [0, 0, 1, 2]
 
@@ -62,20 +49,20 @@ fn doubtful(analysis: Analysis) -> List<Int> {
   List.filled_by(analysis.items.size, i => i).filter(i => analysis.items[i].is_first_look_doubtful)
 }
 
-const back_and_forth = [200.0, 600.0, 1000.0, 200.0, 1000.0]
+const back_and_forth = looks([200.0, 600.0, 1000.0, 200.0, 1000.0])
 
 test "the regions of one item share a visit, whose times are on the trial's clock" {
-  at = each(0, 7000)
-  analysis = analyzed(looks(back_and_forth, start: at * ms))
-  expect analysis.fixations.map(row => (row.start - at * ms, row.duration))
+  origin = each(0, 7000)
+  analysis = analyzed(recorded(back_and_forth, start: origin * ms))
+  expect analysis.fixations.map(row => (row.start - origin * ms, row.duration))
     == [(0, 290), (310, 280), (610, 280), (910, 280), (1210, 290)].map(
       ((start, duration)) => (start * ms, duration * ms)
     )
   expect analysis.visits == [
-    visit(0, (0, 2), at, at + 590, 570),
-    visit(1, (2, 3), at + 610, at + 890, 280),
-    visit(0, (3, 4), at + 910, at + 1190, 280),
-    visit(1, (4, 5), at + 1210, at + 1500, 290),
+    visit(0, (0, 2), origin, origin + 590, 570),
+    visit(1, (2, 3), origin + 610, origin + 890, 280),
+    visit(0, (3, 4), origin + 910, origin + 1190, 280),
+    visit(1, (4, 5), origin + 1210, origin + 1500, 290),
   ]
   expect analysis.items
     == [item(850, 3, 2, 1, (0, 570)), item(570, 2, 2, 1, (610, 280)), item(0, 0, 0, 0, none)]
@@ -83,7 +70,7 @@ test "the regions of one item share a visit, whose times are on the trial's cloc
 }
 
 test "with no list of items, each region is its own" {
-  analysis = analyze(looks(back_and_forth).trial(), columns, Settings {})
+  analysis = analyze(recorded(back_and_forth).trial(), columns, Settings {})
   expect analysis.visits == [
     visit(0, (0, 1), 0, 290, 290),
     visit(1, (1, 2), 310, 590, 280),
@@ -97,13 +84,13 @@ test "with no list of items, each region is its own" {
 }
 
 test "the items may be numbered in any order" {
-  analysis = analyzed(looks(back_and_forth), items: [2, 2, 0, 1])
+  analysis = analyzed(recorded(back_and_forth), items: [2, 2, 0, 1])
   expect analysis.visits.map(row => row.place) == [some(2), some(0), some(2), some(0)]
   expect analysis.items[2] == item(850, 3, 2, 1, (0, 570))
 }
 
 test "elsewhere has visits too" {
-  analysis = analyzed(looks([1000.0, 1800.0, 1700.0, 1000.0, 200.0]))
+  analysis = analyzed(recorded(looks([1000.0, 1800.0, 1700.0, 1000.0, 200.0])))
   expect analysis.visits.map(row => row.place) == [some(1), none, some(1), some(0)]
   expect analysis.visits[1] == visit(none, (1, 3), 310, 890, 560)
   expect analysis.items
@@ -112,7 +99,7 @@ test "elsewhere has visits too" {
 }
 
 test "a visit goes on through a pause of `max_pause`" {
-  analysis = analyzed(recorded([(100, 200.0), (50, lost), (100, 200.0), (30, 1000.0)]))
+  analysis = analyzed(recorded([at(100, 200.0), lost(50), at(100, 200.0), at(30, 1000.0)]))
   expect analysis.visits[0] == visit(0, (0, 2), 0, 2490, 1990)
   expect analysis.items[0] == item(1990, 2, 1, 0, (0, 1990))
   expect analysis.items[1].first_look == 2510 * ms
@@ -122,7 +109,7 @@ test "a visit goes on through a pause of `max_pause`" {
 }
 
 test "a long pause ends a visit, and the next one to the same item is no return" {
-  analysis = analyzed(recorded([(100, 200.0), (51, lost), (100, 200.0), (30, 1000.0)]))
+  analysis = analyzed(recorded([at(100, 200.0), lost(51), at(100, 200.0), at(30, 1000.0)]))
   expect analysis.visits[..2]
     == [visit(0, (0, 1), 0, 1000, 1000), visit(0, (1, 2), 1510, 2500, 990)]
   expect analysis.items[0] == item(1990, 2, 2, 0, (0, 1000))
@@ -133,7 +120,7 @@ test "a long pause ends a visit, and the next one to the same item is no return"
 }
 
 test "a return may come after a long pause, though a move may not" {
-  analysis = analyzed(recorded([(30, 200.0), (30, 1000.0), (51, lost), (30, 200.0)]))
+  analysis = analyzed(recorded([at(30, 200.0), at(30, 1000.0), lost(51), at(30, 200.0)]))
   expect analysis.items[0].return_count == 1
   expect analysis.moves == [move(0, 1)]
   expect doubtful(analysis) == [2]
@@ -141,7 +128,7 @@ test "a return may come after a long pause, though a move may not" {
 
 test "a long pause is no move, and makes every later first look doubtful" {
   (empty, max_pause, is_long) = each((50, 500, false), (51, 500, true), (51, 510, false))
-  samples = recorded([(100, 200.0), (empty, lost), (100, 1000.0)])
+  samples = recorded([at(100, 200.0), lost(empty), at(100, 1000.0)])
   analysis = analyzed(samples, Settings { max_pause: max_pause * ms })
   expect first_looks(analysis) == [some(0), some((1000 + 10 * empty) * ms), none]
   expect doubtful(analysis) == if is_long { [1, 2][..] } else { [] }
@@ -150,8 +137,8 @@ test "a long pause is no move, and makes every later first look doubtful" {
 
 // A look at `x`, a wide one at item 1, and a look at item 2.
 fn with_drift(x: F64) -> Samples {
-  drift = List.filled_by(100, i => (1, 850.0 + 3.0 * F64(i)))
-  recorded([(300, x), (10, lost)] + drift + [(10, lost), (100, 1400.0)])
+  drift = List.filled_by(100, i => at(1, 850.0 + 3.0 * F64(i)))
+  recorded([at(300, x), lost(10)] + drift + [lost(10), at(100, 1400.0)])
 }
 
 test "a wide fixation makes its own first look doubtful, and every later one" {
@@ -171,60 +158,61 @@ test "a wide fixation later in an item's first visit leaves its first look sure"
 }
 
 test "a long pause at the end only casts doubt on the items with no visit" {
-  analysis = analyzed(recorded([(200, 200.0), (51, lost)]))
+  analysis = analyzed(recorded([at(200, 200.0), lost(51)]))
   expect first_looks(analysis) == [some(0), none, none]
   expect doubtful(analysis) == [1, 2]
 }
 
 test "a long pause at the start casts doubt on every item" {
-  analysis = analyzed(recorded([(51, lost), (200, 200.0)]))
+  analysis = analyzed(recorded([lost(51), at(200, 200.0)]))
   expect first_looks(analysis) == [some(510 * ms), none, none]
   expect doubtful(analysis) == [0, 1, 2]
 }
 
 test "a trial with no fixation is one pause" {
-  analysis = analyzed(recorded([(51, lost)]))
+  analysis = analyzed(recorded([lost(51)]))
   expect not analysis.is_usable
   expect analysis.visits == [] and analysis.moves == []
   expect first_looks(analysis) == [none, none, none]
   expect doubtful(analysis) == [0, 1, 2]
-  expect doubtful(analyzed(recorded([(50, lost)]))) == []
+  expect doubtful(analyzed(recorded([lost(50)]))) == []
 }
 
 test "a pause is all the time between two fixations, even if none of it is missing" {
-  samples = looks([100.0, 300.0])
+  samples = recorded(looks([100.0, 300.0]))
   expect analyzed(samples, Settings { max_pause: 20 * ms }).visits.size == 1
   expect analyzed(samples, Settings { max_pause: 20 * ms - 1 }).visits.size == 2
 }
 
 test "where regions overlap, the first one's item has the visit" {
   screen = Region { left: 0.0, top: 0.0, right: 1920.0, bottom: 1080.0 }
-  analysis = analyze_with_items(looks([600.0]).trial(), [columns[1], screen], Settings {}, [1, 0])
+  analysis =
+    analyze_with_items(recorded(looks([600.0])).trial(), [columns[1], screen], Settings {}, [1, 0])
   expect analysis.visits == [visit(1, (0, 1), 0, 300, 300)]
   expect analysis.items == [item(0, 0, 0, 0, none), item(300, 1, 1, 0, (0, 300))]
 }
 
 test "with no regions, there's one visit, to elsewhere" {
-  analysis = analyze(looks([600.0]).trial(), [], Settings {})
+  analysis = analyze(recorded(looks([600.0])).trial(), [], Settings {})
   expect analysis.visits == [visit(none, (0, 1), 0, 300, 300)]
   expect analysis.items == [] and analysis.moves == []
 }
 
 test "a negative `max_pause` is refused" {
-  samples = looks(back_and_forth)
+  samples = recorded(back_and_forth)
   expect analyzed(samples, Settings { max_pause: each(-1, -ms) }) fails :bad_setting(:max_pause)
   expect analyzed(samples, Settings { max_pause: 0 }).visits.size == 5
 }
 
 test "a bad list of items is refused" {
-  samples = looks(back_and_forth)
+  samples = recorded(back_and_forth)
   expect analyzed(samples, items: [0, 0, 1]) fails :items_wrong_size
   expect analyzed(samples, items: [0, -1, 1, 2]) fails :item_negative(1)
   expect analyzed(samples, items: [0, 0, 1, 3]) fails :item_skipped(2)
 }
 
 test "any other fault is reported before `max_pause` and the items" {
-  samples = looks(back_and_forth)
+  samples = recorded(back_and_forth)
   (trial, settings, items) = (samples.trial(), Settings { max_pause: -1 }, [0, 0, 1])
   slow = Trial { ..trial, sample_period: 1000 * ms }
   flat = Region { ..columns[0], bottom: 0.0 }

@@ -3,9 +3,7 @@ import random
 import ../gaze { Analysis, analyze }
 import ../src/moves { Move }
 import ../src/settings { Settings }
-import ../src/sketch { Samples, columns, sketch }
-
-const ms = 1000
+import ../src/sketch { Samples, at, columns, lost, ms, recorded, sketch, wobble }
 
 fn analyzed(samples: Samples, settings: Settings = Settings {}) -> Analysis {
   analyze(samples.trial(), columns, settings)
@@ -24,13 +22,7 @@ fn reasons(analysis: Analysis) -> List<Text> {
 
 // Ten looks of `count` samples each, at two items in turn.
 fn back_and_forth(count: Int, period: Int) -> Samples {
-  var samples = Samples { period }
-  for _ in 0..5 {
-    samples.hold(count, 500.0)
-    samples.hold(count, 1000.0)
-  }
-
-  samples
+  recorded(List.filled_by(10, k => at(count, if k % 2 == 0 { 500.0 } else { 1000.0 })), period)
 }
 
 test "a trial whose looks are all too short is unusable" {
@@ -45,8 +37,7 @@ test "a trial whose times are in ms by mistake is unusable" {
 }
 
 test "a trial with no position is unusable, even if all of it may be missing" {
-  var samples = Samples { period: 10 * ms }
-  samples.hold(30, F64.nan())
+  samples = recorded([lost(30)])
   expect reasons(analyzed(samples, Settings { max_missing_percent: 100 })) == ["no fixation"]
   expect reasons(analyzed(samples)) == ["missing", "no fixation"]
 }
@@ -74,12 +65,8 @@ test "a trial is unusable if the tracker is much noisier over one item" {
 }
 
 // At 100 Hz: a look at item 1, a wobble over item 3, and a look at `x`.
-fn with_wobble(before: Int, wobble: Int, after: Int, x: F64 = 1000.0) -> Samples {
-  var samples = Samples { period: 10 * ms }
-  samples.hold(before, 500.0)
-  samples.wobble(wobble, 1400.0)
-  samples.hold(after, x)
-  samples
+fn with_wobble(before: Int, during: Int, after: Int, x: F64 = 1000.0) -> Samples {
+  recorded([at(before, 500.0), wobble(during, 1400.0), at(after, x)])
 }
 
 // The items whose first looks are doubtful.
@@ -111,8 +98,8 @@ test "a long saccade at the start casts doubt on every item, and at the end on t
 }
 
 test "a saccade of exactly `max_saccade` isn't long" {
-  (wobble, settings) = each((32, Settings { max_saccade: 340 * ms }), (13, Settings {}))
-  analysis = analyzed(with_wobble(100, wobble, 100), settings)
+  (count, settings) = each((32, Settings { max_saccade: 340 * ms }), (13, Settings {}))
+  analysis = analyzed(with_wobble(100, count, 100), settings)
   expect analysis.label_times.saccade == settings.max_saccade
   expect analysis.long_saccade_time == 0 and reasons(analysis) == [] and doubtful(analysis) == []
 }
@@ -131,11 +118,7 @@ test "what's joined over is no long saccade" {
 }
 
 test "a wobble beside a blink is part of the blink, and no long saccade" {
-  var samples = with_wobble(100, 32, 0)
-  samples.hold(10, F64.nan())
-  samples.hold(100, 1000.0)
-
-  analysis = analyzed(samples)
+  analysis = analyzed(recorded([at(100, 500.0), wobble(32, 1400.0), lost(10), at(100, 1000.0)]))
   expect analysis.long_saccade_time == 0 and reasons(analysis) == [] and doubtful(analysis) == []
 }
 
