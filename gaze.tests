@@ -1,13 +1,10 @@
 import ./src/screen { Point, Screen }
 import ./src/sketch { Run, Samples, at, lost, monitor, ms, recorded, sketch }
-
-fn analyzed(line: Str, settings: Settings = Settings {}) -> Analysis {
-  analyze(sketch(line).trial(), [], settings)
-}
+import ./tests/helpers { analyzed, durations }
 
 // Spells the labels by their first letters.
 fn labels_of(line: Str, settings: Settings = Settings {}) -> Text {
-  analyzed(line, settings).labels.map(label => label.name[..1]).join("")
+  analyzed(sketch(line), settings).labels.map(label => label.name[..1]).join("")
 }
 
 // The other tests use `Settings {}`, which C++ can't.
@@ -15,7 +12,7 @@ expect default_settings() == Settings {}
 
 test "a jump separates two fixations" {
   expect labels_of("11111113555555555") == "ffffffsssffffffff"
-  expect analyzed("11111113555555555").label_times
+  expect analyzed(sketch("11111113555555555")).label_times
     == LabelTimes { fixation: 140_000, saccade: 30_000, blink: 0 }
 }
 
@@ -36,13 +33,11 @@ test "a fixation bridges a short loss, but not a long one" {
 
 test "a stray position in the middle of a long loss doesn't let a fixation bridge it" {
   (loss, before) = each((".......", 80_000), ("_______", 70_000))
-  expect analyzed("11111111{loss}9{loss}11111111").fixations.map(row => row.duration)
-    == [before, 80_000]
+  expect durations(analyzed(sketch("11111111{loss}9{loss}11111111"))) == [before, 80_000]
 }
 
 test "two strays on opposite sides don't let a fixation bridge a long loss" {
-  expect analyzed("55555555...9...1...55555555").fixations.map(row => row.duration)
-    == [80_000, 80_000]
+  expect durations(analyzed(sketch("55555555...9...1...55555555"))) == [80_000, 80_000]
 }
 
 test "a short loss doesn't join fixations in different places" {
@@ -77,8 +72,8 @@ test "a short loss doesn't begin or end a fixation" {
 
 test "a short loss that leads into a jump isn't looking time, even if its samples were dropped" {
   loss = each(".......", "_______")
-  expect analyzed("11111111{loss}15555555").fixations[0].duration <= 80_000
-  expect analyzed("99999999111{loss}15555555555").fixations.map(row => row.center.x)
+  expect analyzed(sketch("11111111{loss}15555555")).fixations[0].duration <= 80_000
+  expect analyzed(sketch("99999999111{loss}15555555555")).fixations.map(row => row.center.x)
     == [900.0, 500.0]
 }
 
@@ -102,7 +97,7 @@ test "a trial of one position has no speed, but is no blink unless some of it is
 }
 
 test "the table has each fixation's samples, times and center" {
-  expect analyzed("..1111111555..5__55").fixations == [
+  expect analyzed(sketch("..1111111555..5__55"), regions: []).fixations == [
     Fixation {
       first_sample: 2,
       end_sample: 8,
@@ -125,7 +120,7 @@ test "the table has each fixation's samples, times and center" {
 }
 
 test "a stray position neither splits a fixation nor moves it" {
-  rows = analyzed("111191111").fixations
+  rows = analyzed(sketch("111191111")).fixations
   expect rows.map(row => (row.duration, row.center.x)) == [(90_000, 100.0)]
 }
 
@@ -151,7 +146,7 @@ test "looking time is totaled by region, over every visit" {
 }
 
 test "empty samples and dropped ones both count as missing" {
-  analysis = analyzed("11..11___1")
+  analysis = analyzed(sketch("11..11___1"))
   expect analysis.length == 100_000 and analysis.missing_time == 50_000
 }
 
@@ -164,17 +159,17 @@ test "a sample that's up to half a period late is only jitter" {
 }
 
 test "a trial is unusable once more than the limit is missing" {
-  expect analyzed("111..111").is_usable
-  expect not analyzed("111..11").is_usable
-  expect not analyzed("11111___").is_usable
-  expect not analyzed("....").is_usable
-  expect not analyzed("1111111.", Settings { max_missing_percent: 0 }).is_usable
+  expect analyzed(sketch("111..111")).is_usable
+  expect not analyzed(sketch("111..11")).is_usable
+  expect not analyzed(sketch("11111___")).is_usable
+  expect not analyzed(sketch("....")).is_usable
+  expect not analyzed(sketch("1111111."), Settings { max_missing_percent: 0 }).is_usable
 }
 
 test "a malformed trial is refused with its reason" {
   samples = sketch("111")
   good = samples.trial()
-  expect analyzed("") fails :no_samples
+  expect analyzed(sketch("")) fails :no_samples
   expect analyze(Trial { ..good, xs: good.xs[1..] }, [], Settings {}) fails :sizes_differ
   expect analyze(Trial { ..good, ys: good.ys[1..] }, [], Settings {}) fails :sizes_differ
   expect analyze(Trial { ..good, times: [0, 5, 5] }, [], Settings {}) fails :time_not_increasing(2)
@@ -188,34 +183,38 @@ test "a malformed trial is refused with its reason" {
 }
 
 test "the noise is learned from the samples that have a position" {
-  noise = analyzed("111..111........1").noise
+  noise = analyzed(sketch("111..111........1")).noise
   expect noise == Noise { speed_count: 6, median_speed: 0.0, spread: 0.0, threshold: 10.0 }
 }
 
 test "a setting that's out of range is named" {
-  expect analyzed("1", Settings { min_fixation: -1 }) fails :bad_setting(:min_fixation)
-  expect analyzed("1", Settings { max_gap: -1 }) fails :bad_setting(:max_gap)
-  expect analyzed("1", Settings { max_saccade: each(-1, -1000) }) fails :bad_setting(:max_saccade)
-  expect analyzed("1", Settings { speed_window: -1 }) fails :bad_setting(:speed_window)
-  expect analyzed("1", Settings { max_missing_percent: each(-1, 101) }) fails :bad_setting(
+  expect analyzed(sketch("1"), Settings { min_fixation: -1 }) fails :bad_setting(:min_fixation)
+  expect analyzed(sketch("1"), Settings { max_gap: -1 }) fails :bad_setting(:max_gap)
+  expect analyzed(sketch("1"), Settings { max_saccade: each(-1, -1000) }) fails :bad_setting(
+    :max_saccade
+  )
+  expect analyzed(sketch("1"), Settings { speed_window: -1 }) fails :bad_setting(:speed_window)
+  expect analyzed(sketch("1"), Settings { max_missing_percent: each(-1, 101) }) fails :bad_setting(
     :max_missing_percent
   )
 
   bad = each(-1.0, F64.nan(), F64.infinity())
-  expect analyzed("1", Settings { noise_factor: bad }) fails :bad_setting(:noise_factor)
-  expect analyzed("1", Settings { min_threshold: bad }) fails :bad_setting(:min_threshold)
-  expect analyzed("1", Settings { max_radius: bad }) fails :bad_setting(:max_radius)
+  expect analyzed(sketch("1"), Settings { noise_factor: bad }) fails :bad_setting(:noise_factor)
+  expect analyzed(sketch("1"), Settings { min_threshold: bad }) fails :bad_setting(:min_threshold)
+  expect analyzed(sketch("1"), Settings { max_radius: bad }) fails :bad_setting(:max_radius)
 }
 
 test "a bad setting for joining is named, even if nothing would be joined" {
-  expect analyzed("1", Settings { join_time: each(-1, -1000) }) fails :bad_setting(:join_time)
+  expect analyzed(sketch("1"), Settings { join_time: each(-1, -1000) }) fails :bad_setting(
+    :join_time
+  )
 
   settings = Settings {
     join_time: each(0, 100_000),
     join_distance: each(-0.1, F64.infinity(), F64.nan()),
   }
 
-  expect analyzed("1", settings) fails :bad_setting(:join_distance)
+  expect analyzed(sketch("1"), settings) fails :bad_setting(:join_distance)
 }
 
 expect explain(:time_not_increasing(7)) == "sample 7 isn't later than the one before it"

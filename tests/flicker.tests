@@ -1,11 +1,8 @@
 // Checks that tracking which flickers on and off isn't counted as looking.
-import ../gaze { Analysis, analyze }
+import ../gaze { analyze }
 import ../src/settings { Settings }
 import ../src/sketch { Samples, at, halves, lost, recorded, sketch }
-
-fn analyzed(samples: Samples) -> Analysis { analyze(samples.trial(), halves, Settings {}) }
-
-fn durations(analysis: Analysis) -> List<Int> { analysis.fixations.map(row => row.duration) }
+import ./helpers { analyzed, durations }
 
 test "one position every 75 ms is a blink" {
   var samples = Samples { period: 1000 }

@@ -3,14 +3,11 @@ import ../gaze { Analysis, analyze }
 import ../src/moves { Move }
 import ../src/screen { Point }
 import ../src/settings { Settings }
-import ../src/sketch { Run, at, columns, looks, lost, monitor, ms, recorded, sketch }
+import ../src/sketch { at, columns, looks, lost, monitor, ms, recorded, sketch }
+import ./helpers { analyzed }
 
 const lab = Settings { join_time: 100 * ms }
 const no_joining = Settings {}
-
-fn analyzed(runs: [Run], settings: Settings = lab) -> Analysis {
-  analyze(recorded(runs).trial(), columns, settings)
-}
 
 // Each fixation's start and duration in ms, and its x. None may be wide.
 fn rows(analysis: Analysis) -> List<(Int, Int, F64)> {
@@ -18,7 +15,7 @@ fn rows(analysis: Analysis) -> List<(Int, Int, F64)> {
   analysis.fixations.map(row => (row.start / ms, row.duration / ms, row.center.x))
 }
 
-const cut_by_strays = [at(30, 500.0), at(2, 600.0), at(30, 500.0)]
+const cut_by_strays = recorded([at(30, 500.0), at(2, 600.0), at(30, 500.0)])
 
 test "a look that two strays cut stays in two if `join_time` is less than the cut" {
   analysis = analyzed(cut_by_strays, Settings { join_time: each(0, 39 * ms, 40 * ms - 1) })
@@ -39,10 +36,10 @@ test "it's joined once `join_time` reaches the cut, even at a `join_distance` of
 }
 
 test "fixations are joined only if their centers are within `join_distance`" {
-  expect rows(analyzed(looks([950.0, 965.0]))) == [(0, 600, 957.5)]
+  expect rows(analyzed(recorded(looks([950.0, 965.0])), lab)) == [(0, 600, 957.5)]
 
-  apart = looks([950.0, 975.0])
-  expect rows(analyzed(apart)) == [(0, 290, 950.0), (310, 290, 975.0)]
+  apart = recorded(looks([950.0, 975.0]))
+  expect rows(analyzed(apart, lab)) == [(0, 290, 950.0), (310, 290, 975.0)]
   expect rows(analyzed(apart, Settings { ..lab, join_distance: 0.7 })) == [(0, 600, 962.5)]
 
   limit = monitor.degrees_between(Point { x: 950.0, y: 540.0 }, Point { x: 975.0, y: 540.0 })
@@ -51,10 +48,10 @@ test "fixations are joined only if their centers are within `join_distance`" {
 }
 
 test "a row of close fixations becomes one, which may be wide" {
-  expect rows(analyzed(looks([945.0, 960.0, 975.0]))) == [(0, 900, 960.0)]
+  expect rows(analyzed(recorded(looks([945.0, 960.0, 975.0])), lab)) == [(0, 900, 960.0)]
 
-  steps = looks([915.0, 930.0, 945.0, 960.0, 975.0, 990.0, 1005.0])
-  joined = analyzed(steps)
+  steps = recorded(looks([915.0, 930.0, 945.0, 960.0, 975.0, 990.0, 1005.0]))
+  joined = analyzed(steps, lab)
   expect joined.fixations.map(row => (row.duration, row.center.x, row.is_wide))
     == [(2100 * ms, 960.0, true)]
   expect not joined.is_usable and joined.has_too_much_wide and not joined.has_too_much_missing
@@ -64,19 +61,19 @@ test "a row of close fixations becomes one, which may be wide" {
 }
 
 test "a pair is judged by its own centers, even where the joined one would be close" {
-  expect rows(analyzed([at(60, 960.0), at(20, 945.0), at(30, 970.0)]))
+  expect rows(analyzed(recorded([at(60, 960.0), at(20, 945.0), at(30, 970.0)]), lab))
     == [(0, 790, 960.0), (810, 290, 970.0)]
 }
 
 test "a joined fixation counts for the item of its new center" {
-  runs = [at(20, 790.0), at(40, 805.0)]
-  apart = analyzed(runs, no_joining)
+  samples = recorded([at(20, 790.0), at(40, 805.0)])
+  apart = analyzed(samples, no_joining)
   expect rows(apart).size == 2
   expect apart.items.map(item => item.looking_time) == [0, 190 * ms, 390 * ms, 0]
   expect apart.items[2].first_look == 210 * ms
   expect apart.moves == [Move { from: 1, to: 2, count: 1 }]
 
-  joined = analyzed(runs)
+  joined = analyzed(samples, lab)
   expect rows(joined) == [(0, 600, 805.0)]
   expect joined.items.map(item => item.looking_time) == [0, 0, 600 * ms, 0]
   expect joined.items[2].first_look == 0 and joined.items[1].first_look is none
@@ -84,20 +81,21 @@ test "a joined fixation counts for the item of its new center" {
 }
 
 test "a glance is swallowed only if it's too short to be a fixation" {
-  kept = analyzed([at(30, 500.0), at(8, 1000.0), at(30, 500.0)])
+  kept = analyzed(recorded([at(30, 500.0), at(8, 1000.0), at(30, 500.0)]), lab)
   expect rows(kept) == [(0, 290, 500.0), (310, 60, 1000.0), (390, 290, 500.0)]
   expect kept.items[1].return_count == 1
-  expect rows(analyzed([at(30, 500.0), at(7, 1000.0), at(30, 500.0)])) == [(0, 670, 500.0)]
+  expect rows(analyzed(recorded([at(30, 500.0), at(7, 1000.0), at(30, 500.0)]), lab))
+    == [(0, 670, 500.0)]
 }
 
 test "a rest that's too short for a fixation isn't joined for being near one" {
-  analysis = analyzed([at(5, 500.0), at(2, 600.0), at(30, 500.0)], each(lab, no_joining))
+  analysis = analyzed(recorded([at(5, 500.0), at(2, 600.0), at(30, 500.0)]), each(lab, no_joining))
   expect rows(analysis) == [(80, 290, 500.0)] and analysis.label_times.saccade == 80 * ms
 }
 
 test "a short loss between two parts is joined over, and is still missing time" {
-  runs = [at(30, 950.0), lost(1), at(30, 965.0)]
-  (apart, joined) = (analyzed(runs, no_joining), analyzed(runs))
+  samples = recorded([at(30, 950.0), lost(1), at(30, 965.0)])
+  (apart, joined) = (analyzed(samples, no_joining), analyzed(samples, lab))
   expect rows(apart) == [(0, 290, 950.0), (320, 290, 965.0)]
   expect rows(joined) == [(0, 610, 957.5)]
   expect apart.missing_time == 10 * ms and joined.missing_time == 10 * ms
@@ -128,8 +126,8 @@ test "nor are they joined across a long loss that only strays break up" {
 
 test "short losses don't add up across a position that's near either part" {
   for (x, count) in [(925.0, 2), (935.0, 1), (980.0, 1), (990.0, 2)] {
-    runs = [at(30, 950.0), lost(7), at(1, x), lost(1), at(30, 965.0)]
-    expect rows(analyzed(runs, Settings { join_time: 200 * ms })).size == count
+    samples = recorded([at(30, 950.0), lost(7), at(1, x), lost(1), at(30, 965.0)])
+    expect rows(analyzed(samples, Settings { join_time: 200 * ms })).size == count
   }
 }
 

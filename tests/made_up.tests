@@ -4,7 +4,7 @@ import ../gaze { analyze }
 import ../src/regions { Region }
 import ../src/screen { Point }
 import ../src/settings { Settings }
-import ../src/sketch { Samples }
+import ../src/sketch { Samples, ms }
 
 const pixels_per_degree = 38.0
 
@@ -141,8 +141,8 @@ table Side | y: F64 {
   below    | 800.0
 }
 
-fn Reader.lose(edit self, ms: Int, is_dropped: Bool) {
-  end = @samples.end + 1000 * ms
+fn Reader.lose(edit self, duration_ms: Int, is_dropped: Bool) {
+  end = @samples.end + duration_ms * ms
   while @samples.end < end {
     if is_dropped { @samples.skip() } else { @samples.add(F64.nan(), F64.nan()) }
   }

@@ -7,12 +7,9 @@ import ../src/settings { Settings }
 import ../src/sketch { Samples, at, columns, looks, lost, ms, recorded }
 import ../src/trial { Trial }
 import ../src/visits { Visit }
+import ./helpers { analyzed, doubtful }
 
 const dishes = [0, 0, 1, 2]
-
-fn analyzed(samples: Samples, settings: Settings = Settings {}, items: [Int] = dishes) -> Analysis {
-  analyze_with_items(samples.trial(), columns, settings, items)
-}
 
 // A visit that isn't wide, with its times in ms.
 fn visit(place: Size?, rows: (Size, Size), start: Int, end: Int, time: Int) -> Visit {
@@ -44,16 +41,11 @@ fn move(from: Size?, to: Size?, count: Int = 1) -> Move { Move { from, to, count
 
 fn first_looks(analysis: Analysis) -> List<Int?> { analysis.items.map(row => row.first_look) }
 
-// The items whose first looks are doubtful.
-fn doubtful(analysis: Analysis) -> List<Int> {
-  List.filled_by(analysis.items.size, i => i).filter(i => analysis.items[i].is_first_look_doubtful)
-}
-
 const back_and_forth = looks([200.0, 600.0, 1000.0, 200.0, 1000.0])
 
 test "the regions of one item share a visit, whose times are on the trial's clock" {
   origin = each(0, 7000)
-  analysis = analyzed(recorded(back_and_forth, start: origin * ms))
+  analysis = analyzed(recorded(back_and_forth, start: origin * ms), items: dishes)
   expect analysis.fixations.map(row => (row.start - origin * ms, row.duration))
     == [(0, 290), (310, 280), (610, 280), (910, 280), (1210, 290)].map(
       ((start, duration)) => (start * ms, duration * ms)
@@ -90,7 +82,7 @@ test "the items may be numbered in any order" {
 }
 
 test "elsewhere has visits too" {
-  analysis = analyzed(recorded(looks([1000.0, 1800.0, 1700.0, 1000.0, 200.0])))
+  analysis = analyzed(recorded(looks([1000.0, 1800.0, 1700.0, 1000.0, 200.0])), items: dishes)
   expect analysis.visits.map(row => row.place) == [some(1), none, some(1), some(0)]
   expect analysis.visits[1] == visit(none, (1, 3), 310, 890, 560)
   expect analysis.items
@@ -99,7 +91,8 @@ test "elsewhere has visits too" {
 }
 
 test "a visit goes on through a pause of `max_pause`" {
-  analysis = analyzed(recorded([at(100, 200.0), lost(50), at(100, 200.0), at(30, 1000.0)]))
+  analysis =
+    analyzed(recorded([at(100, 200.0), lost(50), at(100, 200.0), at(30, 1000.0)]), items: dishes)
   expect analysis.visits[0] == visit(0, (0, 2), 0, 2490, 1990)
   expect analysis.items[0] == item(1990, 2, 1, 0, (0, 1990))
   expect analysis.items[1].first_look == 2510 * ms
@@ -109,7 +102,8 @@ test "a visit goes on through a pause of `max_pause`" {
 }
 
 test "a long pause ends a visit, and the next one to the same item is no return" {
-  analysis = analyzed(recorded([at(100, 200.0), lost(51), at(100, 200.0), at(30, 1000.0)]))
+  analysis =
+    analyzed(recorded([at(100, 200.0), lost(51), at(100, 200.0), at(30, 1000.0)]), items: dishes)
   expect analysis.visits[..2]
     == [visit(0, (0, 1), 0, 1000, 1000), visit(0, (1, 2), 1510, 2500, 990)]
   expect analysis.items[0] == item(1990, 2, 2, 0, (0, 1000))
@@ -120,7 +114,8 @@ test "a long pause ends a visit, and the next one to the same item is no return"
 }
 
 test "a return may come after a long pause, though a move may not" {
-  analysis = analyzed(recorded([at(30, 200.0), at(30, 1000.0), lost(51), at(30, 200.0)]))
+  analysis =
+    analyzed(recorded([at(30, 200.0), at(30, 1000.0), lost(51), at(30, 200.0)]), items: dishes)
   expect analysis.items[0].return_count == 1
   expect analysis.moves == [move(0, 1)]
   expect doubtful(analysis) == [2]
@@ -129,7 +124,7 @@ test "a return may come after a long pause, though a move may not" {
 test "a long pause is no move, and makes every later first look doubtful" {
   (empty, max_pause, is_long) = each((50, 500, false), (51, 500, true), (51, 510, false))
   samples = recorded([at(100, 200.0), lost(empty), at(100, 1000.0)])
-  analysis = analyzed(samples, Settings { max_pause: max_pause * ms })
+  analysis = analyzed(samples, Settings { max_pause: max_pause * ms }, items: dishes)
   expect first_looks(analysis) == [some(0), some((1000 + 10 * empty) * ms), none]
   expect doubtful(analysis) == if is_long { [1, 2][..] } else { [] }
   expect analysis.moves == if is_long { [] } else { [move(0, 1)][..] }
@@ -142,7 +137,7 @@ fn with_drift(x: F64) -> Samples {
 }
 
 test "a wide fixation makes its own first look doubtful, and every later one" {
-  analysis = analyzed(with_drift(200.0))
+  analysis = analyzed(with_drift(200.0), items: dishes)
   expect analysis.is_usable
   expect analysis.visits.map(row => (row.place, row.is_wide))
     == [(some(0), false), (some(1), true), (some(2), false)]
@@ -152,36 +147,36 @@ test "a wide fixation makes its own first look doubtful, and every later one" {
 }
 
 test "a wide fixation later in an item's first visit leaves its first look sure" {
-  analysis = analyzed(with_drift(900.0))
+  analysis = analyzed(with_drift(900.0), items: dishes)
   expect analysis.visits[0].is_wide
   expect doubtful(analysis) == [0, 2]
 }
 
 test "a long pause at the end only casts doubt on the items with no visit" {
-  analysis = analyzed(recorded([at(200, 200.0), lost(51)]))
+  analysis = analyzed(recorded([at(200, 200.0), lost(51)]), items: dishes)
   expect first_looks(analysis) == [some(0), none, none]
   expect doubtful(analysis) == [1, 2]
 }
 
 test "a long pause at the start casts doubt on every item" {
-  analysis = analyzed(recorded([lost(51), at(200, 200.0)]))
+  analysis = analyzed(recorded([lost(51), at(200, 200.0)]), items: dishes)
   expect first_looks(analysis) == [some(510 * ms), none, none]
   expect doubtful(analysis) == [0, 1, 2]
 }
 
 test "a trial with no fixation is one pause" {
-  analysis = analyzed(recorded([lost(51)]))
+  analysis = analyzed(recorded([lost(51)]), items: dishes)
   expect not analysis.is_usable
   expect analysis.visits == [] and analysis.moves == []
   expect first_looks(analysis) == [none, none, none]
   expect doubtful(analysis) == [0, 1, 2]
-  expect doubtful(analyzed(recorded([lost(50)]))) == []
+  expect doubtful(analyzed(recorded([lost(50)]), items: dishes)) == []
 }
 
 test "a pause is all the time between two fixations, even if none of it is missing" {
   samples = recorded(looks([100.0, 300.0]))
-  expect analyzed(samples, Settings { max_pause: 20 * ms }).visits.size == 1
-  expect analyzed(samples, Settings { max_pause: 20 * ms - 1 }).visits.size == 2
+  expect analyzed(samples, Settings { max_pause: 20 * ms }, items: dishes).visits.size == 1
+  expect analyzed(samples, Settings { max_pause: 20 * ms - 1 }, items: dishes).visits.size == 2
 }
 
 test "where regions overlap, the first one's item has the visit" {
@@ -200,8 +195,10 @@ test "with no regions, there's one visit, to elsewhere" {
 
 test "a negative `max_pause` is refused" {
   samples = recorded(back_and_forth)
-  expect analyzed(samples, Settings { max_pause: each(-1, -ms) }) fails :bad_setting(:max_pause)
-  expect analyzed(samples, Settings { max_pause: 0 }).visits.size == 5
+  expect analyzed(samples, Settings { max_pause: each(-1, -ms) }, items: dishes) fails :bad_setting(
+    :max_pause
+  )
+  expect analyzed(samples, Settings { max_pause: 0 }, items: dishes).visits.size == 5
 }
 
 test "a bad list of items is refused" {
@@ -218,8 +215,10 @@ test "any other fault is reported before `max_pause` and the items" {
   flat = Region { ..columns[0], bottom: 0.0 }
   expect analyze_with_items(slow, columns, settings, items) fails :period_does_not_fit
   expect analyze_with_items(trial, [flat], settings, items) fails :bad_region(0)
-  expect analyzed(samples, Settings { ..settings, max_radius: -1.0 }, items) fails :bad_setting(
-    :max_radius
-  )
-  expect analyzed(samples, settings, items) fails :bad_setting(:max_pause)
+  expect analyzed(
+    samples,
+    Settings { ..settings, max_radius: -1.0 },
+    items: items,
+  ) fails :bad_setting(:max_radius)
+  expect analyzed(samples, settings, items: items) fails :bad_setting(:max_pause)
 }

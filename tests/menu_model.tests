@@ -9,6 +9,7 @@ import ../src/regions { Region }
 import ../src/settings { Settings }
 import ../src/sketch { Samples }
 import ../src/visits { Visit }
+import ./helpers { indexes }
 
 type Model {
   samples: Samples,
@@ -18,8 +19,6 @@ type Model {
   max_pause: Int,
   max_saccade: Int,
 }
-
-fn indexes(first: Int, end: Int) -> List<Int> { List.filled_by(end - first, i => first + i) }
 
 fn Model.time(self, i: Int) -> Int { @samples.times.get(i) else @samples.end }
 

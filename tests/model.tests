@@ -9,6 +9,7 @@ import ../src/screen { Point, Screen }
 import ../src/settings { Settings }
 import ../src/sketch { Samples, halves, monitor }
 import ../src/trial { Trial }
+import ./helpers { Rate, indexes }
 
 type Model { samples: Samples, screen: Screen, regions: List<Region>, settings: Settings }
 
@@ -69,8 +70,6 @@ fn Model.long_chains(self) -> List<Span> {
     })
     .filter(chain => chain.length() > @settings.max_gap)
 }
-
-fn indexes(first: Int, end: Int) -> List<Int> { List.filled_by(end - first, i => first + i) }
 
 // The neighbors of `i` that are like it, with `i` itself, as a range.
 fn run_around<T: Equal>(items: [T], i: Int) -> (Int, Int) {
@@ -311,12 +310,6 @@ const screens = [
 ]
 
 type ScreenIndex = Int where 0 <= it < 3
-
-table Rate | period: Int {
-  hz_100   | 10_000
-  hz_60    | 16_667
-  hz_1000  | 1000
-}
 
 // Plays the steps, with a wobble that never repeats.
 fn play(steps: [Step], screen: Screen, period: Int, start: Int) -> Samples {

@@ -3,11 +3,13 @@ import ../gaze { Analysis, analyze }
 import ../src/regions { Region }
 import ../src/screen { Screen }
 import ../src/settings { Settings }
-import ../src/sketch { Samples, halves, monitor, sketch }
+import ../src/sketch { Samples, monitor, sketch }
 import ../src/trial { Trial }
+import ./helpers { analyzed, durations }
 
-fn analyzed(samples: Samples, sample_period: Int) -> Analysis {
-  analyze(Trial { ..samples.trial(), sample_period }, halves, Settings {})
+// Analyzes the samples as if the tracker's period were another.
+fn with_period(samples: Samples, period: Int) -> Analysis {
+  analyzed(Samples { ..samples, period })
 }
 
 test "a period that's over twice the samples' spacing is refused, so it can't hide a hole" {
@@ -16,11 +18,11 @@ test "a period that's over twice the samples' spacing is refused, so it can't hi
   samples.end = 1_500_000
   samples.hold(500, 500.0)
 
-  analysis = analyzed(samples, 2000)
-  expect analysis.fixations.map(row => row.duration) == [499_000, 500_000]
+  analysis = with_period(samples, 2000)
+  expect durations(analysis) == [499_000, 500_000]
   expect analysis.missing_time == 999_000
   expect not analysis.is_usable and analysis.has_too_much_missing and not analysis.has_too_much_wide
-  expect analyzed(samples, each(1_000_000, 2001)) fails :period_does_not_fit
+  expect with_period(samples, each(1_000_000, 2001)) fails :period_does_not_fit
 }
 
 // Samples at these times, in a trial that ends just after the last.
@@ -35,14 +37,14 @@ fn at_times(times: [Int]) -> Samples {
 }
 
 test "up to half of the intervals may be short, and the trial's end isn't one" {
-  expect analyzed(at_times([0, 1, 2, 1002, 2002]), 1000) succeeds
-  expect analyzed(at_times([0, 1, 2, 1002]), 1000) fails :period_does_not_fit
-  expect analyzed(at_times([0, 1]), Int.max_value()) fails :period_does_not_fit
-  expect analyzed(at_times([0]), Int.max_value()) succeeds
+  expect with_period(at_times([0, 1, 2, 1002, 2002]), 1000) succeeds
+  expect with_period(at_times([0, 1, 2, 1002]), 1000) fails :period_does_not_fit
+  expect with_period(at_times([0, 1]), Int.max_value()) fails :period_does_not_fit
+  expect with_period(at_times([0]), Int.max_value()) succeeds
 }
 
 test "a period that's too short looks like dropped samples" {
-  expect analyzed(sketch("1111"), 10).missing_time == 39_960
+  expect with_period(sketch("1111"), 10).missing_time == 39_960
 }
 
 test "any other reason for a refusal comes first" {
@@ -75,7 +77,7 @@ test "whatever period is given, no fixation bridges a long hole in steady sample
   samples.end += 75_001 + 2 * samples.period + longer
   samples.hold(after, 500.0)
 
-  analysis = analyzed(samples, sample_period) catch _ {
+  analysis = with_period(samples, sample_period) catch _ {
     expect sample_period > 2 * samples.period
     return
   }

@@ -3,6 +3,7 @@ import ../gaze { Analysis, analyze }
 import ../src/screen { Point }
 import ../src/settings { Settings }
 import ../src/sketch { Run, Samples, at, columns, lost, ms, recorded }
+import ./helpers { Rate, analyzed, durations }
 
 // A test that calls this tries the lost samples both as empty ones and dropped.
 fn sent_or_dropped(runs: [Run], period: Int = 10 * ms) -> Samples {
@@ -10,8 +11,8 @@ fn sent_or_dropped(runs: [Run], period: Int = 10 * ms) -> Samples {
 }
 
 // And one that calls this tries them both with joining and without.
-fn analyzed(samples: Samples, settings: Settings = Settings {}) -> Analysis {
-  analyze(samples.trial(), columns, Settings { ..settings, join_time: each(0, 100 * ms) })
+fn joined_or_not(settings: Settings = Settings {}) -> Settings {
+  Settings { ..settings, join_time: each(0, 100 * ms) }
 }
 
 fn expect_no_look(analysis: Analysis, item: Size) {
@@ -31,14 +32,7 @@ test "one stray position before a short loss is no look" {
     at(glance, 1000.0),
     at(look, 500.0),
   ]
-  expect_no_look(analyzed(sent_or_dropped(runs, period)), item: 3)
-}
-
-table Rate | period: Int {
-  hz_30    | 33_333
-  hz_60    | 16_667
-  hz_100   | 10_000
-  hz_1000  | 1000
+  expect_no_look(analyzed(sent_or_dropped(runs, period), joined_or_not()), item: 3)
 }
 
 // In samples.
@@ -67,12 +61,14 @@ test "an item that only one stray position fell on never gets a look" (
     + after.first_items(3).flat_map(glance => glance.runs())
     + [at(30, 500.0)]
   settings = Settings { min_fixation: shortest * rate.period, min_threshold: each(10.0, 1000.0) }
-  expect_no_look(analyzed(sent_or_dropped(runs, rate.period), settings), item)
+  expect_no_look(analyzed(sent_or_dropped(runs, rate.period), joined_or_not(settings)), item)
 }
 
 test "a slow tracker's fixation may have just two positions, if neither is a stray" {
-  analysis =
-    analyzed(sent_or_dropped([at(30, 500.0), at(4, 1000.0), at(30, 500.0)], period: 33_333))
+  analysis = analyzed(
+    sent_or_dropped([at(30, 500.0), at(4, 1000.0), at(30, 500.0)], period: 33_333),
+    joined_or_not(),
+  )
   expect analysis.items[2].looking_time == 66_666
 }
 
@@ -88,19 +84,23 @@ fn expect_apart(analysis: Analysis, left: Int, returned: Int) {
 
 test "four scattered strays don't let a fixation bridge a long loss" {
   runs = [at(30, 500.0), lost(7)] + scattered + [lost(4), at(30, 500.0)]
-  expect_apart(analyzed(sent_or_dropped(runs)), left: 300 * ms, returned: 450 * ms)
+  expect_apart(analyzed(sent_or_dropped(runs), joined_or_not()), left: 300 * ms, returned: 450 * ms)
 }
 
 test "nor do three, and neither fixation has a part of that loss" {
   runs = [at(30, 500.0), lost(7)] + scattered[..3] + [lost(3), at(30, 500.0)]
-  expect_apart(analyzed(sent_or_dropped(runs)), left: 300 * ms, returned: 430 * ms)
+  expect_apart(analyzed(sent_or_dropped(runs), joined_or_not()), left: 300 * ms, returned: 430 * ms)
 }
 
 test "nor does a whole second of them" {
   var runs: List<Run> = [at(300, 500.0)]
   for _ in 0..12 { runs += [lost(4)] + scattered }
   runs += [lost(4), at(300, 500.0)]
-  expect_apart(analyzed(sent_or_dropped(runs)), left: 3000 * ms, returned: 4000 * ms)
+  expect_apart(
+    analyzed(sent_or_dropped(runs), joined_or_not()),
+    left: 3000 * ms,
+    returned: 4000 * ms,
+  )
 }
 
 test "nor do strays on both sides of the look, with their mean on it" {
@@ -116,14 +116,14 @@ test "nor do strays on both sides of the look, with their mean on it" {
     at(30, 500.0),
   ]
   samples = sent_or_dropped(runs, period: 16_667)
-  rows = analyzed(samples).fixations
+  rows = analyzed(samples, joined_or_not()).fixations
   expect rows[0].first_sample == 0 and rows[0].end_sample <= 30
   expect rows[rows.size - 1].end_sample == samples.times.size
 }
 
 test "the same losses are bridged if the positions between them are on the look" {
   runs = [at(30, 500.0), lost(7), at(4, 500.0), lost(4), at(30, 500.0)]
-  expect analyzed(sent_or_dropped(runs)).fixations.map(row => row.duration) == [750 * ms]
+  expect durations(analyzed(sent_or_dropped(runs), joined_or_not())) == [750 * ms]
 }
 
 type Direction = Int where 0 <= it <= 3
@@ -149,7 +149,7 @@ test "no fixation bridges a long loss, however the far positions in it are scatt
   }
 
   look = at(60 * scale, 500.0)
-  rows = analyzed(sent_or_dropped([look] + middle + [look], rate.period)).fixations
+  rows = analyzed(sent_or_dropped([look] + middle + [look], rate.period), joined_or_not()).fixations
   left = look.count * rate.period
   returned = left + middle.sum(run => run.count) * rate.period
   missing = middle.filter(run => run.point.x.is_nan()).sum(run => run.count) * rate.period
@@ -162,14 +162,14 @@ test "a slow drift has no strays, however much of it is lost or however far it g
   var runs: List<Run> = []
   for i in 0..30 { runs += [at(3, 500.0 + 6.0 * F64(i)), lost(1)] }
   runs += [at(3, 680.0), lost(10), at(30, 1000.0)]
-  row = analyzed(sent_or_dropped(runs)).fixations[0]
+  row = analyzed(sent_or_dropped(runs), joined_or_not()).fixations[0]
   expect row.start == 0 and row.duration >= 1220 * ms and row.is_wide
 }
 
 test "strays don't break a fixation until the losses around them are over `max_gap`" {
   samples = sent_or_dropped([at(30, 500.0), lost(7)] + scattered + [lost(4), at(30, 500.0)])
   (max_gap, count) = each((110 * ms, 1), (110 * ms - 1, 2))
-  expect analyzed(samples, Settings { max_gap }).fixations.size == count
+  expect analyzed(samples, joined_or_not(Settings { max_gap })).fixations.size == count
 }
 
 test "neither a high threshold nor a wide `join_distance` lets strays hide a long loss" {
@@ -180,10 +180,10 @@ test "neither a high threshold nor a wide `join_distance` lets strays hide a lon
 
 test "a fixation has no part of a loss that strays link to a blink" {
   runs = [at(30, 500.0), lost(2)] + scattered + scattered + [lost(10), at(30, 500.0)]
-  expect_apart(analyzed(sent_or_dropped(runs)), left: 300 * ms, returned: 500 * ms)
+  expect_apart(analyzed(sent_or_dropped(runs), joined_or_not()), left: 300 * ms, returned: 500 * ms)
 }
 
 test "dropped samples at a fixation's end don't add up with those after the next position" {
   runs = [at(30, 500.0), lost(1), at(1, 500.0), lost(7), at(1, 500.0), at(30, 1000.0)]
-  expect analyzed(sent_or_dropped(runs)).fixations[0].duration >= 310 * ms
+  expect analyzed(sent_or_dropped(runs), joined_or_not()).fixations[0].duration >= 310 * ms
 }

@@ -1,13 +1,10 @@
 // Checks that a trial which lost its looks isn't passed off as good data.
 import random
-import ../gaze { Analysis, analyze }
+import ../gaze { Analysis }
 import ../src/moves { Move }
 import ../src/settings { Settings }
-import ../src/sketch { Samples, at, columns, lost, ms, recorded, sketch, wobble }
-
-fn analyzed(samples: Samples, settings: Settings = Settings {}) -> Analysis {
-  analyze(samples.trial(), columns, settings)
-}
+import ../src/sketch { Samples, at, lost, ms, recorded, sketch, wobble }
+import ./helpers { analyzed, doubtful }
 
 // Why a trial is unusable. It has to be usable if there's no reason.
 fn reasons(analysis: Analysis) -> List<Text> {
@@ -67,11 +64,6 @@ test "a trial is unusable if the tracker is much noisier over one item" {
 // At 100 Hz: a look at item 1, a wobble over item 3, and a look at `x`.
 fn with_wobble(before: Int, during: Int, after: Int, x: F64 = 1000.0) -> Samples {
   recorded([at(before, 500.0), wobble(during, 1400.0), at(after, x)])
-}
-
-// The items whose first looks are doubtful.
-fn doubtful(analysis: Analysis) -> List<Int> {
-  [0, 1, 2, 3].filter(i => analysis.items[i].is_first_look_doubtful)
 }
 
 fn spans(analysis: Analysis) -> List<(Int, Int)> {

@@ -1,14 +1,10 @@
 // Checks that looks which were merged into one fixation aren't passed off as good data.
 import random
-import ../gaze { Analysis, analyze }
 import ../src/fixations { Fixation }
 import ../src/screen { Point }
 import ../src/settings { Settings }
 import ../src/sketch { Samples, halves, monitor, sketch }
-
-fn analyzed(samples: Samples, settings: Settings = Settings {}) -> Analysis {
-  analyze(samples.trial(), halves, settings)
-}
+import ./helpers { analyzed }
 
 fn Samples.drift(edit self, count: Int, from: F64, step: F64) {
   for i in 0..count { @add(from + step * F64(i), 540.0) }
@@ -21,7 +17,7 @@ test "short looks that merge at 30 Hz make the trial unusable" {
     samples.hold(3, 1400.0)
   }
 
-  analysis = analyzed(samples)
+  analysis = analyzed(samples, regions: halves)
   expect analysis.fixations.map(row => (row.duration, row.center.x)) == [(1_999_980, 950.0)]
   expect analysis.looking_times.by_region == [1_999_980, 0]
   expect analysis.fixations[0].is_wide

@@ -1,0 +1,30 @@
+// Runs the library on a test's samples, and reads its result. src/sketch.tests builds the samples.
+import ../gaze { Analysis, analyze_with_items }
+import ../src/regions { Region }
+import ../src/settings { Settings }
+import ../src/sketch { Samples, columns }
+
+pub fn analyzed(
+  samples: Samples,
+  settings: Settings = Settings {},
+  regions: [Region] = columns,
+  items: [Int] = [],
+) -> Analysis {
+  analyze_with_items(samples.trial(), regions, settings, items)
+}
+
+pub fn durations(analysis: Analysis) -> List<Int> { analysis.fixations.map(row => row.duration) }
+
+// The items whose first looks are doubtful.
+pub fn doubtful(analysis: Analysis) -> List<Int> {
+  indexes(0, analysis.items.size).filter(i => analysis.items[i].is_first_look_doubtful)
+}
+
+pub fn indexes(first: Int, end: Int) -> List<Int> { List.filled_by(end - first, i => first + i) }
+
+pub table Rate | period: Int {
+  hz_30        | 33_333
+  hz_60        | 16_667
+  hz_100       | 10_000
+  hz_1000      | 1000
+}
