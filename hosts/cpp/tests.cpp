@@ -225,14 +225,27 @@ void check_back_and_forth(const gaze_Trial& trial, const Analysis& analysis, int
   EXPECT(std::abs(by_half[1] / seconds - 500'000) <= 10'000);
 }
 
+// Analyzes a trial, and prints how long that took.
+Analysis timed(const char* title, const gaze_Trial& trial, std::span<const gaze_Region> regions,
+               const gaze_Settings& settings = gaze_default_settings()) {
+  // An Analysis can't be moved, so the time is printed as this function returns it.
+  struct Stopwatch {
+    const char* title;
+    std::chrono::steady_clock::time_point start = std::chrono::steady_clock::now();
+
+    ~Stopwatch() {
+      std::chrono::duration<double> taken = std::chrono::steady_clock::now() - start;
+      std::printf("%s took %.2f s.\n", title, taken.count());
+    }
+  } stopwatch{title};
+
+  return Analysis(trial, regions, settings);
+}
+
 void an_hour_at_1000_hz_is_one_trial() {
   MadeUpTracker tracker = back_and_forth(3600);
-  auto start = std::chrono::steady_clock::now();
-  Analysis analysis(tracker.trial(), halves);
-  std::chrono::duration<double> taken = std::chrono::steady_clock::now() - start;
-
+  Analysis analysis = timed("An hour at 1000 Hz", tracker.trial(), halves);
   check_back_and_forth(tracker.trial(), analysis, 3600);
-  std::printf("An hour gave %zu fixations in %.2f s.\n", analysis.fixations().size(), taken.count());
 }
 
 // Each second, the eye darts away and comes straight back.
@@ -249,13 +262,10 @@ void an_hour_may_join_into_one_fixation() {
   EXPECT(apart.fixations().size() == 3600);
 
   settings.join_time = 100'000;
-  auto start = std::chrono::steady_clock::now();
-  Analysis joined(tracker.trial(), halves, settings);
-  std::chrono::duration<double> taken = std::chrono::steady_clock::now() - start;
+  Analysis joined = timed("An hour that joins into one fixation", tracker.trial(), halves, settings);
 
   EXPECT(joined.fixations().size() == 1 && joined.region_times()[0] == 3'600'000'000);
   EXPECT(joined->is_usable && joined->noise.threshold == apart->noise.threshold);
-  std::printf("An hour joined into one fixation in %.2f s.\n", taken.count());
 }
 
 // The regions are a grid of 100 by 100.
@@ -276,9 +286,7 @@ void an_hour_may_have_10000_regions() {
     tracker.look_at({at.x + 9, at.y + 5}, i == 0 ? 400 : 360);
   }
 
-  auto start = std::chrono::steady_clock::now();
-  Analysis analysis(tracker.trial(), grid);
-  std::chrono::duration<double> taken = std::chrono::steady_clock::now() - start;
+  Analysis analysis = timed("An hour with 10,000 regions", tracker.trial(), grid);
 
   EXPECT(analysis->length == 3'600'000'000 && analysis.visits().size() == looks);
   for (int i = 0; i < looks; i++) {
@@ -293,8 +301,6 @@ void an_hour_may_have_10000_regions() {
   for (const gaze_Move& move : analysis.moves()) {
     EXPECT(move.count == 1 && move.to.value == (move.from.value + region_of(1)) % 10'000);
   }
-
-  std::printf("With 10,000 regions, it took %.2f s.\n", taken.count());
 }
 
 void several_threads_may_analyze_one_trial() {
