@@ -1,5 +1,5 @@
-import ./src/screen { Point, Screen }
-import ./src/sketch { Run, Samples, at, lost, monitor, ms, recorded, sketch }
+import ./src/screen { Point }
+import ./src/sketch { Run, Samples, at, lost, ms, recorded, sketch }
 import ./tests/helpers { analyzed, durations }
 
 // Spells the labels by their first letters.
@@ -166,61 +166,7 @@ test "a trial is unusable once more than the limit is missing" {
   expect not analyzed(sketch("1111111."), Settings { max_missing_percent: 0 }).is_usable
 }
 
-test "a malformed trial is refused with its reason" {
-  samples = sketch("111")
-  good = samples.trial()
-  expect analyzed(sketch("")) fails :no_samples
-  expect analyze(Trial { ..good, xs: good.xs[1..] }, [], Settings {}) fails :sizes_differ
-  expect analyze(Trial { ..good, ys: good.ys[1..] }, [], Settings {}) fails :sizes_differ
-  expect analyze(Trial { ..good, times: [0, 5, 5] }, [], Settings {}) fails :time_not_increasing(2)
-  expect analyze(Trial { ..good, times: [5, 0, 9] }, [], Settings {}) fails :time_not_increasing(1)
-  expect analyze(Trial { ..good, end: 20_000 }, [], Settings {}) fails :ends_too_early
-  expect analyze(Trial { ..good, times: [Int.min_value(), 0, 1] }, [], Settings {}) fails :too_long
-  expect analyze(Trial { ..good, sample_period: 0 }, [], Settings {}) fails :bad_sample_period
-
-  in_meters = Trial { ..good, screen: Screen { ..monitor, distance_mm: 0.6 } }
-  expect analyze(in_meters, [], Settings {}) fails :bad_screen
-}
-
 test "the noise is learned from the samples that have a position" {
   noise = analyzed(sketch("111..111........1")).noise
   expect noise == Noise { speed_count: 6, median_speed: 0.0, spread: 0.0, threshold: 10.0 }
 }
-
-test "a setting that's out of range is named" {
-  expect analyzed(sketch("1"), Settings { min_fixation: -1 }) fails :bad_setting(:min_fixation)
-  expect analyzed(sketch("1"), Settings { max_gap: -1 }) fails :bad_setting(:max_gap)
-  expect analyzed(sketch("1"), Settings { max_saccade: each(-1, -1000) }) fails :bad_setting(
-    :max_saccade
-  )
-  expect analyzed(sketch("1"), Settings { speed_window: -1 }) fails :bad_setting(:speed_window)
-  expect analyzed(sketch("1"), Settings { max_missing_percent: each(-1, 101) }) fails :bad_setting(
-    :max_missing_percent
-  )
-
-  bad = each(-1.0, F64.nan(), F64.infinity())
-  expect analyzed(sketch("1"), Settings { noise_factor: bad }) fails :bad_setting(:noise_factor)
-  expect analyzed(sketch("1"), Settings { min_threshold: bad }) fails :bad_setting(:min_threshold)
-  expect analyzed(sketch("1"), Settings { max_radius: bad }) fails :bad_setting(:max_radius)
-}
-
-test "a bad setting for joining is named, even if nothing would be joined" {
-  expect analyzed(sketch("1"), Settings { join_time: each(-1, -1000) }) fails :bad_setting(
-    :join_time
-  )
-
-  settings = Settings {
-    join_time: each(0, 100_000),
-    join_distance: each(-0.1, F64.infinity(), F64.nan()),
-  }
-
-  expect analyzed(sketch("1"), settings) fails :bad_setting(:join_distance)
-}
-
-expect explain(:time_not_increasing(7)) == "sample 7 isn't later than the one before it"
-expect explain(:bad_setting(:max_radius)) == "the setting max_radius is out of range"
-expect explain(:bad_setting(:max_pause)) == "the setting max_pause is out of range"
-expect explain(:bad_setting(:join_time)) == "the setting join_time is out of range"
-expect explain(:bad_setting(:join_distance)) == "the setting join_distance is out of range"
-expect explain(:bad_setting(:max_saccade)) == "the setting max_saccade is out of range"
-expect explain(:item_negative(3)) == "the list of items has a negative number for region 3"

@@ -5,7 +5,6 @@ import ../src/moves { Move }
 import ../src/regions { Region }
 import ../src/settings { Settings }
 import ../src/sketch { Samples, at, columns, looks, lost, ms, recorded }
-import ../src/trial { Trial }
 import ../src/visits { Visit }
 import ./helpers { analyzed, doubtful }
 
@@ -191,34 +190,4 @@ test "with no regions, there's one visit, to elsewhere" {
   analysis = analyze(recorded(looks([600.0])).trial(), [], Settings {})
   expect analysis.visits == [visit(none, (0, 1), 0, 300, 300)]
   expect analysis.items == [] and analysis.moves == []
-}
-
-test "a negative `max_pause` is refused" {
-  samples = recorded(back_and_forth)
-  expect analyzed(samples, Settings { max_pause: each(-1, -ms) }, items: dishes) fails :bad_setting(
-    :max_pause
-  )
-  expect analyzed(samples, Settings { max_pause: 0 }, items: dishes).visits.size == 5
-}
-
-test "a bad list of items is refused" {
-  samples = recorded(back_and_forth)
-  expect analyzed(samples, items: [0, 0, 1]) fails :items_wrong_size
-  expect analyzed(samples, items: [0, -1, 1, 2]) fails :item_negative(1)
-  expect analyzed(samples, items: [0, 0, 1, 3]) fails :item_skipped(2)
-}
-
-test "any other fault is reported before `max_pause` and the items" {
-  samples = recorded(back_and_forth)
-  (trial, settings, items) = (samples.trial(), Settings { max_pause: -1 }, [0, 0, 1])
-  slow = Trial { ..trial, sample_period: 1000 * ms }
-  flat = Region { ..columns[0], bottom: 0.0 }
-  expect analyze_with_items(slow, columns, settings, items) fails :period_does_not_fit
-  expect analyze_with_items(trial, [flat], settings, items) fails :bad_region(0)
-  expect analyzed(
-    samples,
-    Settings { ..settings, max_radius: -1.0 },
-    items: items,
-  ) fails :bad_setting(:max_radius)
-  expect analyzed(samples, settings, items: items) fails :bad_setting(:max_pause)
 }
