@@ -158,14 +158,6 @@ test "a sample that's up to half a period late is only jitter" {
   expect analyze(samples.trial(), [], Settings {}).missing_time == 5_001
 }
 
-test "a trial is unusable once more than the limit is missing" {
-  expect analyzed(sketch("111..111")).is_usable
-  expect not analyzed(sketch("111..11")).is_usable
-  expect not analyzed(sketch("11111___")).is_usable
-  expect not analyzed(sketch("....")).is_usable
-  expect not analyzed(sketch("1111111."), Settings { max_missing_percent: 0 }).is_usable
-}
-
 test "the noise is learned from the samples that have a position" {
   noise = analyzed(sketch("111..111........1")).noise
   expect noise == Noise { speed_count: 6, median_speed: 0.0, spread: 0.0, threshold: 10.0 }

@@ -59,6 +59,11 @@ pub fn wobble(count: Int, x: F64) -> Run { Run { ..at(count, x), sway: 10.0 } }
 // A look of 30 samples at each x.
 pub fn looks(xs: [F64]) -> List<Run> { xs.map(x => at(30, x)) }
 
+// Samples that each lie `step` pixels to the right of the last.
+pub fn drift(count: Int, from: F64, step: F64) -> List<Run> {
+  List.filled_by(count, i => at(1, from + step * F64(i)))
+}
+
 // The lost samples are sent with no position, or aren't sent at all if `drops_lost`.
 pub fn recorded(
   runs: [Run],
@@ -78,6 +83,11 @@ pub fn recorded(
   }
 
   samples
+}
+
+// At 100 Hz: a look at column 1, a wobble over column 3, and a look at `x`.
+pub fn with_wobble(before: Int, during: Int, after: Int, x: F64 = 1000.0) -> Samples {
+  recorded([at(before, 500.0), wobble(during, 1400.0), at(after, x)])
 }
 
 pub fn Samples.add(edit self, x: F64, y: F64) {

@@ -2,7 +2,7 @@
 import ../gaze { Analysis, analyze_with_items }
 import ../src/regions { Region }
 import ../src/settings { Settings }
-import ../src/sketch { Samples, columns }
+import ../src/sketch { Samples, columns, ms }
 
 pub fn analyzed(
   samples: Samples,
@@ -15,9 +15,25 @@ pub fn analyzed(
 
 pub fn durations(analysis: Analysis) -> List<Int> { analysis.fixations.map(row => row.duration) }
 
+// Each fixation's start and duration, in ms.
+pub fn spans(analysis: Analysis) -> List<(Int, Int)> {
+  analysis.fixations.map(row => (row.start / ms, row.duration / ms))
+}
+
 // The items whose first looks are doubtful.
 pub fn doubtful(analysis: Analysis) -> List<Int> {
   indexes(0, analysis.items.size).filter(i => analysis.items[i].is_first_look_doubtful)
+}
+
+// Why a trial is unusable. It has to be usable if there's no reason.
+pub fn reasons(analysis: Analysis) -> List<Text> {
+  var given = List<Text>()
+  if analysis.has_too_much_missing { given.push("missing") }
+  if analysis.has_too_much_wide { given.push("wide") }
+  if analysis.has_too_much_long_saccade { given.push("long saccades") }
+  if analysis.has_no_fixation { given.push("no fixation") }
+  expect analysis.is_usable == given.is_empty()
+  given
 }
 
 pub fn indexes(first: Int, end: Int) -> List<Int> { List.filled_by(end - first, i => first + i) }

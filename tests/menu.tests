@@ -4,7 +4,7 @@ import ../src/attention { Item }
 import ../src/moves { Move }
 import ../src/regions { Region }
 import ../src/settings { Settings }
-import ../src/sketch { Samples, at, columns, looks, lost, ms, recorded }
+import ../src/sketch { Samples, at, columns, drift, looks, lost, ms, recorded }
 import ../src/visits { Visit }
 import ./helpers { analyzed, doubtful }
 
@@ -131,8 +131,7 @@ test "a long pause is no move, and makes every later first look doubtful" {
 
 // A look at `x`, a wide one at item 1, and a look at item 2.
 fn with_drift(x: F64) -> Samples {
-  drift = List.filled_by(100, i => at(1, 850.0 + 3.0 * F64(i)))
-  recorded([at(300, x), lost(10)] + drift + [lost(10), at(100, 1400.0)])
+  recorded([at(300, x), lost(10)] + drift(100, 850.0, 3.0) + [lost(10), at(100, 1400.0)])
 }
 
 test "a wide fixation makes its own first look doubtful, and every later one" {
