@@ -24,6 +24,9 @@ pub const columns: List<Region> = [0.0, 400.0, 800.0, 1200.0].map(left => Region
   bottom: 1080.0,
 })
 
+// The item of each column, if the first two are one.
+pub const dishes = [0, 0, 1, 2]
+
 pub data Samples {
   times: List<Int> = [],
   xs: List<F64> = [],

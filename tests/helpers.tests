@@ -1,5 +1,6 @@
 // Runs the library on a test's samples, and reads its result. src/sketch.tests builds the samples.
 import ../gaze { Analysis, analyze_with_items }
+import ../src/moves { Move }
 import ../src/regions { Region }
 import ../src/settings { Settings }
 import ../src/sketch { Samples, columns, ms }
@@ -20,6 +21,8 @@ pub fn spans(analysis: Analysis) -> List<(Int, Int)> {
   analysis.fixations.map(row => (row.start / ms, row.duration / ms))
 }
 
+pub fn first_looks(analysis: Analysis) -> List<Int?> { analysis.items.map(row => row.first_look) }
+
 // The items whose first looks are doubtful.
 pub fn doubtful(analysis: Analysis) -> List<Int> {
   indexes(0, analysis.items.size).filter(i => analysis.items[i].is_first_look_doubtful)
@@ -35,6 +38,8 @@ pub fn reasons(analysis: Analysis) -> List<Text> {
   expect analysis.is_usable == given.is_empty()
   given
 }
+
+pub fn move(from: Size?, to: Size?, count: Int = 1) -> Move { Move { from, to, count } }
 
 pub fn indexes(first: Int, end: Int) -> List<Int> { List.filled_by(end - first, i => first + i) }
 

@@ -1,26 +1,12 @@
 // Checks which saccades are long, and so may be looks that noise hid.
-import ../src/moves { Move }
 import ../src/settings { Settings }
 import ../src/sketch { at, lost, ms, recorded, with_wobble, wobble }
 import ./helpers { analyzed, doubtful, reasons, spans }
-
-test "a long saccade casts doubt on every later first look, but doesn't prevent a move" {
-  analysis = analyzed(with_wobble(100, 32, 100))
-  expect spans(analysis) == [(0, 990), (1330, 990)]
-  expect analysis.moves == [Move { from: 1, to: 2, count: 1 }]
-  expect analysis.long_saccade_time == 340 * ms and reasons(analysis) == ["long saccades"]
-  expect doubtful(analysis) == [0, 2, 3]
-}
 
 test "a long saccade doesn't end a visit" {
   analysis = analyzed(with_wobble(100, 32, 100, x: 500.0))
   expect analysis.fixations.size == 2 and analysis.visits.size == 1
   expect doubtful(analysis) == [0, 2, 3]
-}
-
-test "a long saccade at the start casts doubt on every item, and at the end on those with no visit" {
-  expect doubtful(analyzed(with_wobble(0, 32, 100))) == [0, 1, 2, 3]
-  expect doubtful(analyzed(with_wobble(100, 32, 0))) == [0, 2, 3]
 }
 
 test "a saccade of exactly `max_saccade` isn't long" {

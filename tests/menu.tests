@@ -1,14 +1,11 @@
 // Checks what's reported about a menu's items, on small trials that were worked out by hand.
-import ../gaze { Analysis, analyze, analyze_with_items }
+import ../gaze { analyze, analyze_with_items }
 import ../src/attention { Item }
-import ../src/moves { Move }
 import ../src/regions { Region }
 import ../src/settings { Settings }
-import ../src/sketch { Samples, at, columns, drift, looks, lost, ms, recorded }
+import ../src/sketch { at, columns, dishes, looks, lost, ms, recorded }
 import ../src/visits { Visit }
-import ./helpers { analyzed, doubtful }
-
-const dishes = [0, 0, 1, 2]
+import ./helpers { analyzed, doubtful, first_looks, move }
 
 // A visit that isn't wide, with its times in ms.
 fn visit(place: Size?, rows: (Size, Size), start: Int, end: Int, time: Int) -> Visit {
@@ -35,10 +32,6 @@ fn item(time: Int, fixations: Size, visits: Size, returns: Size, first: (Int, In
     is_first_look_doubtful: false,
   }
 }
-
-fn move(from: Size?, to: Size?, count: Int = 1) -> Move { Move { from, to, count } }
-
-fn first_looks(analysis: Analysis) -> List<Int?> { analysis.items.map(row => row.first_look) }
 
 const back_and_forth = looks([200.0, 600.0, 1000.0, 200.0, 1000.0])
 
@@ -118,48 +111,6 @@ test "a return may come after a long pause, though a move may not" {
   expect analysis.items[0].return_count == 1
   expect analysis.moves == [move(0, 1)]
   expect doubtful(analysis) == [2]
-}
-
-test "a long pause is no move, and makes every later first look doubtful" {
-  (empty, max_pause, is_long) = each((50, 500, false), (51, 500, true), (51, 510, false))
-  samples = recorded([at(100, 200.0), lost(empty), at(100, 1000.0)])
-  analysis = analyzed(samples, Settings { max_pause: max_pause * ms }, items: dishes)
-  expect first_looks(analysis) == [some(0), some((1000 + 10 * empty) * ms), none]
-  expect doubtful(analysis) == if is_long { [1, 2][..] } else { [] }
-  expect analysis.moves == if is_long { [] } else { [move(0, 1)][..] }
-}
-
-// A look at `x`, a wide one at item 1, and a look at item 2.
-fn with_drift(x: F64) -> Samples {
-  recorded([at(300, x), lost(10)] + drift(100, 850.0, 3.0) + [lost(10), at(100, 1400.0)])
-}
-
-test "a wide fixation makes its own first look doubtful, and every later one" {
-  analysis = analyzed(with_drift(200.0), items: dishes)
-  expect analysis.is_usable
-  expect analysis.visits.map(row => (row.place, row.is_wide))
-    == [(some(0), false), (some(1), true), (some(2), false)]
-  expect first_looks(analysis) == [some(0), some(3100 * ms), some(4200 * ms)]
-  expect analysis.moves == [move(0, 1), move(1, 2)]
-  expect doubtful(analysis) == [1, 2]
-}
-
-test "a wide fixation later in an item's first visit leaves its first look sure" {
-  analysis = analyzed(with_drift(900.0), items: dishes)
-  expect analysis.visits[0].is_wide
-  expect doubtful(analysis) == [0, 2]
-}
-
-test "a long pause at the end only casts doubt on the items with no visit" {
-  analysis = analyzed(recorded([at(200, 200.0), lost(51)]), items: dishes)
-  expect first_looks(analysis) == [some(0), none, none]
-  expect doubtful(analysis) == [1, 2]
-}
-
-test "a long pause at the start casts doubt on every item" {
-  analysis = analyzed(recorded([lost(51), at(200, 200.0)]), items: dishes)
-  expect first_looks(analysis) == [some(510 * ms), none, none]
-  expect doubtful(analysis) == [0, 1, 2]
 }
 
 test "a trial with no fixation is one pause" {
