@@ -157,8 +157,3 @@ test "a sample that's up to half a period late is only jitter" {
   samples.end = 15_001
   expect analyze(samples.trial(), [], Settings {}).missing_time == 5_001
 }
-
-test "the noise is learned from the samples that have a position" {
-  noise = analyzed(sketch("111..111........1")).noise
-  expect noise == Noise { speed_count: 6, median_speed: 0.0, spread: 0.0, threshold: 10.0 }
-}

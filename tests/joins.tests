@@ -1,10 +1,11 @@
-// Checks that a look which was cut in two is joined, on small trials that were worked out by hand.
+// Checks that a look which was cut in two is joined.
 import ../gaze { Analysis, analyze }
 import ../src/moves { Move }
 import ../src/screen { Point }
 import ../src/settings { Settings }
 import ../src/sketch { at, columns, looks, lost, monitor, ms, recorded, sketch }
 import ./helpers { analyzed }
+import ./reader { menu, read_menu }
 
 const lab = Settings { join_time: 100 * ms }
 const no_joining = Settings {}
@@ -134,4 +135,20 @@ test "short losses don't add up across a position that's near either part" {
 test "the time between joined parts is no pause, so `max_pause` doesn't keep them apart" {
   analysis = analyzed(cut_by_strays, Settings { ..lab, max_pause: 0 })
   expect rows(analysis) == [(0, 620, 500.0)] and analysis.visits.size == 1
+}
+
+test "joining mends each planted look that strays cut, and never joins two looks" {
+  set_time_limit(120s)
+  var reader = read_menu(each(0..5), each(16_667, 4000, 1000), noise: each(0.0, 0.02))
+  for look in reader.looks {
+    middle = reader.samples.times.partition_point(time => 2 * time < look.start + look.end)
+    for i in middle..middle + 2 { reader.samples.xs[i] = look.point.x + 200.0 }
+  }
+
+  trial = reader.samples.trial()
+  expect analyze(trial, menu, Settings {}).fixations.size > reader.looks.size
+
+  analysis = analyze(trial, menu, Settings { join_time: 100_000 })
+  expect analysis.fixations.map(row => row.region) == reader.looks.map(look => Size.of(look.item))
+  for sample in reader.blinks { expect analysis.labels[sample] == :blink }
 }
