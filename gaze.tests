@@ -1,6 +1,6 @@
 import ./src/screen { Point }
 import ./src/sketch { Run, Samples, at, lost, ms, recorded, sketch }
-import ./tests/helpers { analyzed, durations }
+import ./tests/helpers { analyzed }
 
 // Spells the labels by their first letters.
 fn labels_of(line: Str, settings: Settings = Settings {}) -> Text {
@@ -29,15 +29,6 @@ test "a fixation bridges a short loss, but not a long one" {
   expect labels_of("1111111_______111111") == "fffffffffffff"
   expect labels_of("1111111________111111") == "ffffffbffffff"
   expect labels_of("111111.111111", Settings { max_gap: 0 }) == "ffffffbffffff"
-}
-
-test "a stray position in the middle of a long loss doesn't let a fixation bridge it" {
-  (loss, before) = each((".......", 80_000), ("_______", 70_000))
-  expect durations(analyzed(sketch("11111111{loss}9{loss}11111111"))) == [before, 80_000]
-}
-
-test "two strays on opposite sides don't let a fixation bridge a long loss" {
-  expect durations(analyzed(sketch("55555555...9...1...55555555"))) == [80_000, 80_000]
 }
 
 test "a short loss doesn't join fixations in different places" {
@@ -117,11 +108,6 @@ test "the table has each fixation's samples, times and center" {
       is_wide: false,
     },
   ]
-}
-
-test "a stray position neither splits a fixation nor moves it" {
-  rows = analyzed(sketch("111191111")).fixations
-  expect rows.map(row => (row.duration, row.center.x)) == [(90_000, 100.0)]
 }
 
 test "a tracker's code for no data doesn't move a fixation's center" {

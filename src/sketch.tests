@@ -93,6 +93,17 @@ pub fn with_wobble(before: Int, during: Int, after: Int, x: F64 = 1000.0) -> Sam
   recorded([at(before, 500.0), wobble(during, 1400.0), at(after, x)])
 }
 
+// A test that calls this tries the lost samples both as empty ones and dropped.
+pub fn sent_or_dropped(runs: [Run], period: Int = 10 * ms) -> Samples {
+  recorded(runs, period, drops_lost: each(false, true))
+}
+
+// Two looks at one point, with the sketch of a cut between them.
+pub fn around(cut: Str) -> Samples {
+  look = "5".repeat(20)
+  sketch("{look}{cut}{look}")
+}
+
 pub fn Samples.add(edit self, x: F64, y: F64) {
   @times.push(@end)
   @xs.push(x)

@@ -14,11 +14,22 @@ pub fn analyzed(
   analyze_with_items(samples.trial(), regions, settings, items)
 }
 
+// A test that calls this runs both with joining and without.
+pub fn joined_or_not(settings: Settings = Settings {}) -> Settings {
+  Settings { ..settings, join_time: each(0, 100 * ms) }
+}
+
 pub fn durations(analysis: Analysis) -> List<Int> { analysis.fixations.map(row => row.duration) }
 
 // Each fixation's start and duration, in ms.
 pub fn spans(analysis: Analysis) -> List<(Int, Int)> {
   analysis.fixations.map(row => (row.start / ms, row.duration / ms))
+}
+
+// Each fixation's start and duration in ms, and its x. None may be wide.
+pub fn narrow_rows(analysis: Analysis) -> List<(Int, Int, F64)> {
+  expect analysis.fixations.all(row => not row.is_wide)
+  analysis.fixations.map(row => (row.start / ms, row.duration / ms, row.center.x))
 }
 
 pub fn first_looks(analysis: Analysis) -> List<Int?> { analysis.items.map(row => row.first_look) }
@@ -49,3 +60,6 @@ pub table Rate | period: Int {
   hz_100       | 10_000
   hz_1000      | 1000
 }
+
+// A number of samples, which at 100 Hz is never a long loss.
+pub type Several = Int where 0 <= it <= 7

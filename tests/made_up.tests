@@ -27,43 +27,6 @@ test "each planted fixation and blink is found, at any sample rate and noise" {
   for sample in reader.blinks { expect analysis.labels[sample] == :blink }
 }
 
-table Side | y: F64 {
-  above    | -200.0
-  below    | 800.0
-}
-
-test "no fixation bridges a long loss that's broken only by positions far away" (
-  first_loss: ShortLoss,
-  breaks: List<(StrayCount, Side, ShortLoss)>,
-  is_dropped: Bool,
-) {
-  period = each(16_667, 10_000, 4000, 1000)
-  most_strays = each(1, 12)  // Lone ones are the hardest to notice, and would seldom be drawn.
-  var reader = Reader { rng: random.new(1), noise: 0.02, samples: Samples { period } }
-  point = Point { x: 700.0, y: 300.0 }
-  reader.glide(point, point, 1_000_000)
-
-  left = reader.samples.end
-  reader.lose(first_loss, is_dropped)
-  var lost_ms: Int = first_loss
-  for (count, side, loss) in breaks.first_items(3) {
-    for _ in 0..min(count, most_strays) { reader.samples.add(700.0, side.y) }
-    reader.lose(loss, is_dropped)
-    lost_ms += loss
-  }
-
-  returned = reader.samples.end
-  reader.glide(point, point, 1_000_000)
-
-  settings = Settings { join_time: each(0, 100_000, 1_000_000) }
-  rows = analyze(reader.samples.trial(), menu, settings).fixations.filter(row => row.region == 0)
-  if breaks.is_empty() { expect rows.size == 1 }
-  if lost_ms > 75 {
-    expect rows.size == 2
-    expect rows[0].start + rows[0].duration <= left and rows[1].start >= returned
-  }
-}
-
 test "no fixation holds a jump that's beside a short loss" (
   before: ShortLoss?,
   strays: StrayCount,
