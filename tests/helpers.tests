@@ -3,7 +3,7 @@ import ../gaze { Analysis, analyze_with_items }
 import ../src/moves { Move }
 import ../src/regions { Region }
 import ../src/settings { Settings }
-import ../src/sketch { Samples, columns, ms }
+import ../src/sketch { Samples, columns, ms, sketch }
 
 pub fn analyzed(
   samples: Samples,
@@ -17,6 +17,11 @@ pub fn analyzed(
 // A test that calls this runs both with joining and without.
 pub fn joined_or_not(settings: Settings = Settings {}) -> Settings {
   Settings { ..settings, join_time: each(0, 100 * ms) }
+}
+
+// Spells a sketch's labels by their first letters.
+pub fn labels_of(line: Str, settings: Settings = Settings {}) -> Text {
+  analyzed(sketch(line), settings).labels.map(label => label.name[..1]).join("")
 }
 
 pub fn durations(analysis: Analysis) -> List<Int> { analysis.fixations.map(row => row.duration) }
