@@ -6,7 +6,9 @@ import ../src/settings { Settings }
 import ../src/sketch {
   Run, Samples, around, at, columns, lost, ms, recorded, sent_or_dropped, sketch,
 }
-import ./helpers { Rate, Several, analyzed, durations, joined_or_not, narrow_rows }
+import ./helpers {
+  Rate, Several, analyzed, doubtful, durations, joined_or_not, narrow_rows, reasons, spans,
+}
 import ./reader { Reader, ShortLoss, StrayCount, menu }
 
 test "a stray position in the middle of a long loss doesn't let a fixation bridge it" {
@@ -16,6 +18,20 @@ test "a stray position in the middle of a long loss doesn't let a fixation bridg
 
 test "two strays on opposite sides don't let a fixation bridge a long loss" {
   expect durations(analyzed(sketch("55555555...9...1...55555555"))) == [80_000, 80_000]
+}
+
+test "one position ends a loss if it's within 1 degree of a neighbor, and is a stray beyond that" {
+  (x, expected): (F64, List<(Int, Int)>) =
+    each((998.0, [(0, 690)]), (999.0, [(0, 300), (390, 300)]))
+  samples = recorded([at(30, 960.0), lost(7), at(1, x), lost(1), at(30, 960.0)])
+  analysis = analyzed(samples, Settings { min_threshold: 1000.0 })
+  expect spans(analysis) == expected and analysis.label_times.blink == 0
+}
+
+test "far positions that agree don't end a loss if the threshold finds them moving" {
+  analysis = analyzed(recorded([at(30, 500.0), lost(7), at(4, 800.0), lost(4), at(30, 500.0)]))
+  expect spans(analysis) == [(0, 290), (460, 290)]
+  expect reasons(analysis) == ["long saccades"] and analysis.long_saccade_time == 170 * ms
 }
 
 // Each is over 7 degrees from the look at x = 500.
@@ -65,6 +81,16 @@ test "nor do strays on both sides of the look, with their mean on it" {
   rows = analyzed(samples, joined_or_not()).fixations
   expect rows[0].first_sample == 0 and rows[0].end_sample <= 30
   expect rows[rows.size - 1].end_sample == samples.times.size
+}
+
+test "a broken loss is a saccade, which is one sample longer if the lost ones were dropped" {
+  runs = [at(30, 500.0), lost(7)] + scattered + [lost(4), at(30, 500.0)]
+  sent = analyzed(recorded(runs))
+  expect sent.label_times.saccade == 150 * ms and reasons(sent) == [] and doubtful(sent) == []
+
+  dropped = analyzed(recorded(runs, drops_lost: true))
+  expect dropped.label_times.saccade == 160 * ms and reasons(dropped) == ["long saccades"]
+  expect doubtful(dropped) == [0, 2, 3]
 }
 
 test "the same losses are bridged if the positions between them are on the look" {

@@ -1,7 +1,7 @@
 // Checks the figures that README.md gives for what the library misses.
 import ../src/settings { Settings }
-import ../src/sketch { at, ms, recorded }
-import ./helpers { analyzed, durations }
+import ../src/sketch { at, lost, ms, recorded }
+import ./helpers { analyzed, durations, narrow_rows, reasons }
 
 fn nearest_ms(time: Int) -> Int { (time + 500) / 1000 }
 
@@ -28,4 +28,16 @@ test "an occasional batch of times is accepted, and can cut a look that joining 
   samples.times[31] = 319_990
   expect durations(analyzed(samples)).map(nearest_ms) == [320, 280]
   expect durations(analyzed(samples, Settings { join_time: 100_000 })) == [600 * ms]
+}
+
+test "far positions that agree hide a long loss if the threshold takes them for rest" {
+  samples = recorded([at(30, 500.0), lost(7), at(4, 800.0), lost(4), at(30, 500.0)])
+  analysis = analyzed(samples, Settings { min_threshold: 1000.0 })
+  expect narrow_rows(analysis) == [(0, 750, 500.0)] and reasons(analysis) == []
+}
+
+test "fractions of the screen are taken for pixels, and make one look at its corner" {
+  analysis = analyzed(recorded(List.filled_by(10, k => at(30, [0.3, 0.7][k % 2], 0.5))))
+  expect durations(analysis) == [3000 * ms] and reasons(analysis) == []
+  expect analysis.looking_times.by_region == [3000 * ms, 0, 0, 0]
 }

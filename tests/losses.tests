@@ -5,7 +5,7 @@ import ../gaze { analyze }
 import ../src/screen { Point }
 import ../src/settings { Settings }
 import ../src/sketch { Run, Samples, at, lost, ms, recorded, sketch }
-import ./helpers { analyzed, labels_of }
+import ./helpers { analyzed, durations, labels_of, move, reasons, spans }
 import ./reader { Reader, ShortLoss, StrayCount, menu, pixels_per_degree }
 
 test "empty samples and dropped ones both count as missing" {
@@ -19,6 +19,22 @@ test "a sample that's up to half a period late is only jitter" {
   expect analyze(samples.trial(), [], Settings {}).missing_time == 0
   samples.end = 15_001
   expect analyze(samples.trial(), [], Settings {}).missing_time == 5_001
+}
+
+test "(0, 0) is a position, and no code for a loss" {
+  analysis = analyzed(recorded([at(100, 500.0), at(50, 0.0, 0.0), at(100, 1000.0)]))
+  expect analysis.missing_time == 0 and reasons(analysis) == []
+  expect analysis.fixations[1].region == 0 and spans(analysis)[1] == (1010, 480)
+}
+
+test "a look off the screen isn't missing time, until it's over a whole screen past the edge" {
+  away = analyzed(recorded([at(100, 500.0), at(100, 3840.0)]))
+  expect away.missing_time == 0 and reasons(away) == []
+  expect away.looking_times.elsewhere == 990 * ms and away.moves == [move(1, none)]
+
+  gone = analyzed(recorded([at(100, 500.0), at(100, 3841.0)]))
+  expect durations(gone) == [1000 * ms] and gone.label_times.blink == 1000 * ms
+  expect gone.moves == [] and reasons(gone) == ["missing"]
 }
 
 test "a fixation bridges a short loss, but not a long one" {

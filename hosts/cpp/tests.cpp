@@ -160,6 +160,27 @@ void a_trial_that_lost_its_looks_gives_every_reason() {
   EXPECT(analysis->long_saccade_time == 50'000 && analysis.items()[0].is_first_look_doubtful);
 }
 
+void every_setting_may_be_0() {
+  std::vector<int64_t> times;
+  std::vector<double> xs, ys(60, 540);
+  for (int i = 0; i < 60; i++) {
+    times.push_back(10'000 * i);
+    xs.push_back(i < 30 ? 500 : 1000);
+  }
+
+  const gaze_Trial trial = {{times.data(), 60}, {xs.data(), 60}, {ys.data(), 60}, 600'000, 10'000, half_missing.screen};
+  const gaze_Region columns[] = {{0, 0, 400, 1080}, {400, 0, 800, 1080}, {800, 0, 1200, 1080}, {1200, 0, 1600, 1080}};
+  Analysis analysis(trial, columns, gaze_Settings{});
+  EXPECT(analysis->is_usable && analysis->long_saccade_time == 20'000);
+
+  auto rows = analysis.fixations();
+  EXPECT(rows.size() == 2 && rows[0].start == 0 && rows[1].start == 310'000);
+  EXPECT(rows[0].duration == 290'000 && rows[1].duration == 290'000);
+
+  const bool doubts[] = {true, false, true, true};
+  EXPECT(std::ranges::equal(analysis.items(), doubts, {}, &gaze_Item::is_first_look_doubtful));
+}
+
 void an_item_with_no_visit_has_no_first_look() {
   MadeUpTracker tracker(3);
   tracker.look_at({500, 540}, 300);
@@ -393,6 +414,7 @@ int main() {
   a_trial_that_lost_its_looks_gives_every_reason();
   a_bad_trial_is_refused_with_its_reason();
   the_wrapper_throws_the_reason();
+  every_setting_may_be_0();
   an_item_with_no_visit_has_no_first_look();
   times_may_span_the_whole_range();
   an_hour_at_1000_hz_is_one_trial();
