@@ -51,7 +51,7 @@
   than if empty samples had been sent, or fall under the minimum. That one position can also decide
   whether a rest has too few positions to outvote a stray, or whether strays break up a long loss.
 - A loss at either end of a trial is a blink, however short. So is a lone position between blinks.
-- A loss at either end joins a chain like any other, but doesn't make a blink of a short chain.
+- A loss at either end links into a chain like any other, but doesn't make a blink of a short chain.
 - The positions inside a long chain aren't used for speeds or noise, but aren't missing time either.
 - A trial of just one position has no speed, so it is labeled a saccade, like any other short rest.
 - A fixation's first and last samples have positions. A short loss counts toward its duration only if
@@ -60,7 +60,7 @@
 - Movement that stays under the threshold, such as slow drift, is one fixation, which may be wide.
   Drift during a short loss counts as a sudden step, so 3 deg/s across 70 ms can split one.
 - Short losses with a far position between them are part of a saccade, and not a blink, unless they
-  join into a long chain. That saccade can become part of a joined fixation if they add up to at most
+  link into a long chain. That saccade can become part of a joined fixation if they add up to at most
   `max_gap`.
 - The position that follows the samples dropped at a fixation's end counts as in it for ending a loss,
   unless it's a stray.

@@ -127,9 +127,9 @@ or 0.6 s with 10,000 regions. Joining adds about 0.1 s, even if the whole hour b
 ## How it decides
 
 1. A sample lasts until the next one. Time is missing where a sample has no position, or where the
-   times show that the tracker dropped some. Two neighboring losses are *joined* if the tracked time
+   times show that the tracker dropped some. Two neighboring losses are *linked* if the tracked time
    between them is shorter than each of the two, and than `min_fixation`. A loss, or a chain of
-   joined ones, that's longer than `max_gap` from its start to its end is a blink.
+   linked ones, that's longer than `max_gap` from its start to its end is a blink.
 2. A median of three removes lone far positions. Speed is the angle between the lines of sight at
    the two ends of `speed_window`, over the time that was tracked between them. Where more time is
    missing than tracked, the angle to the sample's own position is used if it's wider. Where more

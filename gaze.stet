@@ -218,7 +218,7 @@ export fn analyze_with_items(
     }
   }
 
-  // No fixation includes any part of a long chain of joined losses.
+  // No fixation includes any part of a long chain of losses.
   claim if succeeds {
     losses = losses_in(trial)
     are_losses_of(trial, losses) and every row in result.fixations {

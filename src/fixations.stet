@@ -131,7 +131,7 @@ pub fn list_fixations(recording: Recording, labels: [Label], regions: [Region]) 
   rows
 }
 
-// With a mean, one stray position could pull a fixation into the next region.
+// With a mean, one far position could pull a fixation into the next region.
 fn center_of(recording: Recording, first: Size, end: Size) -> Point {
   require first < end <= recording.size()
   spec trial = recording.trial
@@ -172,7 +172,8 @@ pub fn mark_wide(recording: Recording, rows: [Fixation], max_radius: F64) -> Lis
   })
 }
 
-// Strays count here, unlike in the speeds. Otherwise looks of one sample each could go unnoticed.
+// This takes the positions as recorded. With the speeds' median of three, looks of one sample each
+// could go unnoticed.
 fn is_wide(recording: Recording, first: Size, end: Size, center: Point, max_radius: F64) -> Bool {
   require first <= end <= recording.size()
   spec trial = recording.trial

@@ -1,4 +1,4 @@
-// Joins the parts of a look that stray samples or a spell of noise cut in two.
+// Joins the parts of a look that far positions or a spell of noise cut in two.
 import ./fixations { Fixation, list_fixations }
 import ./labels { Label, are_fixations_whole, is_run }
 import ./recording { Recording }
@@ -149,8 +149,8 @@ fn are_close(recording: Recording, a: Fixation, b: Fixation, settings: Settings)
     and recording.trial.screen.degrees_between(a.center, b.center) <= settings.join_distance
 }
 
-// Short losses with strays between them are a saccade, however much they add up to. Only a position
-// that's no stray, and is within `join_distance` of either part, ends such a loss.
+// Short losses with far positions between them are a saccade, however much they add up to. Only a
+// position that's no stray, and is within `join_distance` of either part, ends such a loss.
 fn do_strays_hide_long_loss(
   recording: Recording,
   a: Fixation,

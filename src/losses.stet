@@ -80,7 +80,7 @@ pub fn next_position(recording: Recording, start: Size) -> Size {
   recording.size()
 }
 
-// Whether each loss from `first` to `last` is joined to the next: the tracked time between the two
+// Whether each loss from `first` to `last` is linked to the next: the tracked time between the two
 // is shorter than each, and than `min_fixation`.
 spec fn is_chain(losses: [Loss], first: Int, last: Int, min_fixation: Int) -> Bool {
   0 <= first <= last < losses.size and every k in first..last {
@@ -214,14 +214,14 @@ fn last_in_chain(losses: [Loss], first: Size, min_fixation: Int) -> Size {
   claim not is_chain(losses, result, result + 1, min_fixation)
 
   var last = first
-  while last + 1 < losses.size and are_joined(losses[last], losses[last + 1], min_fixation) {
+  while last + 1 < losses.size and are_linked(losses[last], losses[last + 1], min_fixation) {
     last += 1
   }
 
   last
 }
 
-fn are_joined(a: Loss, b: Loss, min_fixation: Int) -> Bool {
+fn are_linked(a: Loss, b: Loss, min_fixation: Int) -> Bool {
   b.start - a.end < min(min_fixation, min(a.end - a.start, b.end - b.start))
 }
 

@@ -12,7 +12,7 @@ test "a loss is bridged up to the limit, and no further" {
   expect lost("11....11") == "--####--"
 }
 
-test "two losses are joined across less time than each of them, and than a fixation" {
+test "two losses are linked across less time than each of them, and than a fixation" {
   expect lost("1...1...1") == "-#######-"
   expect lost("1...11..1") == "---------"
   expect lost("1..11...1") == "---------"
@@ -25,23 +25,23 @@ test "a chain is bridged up to the limit, and no further" {
   expect lost("1..1..1..1", max_gap: 79_999) == "-########-"
 }
 
-test "a loss is joined by its own length, and not by its chain's" {
+test "a loss is linked by its own length, and not by its chain's" {
   expect lost("1..1..11...1") == "-#####------"
   expect lost("1...11..1..1") == "------#####-"
 }
 
-test "a long loss takes in the short ones that are joined to it" {
+test "a long loss takes in the short ones that are linked to it" {
   expect lost("1..1....1..1") == "-##########-"
 }
 
-test "dropped samples are joined as empty ones are" {
+test "dropped samples are linked as empty ones are" {
   expect lost("11__1__11") == "-##--"
   expect lost("11..1__11") == "--###--"
   expect lost("11__1..11") == "-####--"
   expect lost("11__11__11") == "------"
 }
 
-test "a loss at either end joins a long chain, but doesn't make a blink of a short one" {
+test "a loss at either end is part of a long chain, but doesn't make a blink of a short one" {
   expect lost("..1..111..1..") == "#####---#####"
   expect lost("..1..111..1..", max_gap: 50_000) == "##---------##"
 }

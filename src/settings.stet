@@ -5,7 +5,7 @@ import ./problem { Problem }
 pub data Settings {
   // The shortest rest that counts as a fixation.
   min_fixation: Int = 60_000,
-  // The longest loss of tracking, or chain of joined ones, that a fixation may bridge.
+  // The longest loss of tracking, or chain of losses, that a fixation may bridge.
   max_gap: Int = 75_000,
   // A trial that's missing more than this share of its time is unusable. From 0 to 100.
   max_missing_percent: Int = 25,

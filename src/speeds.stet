@@ -181,9 +181,9 @@ fn sightings(recording: Recording, first: Size, end: Size) -> List<Sighting> {
   track
 }
 
-// Replaces each position by the median of it and its two neighbors. That removes one stray
-// position, and leaves a jump as sharp as it was.
-fn without_strays(track: [Sighting]) -> List<Point> {
+// Replaces each position by the median of it and its two neighbors. That removes a lone spike of
+// any size, and leaves a jump as sharp as it was.
+fn medians_of_three(track: [Sighting]) -> List<Point> {
   List.filled_by(track.size, i => {
     if i == 0 or i == track.size - 1 { return track[i].point }
     (a, b, c) = (track[i - 1].point, track[i].point, track[i + 1].point)
@@ -208,7 +208,7 @@ fn window_speeds(screen: Screen, track: [Sighting], reach: Int, max_gap: Int) ->
   }
 
   if track.size < 2 { return [] }
-  points = without_strays(track)
+  points = medians_of_three(track)
   width = min(2 * reach, track.size - 1)
   List.filled_by(track.size, i => {
     from = (i - reach).clamp(0, track.size - 1 - width)
@@ -224,7 +224,7 @@ fn window_speeds(screen: Screen, track: [Sighting], reach: Int, max_gap: Int) ->
       degrees = max(degrees, screen.degrees_between(points[from], points[i]))
     }
 
-    // A position that keeps short losses from being a long one can't be passed over as a stray.
+    // The median mustn't remove a position that keeps short losses from being a long one.
     if missed > max_gap {
       degrees = max(degrees, screen.degrees_between(points[from], track[i].point))
     }

@@ -25,7 +25,7 @@ test "a steady sweep has the same speed at its ends and at any sample rate" {
   expect shown(samples, 10_000).words().all(speed => speed == "26")
 }
 
-test "one stray position isn't movement" { expect speeds_of("8889888") == "0 0 0 0 0 0 0" }
+test "one far position isn't movement" { expect speeds_of("8889888") == "0 0 0 0 0 0 0" }
 
 test "a jump inside a short loss is as fast as one in plain view" {
   expect speeds_of("888...999") == "0 0 131 131 131 131 131 0 0"

@@ -9,7 +9,7 @@ import ../src/sketch {
 import ./helpers {
   Rate, Several, analyzed, doubtful, durations, joined_or_not, narrow_rows, reasons, spans,
 }
-import ./reader { Reader, ShortLoss, StrayCount, menu }
+import ./reader { Reader, ShortLoss, FarCount, menu }
 
 test "a stray position in the middle of a long loss doesn't let a fixation bridge it" {
   (loss, before) = each((".......", 80_000), ("_______", 70_000))
@@ -65,7 +65,7 @@ test "nor does a whole second of them" {
   )
 }
 
-test "nor do strays on both sides of the look, with their mean on it" {
+test "nor do far positions on both sides of the look, with their mean on it" {
   runs = [
     at(30, 500.0),
     at(2, 200.0),
@@ -167,11 +167,11 @@ table Side | y: F64 {
 
 test "no fixation bridges a long loss that's broken only by positions far away" (
   first_loss: ShortLoss,
-  breaks: List<(StrayCount, Side, ShortLoss)>,
+  breaks: List<(FarCount, Side, ShortLoss)>,
   is_dropped: Bool,
 ) {
   period = each(16_667, 10_000, 4000, 1000)
-  most_strays = each(1, 12)  // Lone ones are the hardest to notice, and would seldom be drawn.
+  most_far = each(1, 12)  // Lone ones are the hardest to notice, and would seldom be drawn.
   var reader = Reader { rng: random.new(1), noise: 0.02, samples: Samples { period } }
   point = Point { x: 700.0, y: 300.0 }
   reader.glide(point, point, 1_000_000)
@@ -180,7 +180,7 @@ test "no fixation bridges a long loss that's broken only by positions far away" 
   reader.lose(first_loss, is_dropped)
   var lost_ms: Int = first_loss
   for (count, side, loss) in breaks.first_items(3) {
-    for _ in 0..min(count, most_strays) { reader.samples.add(700.0, side.y) }
+    for _ in 0..min(count, most_far) { reader.samples.add(700.0, side.y) }
     reader.lose(loss, is_dropped)
     lost_ms += loss
   }

@@ -19,7 +19,7 @@ test "one position every 75 ms is a blink" {
   expect analysis.missing_time == 1_480_000 and analysis.is_usable
 }
 
-test "two losses are joined only if the time between them is shorter than they are" {
+test "two losses are linked only if the time between them is shorter than they are" {
   (between, fixations, blink): (Int, List<Int>, Int) =
     each((3, [200_000, 200_000], 110_000), (4, [520_000], 0))
   samples = recorded([at(20, 500.0), lost(4), at(between, 500.0), lost(4), at(20, 500.0)])

@@ -10,10 +10,10 @@ import ./reader { menu, read_menu }
 const lab = Settings { join_time: 100 * ms }
 const no_joining = Settings {}
 
-const cut_by_strays = recorded([at(30, 500.0), at(2, 600.0), at(30, 500.0)])
+const cut_in_two = recorded([at(30, 500.0), at(2, 600.0), at(30, 500.0)])
 
-test "a look that two strays cut stays in two if `join_time` is less than the cut" {
-  analysis = analyzed(cut_by_strays, Settings { join_time: each(0, 39 * ms, 40 * ms - 1) })
+test "a look that two far positions cut stays in two if `join_time` is less than the cut" {
+  analysis = analyzed(cut_in_two, Settings { join_time: each(0, 39 * ms, 40 * ms - 1) })
   expect narrow_rows(analysis) == [(0, 290, 500.0), (330, 290, 500.0)]
   expect analysis.label_times.saccade == 40 * ms and analysis.noise.threshold == 10.0
 }
@@ -24,7 +24,7 @@ test "it's joined once `join_time` reaches the cut, even at a `join_distance` of
     join_distance: each(0.5, 0.0),
   }
 
-  analysis = analyzed(cut_by_strays, settings)
+  analysis = analyzed(cut_in_two, settings)
   expect analysis.labels.all(label => label == :fixation)
   expect narrow_rows(analysis) == [(0, 620, 500.0)] and analysis.noise.threshold == 10.0
   expect analysis.items[1].fixation_count == 1 and analysis.items[1].looking_time == 620 * ms
@@ -106,11 +106,11 @@ test "close fixations aren't joined across a blink, until `max_gap` allows its l
 }
 
 test "the time between joined parts is no pause, so `max_pause` doesn't keep them apart" {
-  analysis = analyzed(cut_by_strays, Settings { ..lab, max_pause: 0 })
+  analysis = analyzed(cut_in_two, Settings { ..lab, max_pause: 0 })
   expect narrow_rows(analysis) == [(0, 620, 500.0)] and analysis.visits.size == 1
 }
 
-test "joining mends each planted look that strays cut, and never joins two looks" {
+test "joining mends each planted look that far positions cut, and never joins two looks" {
   set_time_limit(120s)
   var reader = read_menu(each(0..5), each(16_667, 4000, 1000), noise: each(0.0, 0.02))
   for look in reader.looks {

@@ -6,7 +6,7 @@ import ../src/screen { Point }
 import ../src/settings { Settings }
 import ../src/sketch { Run, Samples, at, lost, ms, recorded, sketch }
 import ./helpers { analyzed, durations, labels_of, move, reasons, spans }
-import ./reader { Reader, ShortLoss, StrayCount, menu, pixels_per_degree }
+import ./reader { Reader, ShortLoss, FarCount, menu, pixels_per_degree }
 
 test "empty samples and dropped ones both count as missing" {
   analysis = analyzed(sketch("11..11___1"))
@@ -84,7 +84,7 @@ test "a short loss that leads into a jump isn't looking time, even if its sample
 
 test "no fixation holds a jump that's beside a short loss" (
   before: ShortLoss?,
-  strays: StrayCount,
+  far: FarCount,
   after: ShortLoss?,
   is_dropped: Bool,
 ) {
@@ -95,7 +95,7 @@ test "no fixation holds a jump that's beside a short loss" (
   reader.lose(before else 0, is_dropped)
 
   // There are at least two, since a fixation may hold a lone stray.
-  for _ in 0..=strays { reader.samples.add(700.0, 800.0) }
+  for _ in 0..=far { reader.samples.add(700.0, 800.0) }
   reader.lose(after else 0, is_dropped)
   reader.glide(point, point, 1_000_000)
 

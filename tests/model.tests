@@ -54,7 +54,7 @@ fn Model.losses(self) -> List<Span> {
   List.filled_by(starts.size, k => Span { start: starts[k], end: ends[k] })
 }
 
-fn Model.are_joined(self, a: Span, b: Span) -> Bool {
+fn Model.are_linked(self, a: Span, b: Span) -> Bool {
   [a.length(), b.length(), @settings.min_fixation].all(limit => b.start - a.end < limit)
 }
 
@@ -64,8 +64,8 @@ fn Model.long_chains(self) -> List<Span> {
   indexes(0, losses.size)
     .map(k => {
       var low = k, high = k
-      while low > 0 and @are_joined(losses[low - 1], losses[low]) { low -= 1 }
-      while high + 1 < losses.size and @are_joined(losses[high], losses[high + 1]) { high += 1 }
+      while low > 0 and @are_linked(losses[low - 1], losses[low]) { low -= 1 }
+      while high + 1 < losses.size and @are_linked(losses[high], losses[high + 1]) { high += 1 }
       Span { start: losses[low].start, end: losses[high].end }
     })
     .filter(chain => chain.length() > @settings.max_gap)

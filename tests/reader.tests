@@ -80,7 +80,7 @@ pub fn read_menu(seed: Int, period: Int, noise: F64) -> Reader {
 }
 
 pub type ShortLoss = Int where 1 <= it <= 66  // In milliseconds, so it's short even at 60 Hz.
-pub type StrayCount = Int where 1 <= it <= 12
+pub type FarCount = Int where 1 <= it <= 12
 
 pub fn Reader.lose(edit self, duration_ms: Int, is_dropped: Bool) {
   end = @samples.end + duration_ms * ms
