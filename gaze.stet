@@ -111,7 +111,6 @@ export fn analyze_with_items(
   claim succeeds
     == (trial.is_well_formed()
       and settings.are_in_range()
-      and settings.max_pause >= 0
       and are_items_for(items, regions.size)
       and every region in regions { region.left < region.right and region.top < region.bottom })
 
@@ -341,7 +340,7 @@ export fn analyze_with_items(
     are_moves_of(path_in(trial, settings, items, result.fixations), result.visits, result.moves)
   }
 
-  settings.check()
+  settings.check_all_but_max_pause()
   check_regions(regions)
   recording = Recording.new(trial)
   settings.check_max_pause()

@@ -3,7 +3,7 @@
 import ./labels { Label, label_samples }
 import ./motion { Motion, rests_begin_at_positions, trim_rests }
 import ./recording { Recording }
-import ./strays { is_stray, may_hang_on_stray, previous_position }
+import ./strays { is_stray, may_hang_on_stray }
 import ./trial { Trial }
 
 // Whether no stray could set the center of the samples in `first..end`, or put any of them in a
@@ -210,7 +210,7 @@ fn is_on_look(recording: Recording, labels: [Label], i: Size) -> Bool {
   claim result == shows_look(recording.trial, labels, i)
 
   if recording.position(i) is none { return false }
-  before = previous_position(recording, i)
+  before = recording.previous_position(i)
   follows_drop = labels.get(before) == :fixation and recording.missing_in(before) > 0
   (labels[i] == :fixation or follows_drop) and not is_stray(recording, i)
 }

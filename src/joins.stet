@@ -1,6 +1,6 @@
 // Joins the parts of a look that far positions or a spell of noise cut in two.
 import ./fixations { Fixation, list_fixations }
-import ./labels { Label, are_fixations_whole, is_run }
+import ./labels { Label, are_fixations_valid, is_run }
 import ./recording { Recording }
 import ./runs { run_end }
 import ./settings { Settings }
@@ -102,12 +102,12 @@ pub fn join_fixations(recording: Recording, labels: [Label], settings: Settings)
   spec trial = recording.trial
 
   require labels.size == recording.size()
-  proved require are_fixations_whole(trial, labels, settings.min_fixation)
+  proved require are_fixations_valid(trial, labels, settings.min_fixation)
   claim is_joined(trial, labels, list_fixations(recording, labels, []), settings, result)
   claim if settings.join_time == 0 { result == labels }
   claim fills_only_gaps(labels, result)
   claim keeps_broken_losses(trial, labels, settings.max_gap, result)
-  claim are_fixations_whole(trial, result, settings.min_fixation)
+  claim are_fixations_valid(trial, result, settings.min_fixation)
 
   // Nothing would be joined, and finding the centers takes time.
   if settings.join_time == 0 { return labels }
@@ -138,7 +138,7 @@ pub fn join_fixations(recording: Recording, labels: [Label], settings: Settings)
     }
   }
 
-  proof fixations_stay_whole(recording, labels, joined, settings.min_fixation)
+  proof fixations_stay_valid(recording, labels, joined, settings.min_fixation)
   joined
 }
 
@@ -200,7 +200,7 @@ fn do_strays_hide_long_loss(
 }
 
 // A joined fixation begins with the whole of its first part.
-proof fn fixations_stay_whole(
+proof fn fixations_stay_valid(
   recording: Recording,
   labels: [Label],
   joined: [Label],
@@ -209,9 +209,9 @@ proof fn fixations_stay_whole(
   spec trial = recording.trial
 
   require labels.size == recording.size(), fills_only_gaps(labels, joined)
-  require are_fixations_whole(trial, labels, min_fixation)
+  require are_fixations_valid(trial, labels, min_fixation)
 
-  claim are_fixations_whole(trial, joined, min_fixation)
+  claim are_fixations_valid(trial, joined, min_fixation)
 
   prove every first in 0..joined.size {
     every end in 0..=joined.size {

@@ -19,7 +19,9 @@ pub spec fn is_run(labels: [Label], label: Label, first: Int, end: Int) -> Bool 
     and labels.get(end) != label
 }
 
-pub spec fn are_fixations_whole(trial: Trial, labels: [Label], min_fixation: Int) -> Bool {
+// Whether each run of fixation labels begins with a position, lasts `min_fixation`, and has enough
+// positions to outvote any stray in it.
+pub spec fn are_fixations_valid(trial: Trial, labels: [Label], min_fixation: Int) -> Bool {
   every first in 0..labels.size {
     every end in 0..=labels.size {
       if is_run(labels, :fixation, first, end) {
@@ -75,7 +77,7 @@ pub fn label_samples(recording: Recording, motions: [Motion], min_fixation: Int)
   require motions.size == recording.size()
   proved require rests_begin_at_positions(recording, motions)
   claim result.size == motions.size
-  claim are_fixations_whole(recording.trial, result, min_fixation)
+  claim are_fixations_valid(recording.trial, result, min_fixation)
   claim every i in 0..result.size {
     if motions[i] == :lost { result[i] == :blink }
   }
@@ -111,7 +113,7 @@ fn label_without_blinks(recording: Recording, motions: [Motion], min_fixation: I
   proved require rests_begin_at_positions(recording, motions)
   claim result.size == motions.size
   claim every label in result { label != :blink }
-  claim are_fixations_whole(recording.trial, result, min_fixation)
+  claim are_fixations_valid(recording.trial, result, min_fixation)
   claim do_fixations_fill_rests(motions, result)
   claim are_long_rests_fixations(recording.trial, motions, result, min_fixation)
 
@@ -119,7 +121,7 @@ fn label_without_blinks(recording: Recording, motions: [Motion], min_fixation: I
   while labels.size < motions.size {
     invariant labels.size <= motions.size
     invariant labels.size == 0 or motions.get(labels.size - 1) != motions.get(labels.size)
-    invariant are_fixations_whole(recording.trial, labels, min_fixation)
+    invariant are_fixations_valid(recording.trial, labels, min_fixation)
 
     first = labels.size
     end = run_end(motions, first)

@@ -48,7 +48,7 @@ pub fn list_losses(recording: Recording) -> List<Loss> {
     invariant from == 0 or from == recording.size() or trial.has_position(from)
     invariant are_losses_before(trial, losses, from)
 
-    to = next_position(recording, from)
+    to = recording.next_position(from)
     missing = recording.missing_in(from)
     first = if missing > 0 { from } else { from + 1 }
     if first < to {
@@ -64,20 +64,6 @@ pub fn list_losses(recording: Recording) -> List<Loss> {
   }
 
   losses
-}
-
-// Returns the first sample after `start` that has a position, or else the number of samples.
-pub fn next_position(recording: Recording, start: Size) -> Size {
-  require start < recording.size()
-  claim start < result <= recording.size()
-  claim every i in start + 1..result { not recording.trial.has_position(i) }
-  claim result == recording.size() or recording.trial.has_position(result)
-
-  for i in start + 1..recording.size() {
-    if recording.position(i) is not none { return i }
-  }
-
-  recording.size()
 }
 
 // Whether each loss from `first` to `last` is linked to the next: the tracked time between the two

@@ -67,6 +67,34 @@ pub fn Recording.position(self, i: Size) -> Point? {
   if @trial.screen.is_plausible(point) { point } else { none }
 }
 
+// Returns the first sample after `start` that has a position, or else the number of samples.
+pub fn Recording.next_position(self, start: Size) -> Size {
+  require start < @size()
+  claim start < result <= @size()
+  claim every i in start + 1..result { not @trial.has_position(i) }
+  claim result == @size() or @trial.has_position(result)
+
+  for i in start + 1..@size() {
+    if @position(i) is not none { return i }
+  }
+
+  @size()
+}
+
+// Returns the last sample before `end` that has a position, or else -1.
+pub fn Recording.previous_position(self, end: Size) -> Int {
+  require end <= @size()
+  claim -1 <= result < end
+  claim every i in result + 1..end { not @trial.has_position(i) }
+  claim result == -1 or @trial.has_position(result)
+
+  for i in reverse 0..end {
+    if @position(i) is not none { return i }
+  }
+
+  -1
+}
+
 // Returns how much of sample `i`'s time has no data.
 pub fn Recording.missing_in(self, i: Size) -> Int {
   require i < @size()

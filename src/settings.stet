@@ -30,12 +30,12 @@ pub data Settings {
   max_saccade: Int = 150_000,
 }
 
-// This and `check` leave out `max_pause`.
 pub spec fn Settings.are_in_range(self) -> Bool {
   @min_fixation >= 0
     and @max_gap >= 0
     and 0 <= @max_missing_percent <= 100
     and @speed_window >= 0
+    and @max_pause >= 0
     and @join_time >= 0
     and @max_saccade >= 0
     and [@noise_factor, @min_threshold, @max_radius, @join_distance].all(
@@ -43,8 +43,10 @@ pub spec fn Settings.are_in_range(self) -> Bool {
     )
 }
 
-pub fn Settings.check(self) fails Problem {
-  claim succeeds == @are_in_range()
+// There are two checks, since a fault in the regions or the trial is reported after any other
+// setting's, and before that of `max_pause`.
+pub fn Settings.check_all_but_max_pause(self) fails Problem {
+  claim succeeds == Settings { ..self, max_pause: 0 }.are_in_range()
 
   if @min_fixation < 0 { fail :bad_setting(:min_fixation) }
   if @max_gap < 0 { fail :bad_setting(:max_gap) }
@@ -58,7 +60,6 @@ pub fn Settings.check(self) fails Problem {
   if @max_saccade < 0 { fail :bad_setting(:max_saccade) }
 }
 
-// This is apart from `check`, because a fault in the regions or the trial is reported before it.
 pub fn Settings.check_max_pause(self) fails Problem {
   claim succeeds == (@max_pause >= 0)
 

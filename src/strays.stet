@@ -1,5 +1,4 @@
 // Tells the positions that are far from their neighbors, which may be the tracker's mistakes.
-import ./losses { next_position }
 import ./recording { Recording }
 import ./trial { Trial }
 
@@ -14,26 +13,12 @@ pub fn is_stray(recording: Recording, i: Size) -> Bool {
   claim result == trial.is_stray(i)
 
   if recording.position(i) is none { return false }
-  (before, after) = (previous_position(recording, i), next_position(recording, i))
+  (before, after) = (recording.previous_position(i), recording.next_position(i))
   prove every j in 0..recording.size() { trial.are_neighbors(i, j) == (j == before or j == after) }
   (has_before, has_after) = (before >= 0, after < recording.size())
   (has_before or has_after)
     and (not has_before or are_far(recording, i, before))
     and (not has_after or are_far(recording, i, after))
-}
-
-// Returns the last sample before `end` that has a position, or else -1.
-pub fn previous_position(recording: Recording, end: Size) -> Int {
-  require end <= recording.size()
-  claim -1 <= result < end
-  claim every i in result + 1..end { not recording.trial.has_position(i) }
-  claim result == -1 or recording.trial.has_position(result)
-
-  for i in reverse 0..end {
-    if recording.position(i) is not none { return i }
-  }
-
-  -1
 }
 
 fn are_far(recording: Recording, i: Size, j: Size) -> Bool {
