@@ -65,11 +65,11 @@ test "dropping the empty samples adds no looking time, and costs only the positi
     shares_label = line[i] != '.' and line.get(i + 1) == '.'
 
     // That position can decide whether a stray sets a center, or is inside a long loss.
-    match (sent[if shares_label { i + 1 } else { i }], dropped[i]) {
-      (some(row), none) => expect would_hang_on_stray(line, row, more: -1)
-        or (may_add_up and has_or_follows_stray(line, row))
-      (none, some(row)) => expect would_hang_on_stray(line, row, more: 1)
-      else => {}
+    expect match (sent[if shares_label { i + 1 } else { i }], dropped[i]) {
+      (some(row), none) =>
+        would_hang_on_stray(line, row, more: -1) or (may_add_up and has_or_follows_stray(line, row))
+      (none, some(row)) => would_hang_on_stray(line, row, more: 1)
+      else => true
     }
   }
 }
