@@ -311,7 +311,7 @@ export fn analyze_with_items(
 
   // The visits are the whole runs of fixations in one place, with no long pause inside.
   claim if succeeds {
-    are_visits_of(path_in(trial, settings, items, result.fixations), result.visits)
+    are_visits_of(path_in(trial, settings, items, result), result.visits)
   }
 
   // Every fixation is in exactly one visit.
@@ -329,15 +329,14 @@ export fn analyze_with_items(
 
   // Each item has the totals and the returns of its visits, and a first look only if it has one.
   claim if succeeds {
-    path = path_in(trial, settings, items, result.fixations)
-    long_saccade = first_long_saccade(trial, result.labels, settings.max_saccade, trial.times.size)
+    path = path_in(trial, settings, items, result)
     is_item_count(items, regions.size, result.items.size)
-      and are_totals_of(path, long_saccade, result.visits, result.items)
+      and are_totals_of(path, result.visits, result.items)
   }
 
   // The moves are the neighboring visits with no long pause between them.
   claim if succeeds {
-    are_moves_of(path_in(trial, settings, items, result.fixations), result.visits, result.moves)
+    are_moves_of(path_in(trial, settings, items, result), result.visits, result.moves)
   }
 
   settings.check_all_but_max_pause()
@@ -462,13 +461,14 @@ export fn analyze_with_items(
     start: trial.times[0],
     end: trial.end,
     max_pause: settings.max_pause,
+    first_long_saccade_sample: long_saccades.first_sample,
   }
 
   prove path.is_well_formed()
   prove every row in fixations { row.region is not some(region) or region < regions.size }
   visits = list_visits(path)
-  totals = total_by_item(path, long_saccades.first_sample, visits, item_count)
-  proof times_agree(path, long_saccades.first_sample, looking_times, visits, totals)
+  totals = total_by_item(path, visits, item_count)
+  proof times_agree(path, looking_times, visits, totals)
 
   length = recording.duration(0, recording.size())
   missing_time = recording.missing_time()
@@ -516,14 +516,16 @@ fn speeds_in(trial: Trial, settings: Settings) -> List<F64?> {
 // The losses that it finds, likewise.
 fn losses_in(trial: Trial) -> List<Loss> { list_losses(Recording.new(trial)) }
 
-// The fixations with their places and pauses, likewise.
-spec fn path_in(trial: Trial, settings: Settings, items: [Int], rows: [Fixation]) -> Scanpath {
+// The fixations with their places, pauses and first long saccade, likewise.
+spec fn path_in(trial: Trial, settings: Settings, items: [Int], analysis: Analysis) -> Scanpath {
+  (labels, count) = (analysis.labels, trial.times.size)
   Scanpath {
-    rows,
+    rows: analysis.fixations,
     items,
     start: trial.times.first() else trial.end,
     end: trial.end,
     max_pause: settings.max_pause,
+    first_long_saccade_sample: first_long_saccade(trial, labels, settings.max_saccade, count),
   }
 }
 
@@ -575,14 +577,11 @@ pub proof fn max_radius_only_casts_doubt(
   max_radius_only_warns(trial, regions, settings, items, radius)
   if analyze_with_items(trial, regions, settings, items) returns a
       and analyze_with_items(trial, regions, other, items) returns b {
-    path = path_in(trial, settings, items, a.fixations)
-    other_path = path_in(trial, other, items, b.fixations)
+    path = path_in(trial, settings, items, a)
+    other_path = path_in(trial, other, items, b)
     width_keeps_visits(path, other_path, a.visits, b.visits, min(a.visits.size, b.visits.size))
     prove a.items.size == b.items.size
-    long_saccade = first_long_saccade(trial, a.labels, settings.max_saccade, trial.times.size)
-    doubt_keeps_items(
-      path, other_path, long_saccade, long_saccade, a.visits, b.visits, a.items, b.items,
-    )
+    doubt_keeps_items(path, other_path, a.visits, b.visits, a.items, b.items)
   }
 }
 
@@ -625,12 +624,11 @@ pub proof fn max_saccade_only_warns(
 
   if analyze_with_items(trial, regions, settings, items) returns a
       and analyze_with_items(trial, regions, other, items) returns b {
-    path = path_in(trial, settings, items, a.fixations)
-    long_saccade = first_long_saccade(trial, a.labels, settings.max_saccade, trial.times.size)
-    other_saccade = first_long_saccade(trial, b.labels, max_saccade, trial.times.size)
+    path = path_in(trial, settings, items, a)
+    other_path = path_in(trial, other, items, b)
     prove identical(a.fixations, b.fixations) and a.visits == b.visits
     prove a.items.size == b.items.size
-    doubt_keeps_items(path, path, long_saccade, other_saccade, a.visits, b.visits, a.items, b.items)
+    doubt_keeps_items(path, other_path, a.visits, b.visits, a.items, b.items)
   }
 }
 

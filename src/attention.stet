@@ -24,18 +24,12 @@ pub data Item {
   is_first_look_doubtful: Bool,
 }
 
-// Whether each item has the totals, the returns and the first look of its visits. Here and below,
-// `long_saccade` is the sample at which the first long saccade begins.
-pub spec fn are_totals_of(
-  path: Scanpath,
-  long_saccade: Int?,
-  visits: [Visit],
-  totals: [Item],
-) -> Bool {
+// Whether each item has the totals, the returns and the first look of its visits.
+pub spec fn are_totals_of(path: Scanpath, visits: [Visit], totals: [Item]) -> Bool {
   every i, item in totals {
     has_totals(visits, i, item)
       and item.return_count == count_returns(visits, i, visits.size)
-      and has_first_look(path, long_saccade, visits, i, item)
+      and has_first_look(path, visits, i, item)
   }
 }
 
@@ -63,34 +57,15 @@ spec fn is_return(visits: [Visit], i: Int, v: Int) -> Bool {
 }
 
 // Whether `item` tells of the first visit to item `i`, or says that there's none.
-spec fn has_first_look(
-  path: Scanpath,
-  long_saccade: Int?,
-  visits: [Visit],
-  i: Int,
-  item: Item,
-) -> Bool {
+spec fn has_first_look(path: Scanpath, visits: [Visit], i: Int, item: Item) -> Bool {
   if visits.find_where(visit => visit.place == i) is some(v) {
     item.first_look == visits[v].start - path.start
       and item.first_visit_time == visits[v].looking_time
-      and item.is_first_look_doubtful
-        == may_hide_a_look(path, long_saccade, visits[v].first_fixation)
+      and item.is_first_look_doubtful == path.may_hide_a_look(visits[v].first_fixation)
   } else {
     item.first_look is none
       and item.first_visit_time is none
-      and item.is_first_look_doubtful == may_hide_a_look(path, long_saccade, path.rows.size)
-  }
-}
-
-// Whether there's a long pause, a long saccade or a wide fixation, up to and including the pause
-// and the fixation numbered `last`.
-spec fn may_hide_a_look(path: Scanpath, long_saccade: Int?, last: Int) -> Bool {
-  opaque
-  any k in 0..=last {
-    path.pause(k) > path.max_pause
-      or (k < path.rows.size and path.rows[k].is_wide)
-      or (long_saccade is some(sample)
-        and (k >= path.rows.size or sample < path.rows[k].first_sample))
+      and item.is_first_look_doubtful == path.may_hide_a_look(path.rows.size)
   }
 }
 
@@ -111,12 +86,7 @@ spec fn time_in_regions(times: [Int], items: [Int], i: Int) -> Int {
   range_list(0, times.size).sum(k => if item_of(items, k) == i { times.get(k) else 0 } else { 0 })
 }
 
-pub fn total_by_item(
-  path: Scanpath,
-  long_saccade: Size?,
-  visits: [Visit],
-  item_count: Size,
-) -> List<Item> {
+pub fn total_by_item(path: Scanpath, visits: [Visit], item_count: Size) -> List<Item> {
   proved require path.is_well_formed(), are_visits_of(path, visits)
   proved require visits.sum(visit => visit.looking_time) <= Int.max_value()
   proved require every row in path.rows {
@@ -124,7 +94,7 @@ pub fn total_by_item(
   }
 
   claim result.size == item_count
-  claim are_totals_of(path, long_saccade, visits, result)
+  claim are_totals_of(path, visits, result)
 
   prove every visit in visits { visit.looking_time >= 0 }
   prove every visit in visits {
@@ -132,14 +102,14 @@ pub fn total_by_item(
   }
 
   prove every visit in visits { visit.place is not some(i) or i < item_count }
-  doubt = first_doubt(path, long_saccade)
+  doubt = path.first_doubt()
   var items = List.filled(item_count, Item { is_first_look_doubtful: doubt <= path.rows.size })
   for v, visit in visits {
     // Each item is right for the visits so far.
     invariant items.size == item_count
     invariant every i, item in items { has_totals(visits[..v], i, item) }
     invariant every i, item in items { item.return_count == count_returns(visits, i, v) }
-    invariant every i, item in items { has_first_look(path, long_saccade, visits[..v], i, item) }
+    invariant every i, item in items { has_first_look(path, visits[..v], i, item) }
     invariant every item in items {
       item.return_count <= v and item.visit_count <= v and item.fixation_count <= held_by(visits, v)
     }
@@ -166,37 +136,11 @@ pub fn total_by_item(
   items
 }
 
-// Returns the first `k` for which pause `k` is long or is a long saccade, or fixation `k` is wide.
-// If there's none, the result is past the last pause.
-fn first_doubt(path: Scanpath, long_saccade: Size?) -> Int {
-  proved require path.is_well_formed()
-  claim every last in 0..=path.rows.size {
-    may_hide_a_look(path, long_saccade, last) == (result <= last)
-  }
-
-  for k, row in path.rows {
-    if path.is_pause_long(k) or row.is_wide { return k }
-    if long_saccade is some(sample) and sample < row.first_sample { return k }
-  }
-
-  if path.is_pause_long(path.rows.size) or long_saccade is not none {
-    path.rows.size
-  } else {
-    path.rows.size + 1
-  }
-}
-
 // The regions, the visits and the items are all totals of the same fixations.
-pub proof fn times_agree(
-  path: Scanpath,
-  long_saccade: Int?,
-  looking: LookingTimes,
-  visits: [Visit],
-  totals: [Item],
-) {
+pub proof fn times_agree(path: Scanpath, looking: LookingTimes, visits: [Visit], totals: [Item]) {
   spec regions = looking.by_region.size
 
-  require are_visits_of(path, visits), are_totals_of(path, long_saccade, visits, totals)
+  require are_visits_of(path, visits), are_totals_of(path, visits, totals)
   require every row in path.rows { row.region is not some(region) or region < regions }
   require every region, time in looking.by_region { time == time_in(path.rows, region) }
   require looking.elsewhere == time_in(path.rows, none)
@@ -238,8 +182,6 @@ pub spec fn are_same_but_doubt(totals: [Item], others: [Item]) -> Bool {
 pub proof fn doubt_keeps_items(
   path: Scanpath,
   other: Scanpath,
-  long_saccade: Int?,
-  other_saccade: Int?,
   visits: [Visit],
   others: [Visit],
   totals: [Item],
@@ -248,8 +190,7 @@ pub proof fn doubt_keeps_items(
   require path.start == other.start,
     are_same_but_width(visits, others),
     totals.size == other_totals.size
-  require are_totals_of(path, long_saccade, visits, totals),
-    are_totals_of(other, other_saccade, others, other_totals)
+  require are_totals_of(path, visits, totals), are_totals_of(other, others, other_totals)
   claim are_same_but_doubt(totals, other_totals)
 
   prove every i, item in totals {

@@ -1,4 +1,5 @@
-// A trial's fixations in order, with the place of each and the pauses around them.
+// A trial's fixations in order, with the place of each, the pauses around them, and all that could
+// hide a look.
 import ./fixations { Fixation }
 import ./items { item_of }
 
@@ -11,6 +12,8 @@ pub data Scanpath {
   start: Int,
   end: Int,
   max_pause: Int,
+  // The sample at which the first long saccade begins, if there is one.
+  first_long_saccade_sample: Size?,
 }
 
 // Whether the fixations fit in the trial, and each one's region has an item.
@@ -55,4 +58,34 @@ pub fn Scanpath.is_pause_long(self, k: Size) -> Bool {
   from = if k == 0 { @start } else { @rows[k - 1].start + @rows[k - 1].duration }
   to = if k == @rows.size { @end } else { @rows[k].start }
   to - from > @max_pause
+}
+
+// Whether there's a long pause, a long saccade or a wide fixation, up to and including the pause
+// and the fixation numbered `last`.
+pub spec fn Scanpath.may_hide_a_look(self, last: Int) -> Bool {
+  opaque
+  any k in 0..=last {
+    @pause(k) > @max_pause
+      or (k < @rows.size and @rows[k].is_wide)
+      or (@first_long_saccade_sample is some(sample)
+        and (k >= @rows.size or sample < @rows[k].first_sample))
+  }
+}
+
+// Returns the first `k` for which pause `k` is long or is a long saccade, or fixation `k` is wide.
+// If there's none, the result is past the last pause.
+pub fn Scanpath.first_doubt(self) -> Int {
+  proved require @is_well_formed()
+  claim every last in 0..=@rows.size { @may_hide_a_look(last) == (result <= last) }
+
+  for k, row in @rows {
+    if @is_pause_long(k) or row.is_wide { return k }
+    if @first_long_saccade_sample is some(sample) and sample < row.first_sample { return k }
+  }
+
+  if @is_pause_long(@rows.size) or @first_long_saccade_sample is not none {
+    @rows.size
+  } else {
+    @rows.size + 1
+  }
 }
