@@ -7,7 +7,9 @@ import ./src/attention {
   Item, agree_on_time, are_same_but_doubt, are_totals_of, doubt_keeps_items, times_agree,
   total_by_item,
 }
-import ./src/broken_losses { is_safe_from_strays, still_is_safe, without_broken_losses }
+import ./src/broken_losses {
+  is_broken_loss, is_safe_from_strays, still_is_safe, without_broken_losses,
+}
 import ./src/fixations {
   Fixation, are_in_order, differ_only_in_width, is_center_of, is_placed_without, is_row_for,
   is_width_marked, list_fixations, mark_wide, median_outvotes_one,
@@ -210,7 +212,7 @@ export fn analyze_with_items(
   claim if succeeds {
     every end in 0..=result.labels.size {
       every first in 0..end {
-        if trial.is_broken_loss(first, end, settings.max_gap) {
+        if is_broken_loss(trial, :anywhere, first, end, settings.max_gap) {
           every i in first..end { result.labels[i] != :fixation }
         }
       }
@@ -432,7 +434,7 @@ export fn analyze_with_items(
 
   prove every end in 0..=labels.size {
     every first in 0..end {
-      if trial.is_broken_loss(first, end, settings.max_gap) {
+      if is_broken_loss(trial, :anywhere, first, end, settings.max_gap) {
         every i in first..end { labels[i] != :fixation }
       }
     }

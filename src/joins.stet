@@ -1,10 +1,13 @@
 // Joins the parts of a look that far positions or a spell of noise cut in two.
+import ./broken_losses {
+  Ending, first_broken_loss, is_broken_loss, span_holds_broken_loss, strays_end_no_loss,
+}
 import ./fixations { Fixation, list_fixations }
 import ./labels { Label, are_fixations_valid, is_run }
 import ./recording { Recording }
 import ./runs { run_end }
 import ./settings { Settings }
-import ./strays { hangs_on_stray, is_stray }
+import ./strays { hangs_on_stray }
 import ./trial { Trial }
 
 // Whether `joined` is `labels` with fixation between just those neighbors in `parts` that belong
@@ -50,28 +53,11 @@ spec fn belong_together(
   b: Fixation,
   settings: Settings,
 ) -> Bool {
+  ending = Ending.near(a.center, b.center, settings.join_distance)
   b.start - (a.start + a.duration) <= settings.join_time
     and trial.screen.degrees_between(a.center, b.center) <= settings.join_distance
     and (every i in a.end_sample..b.first_sample { labels.get(i) != :blink })
-    and not has_broken_loss(trial, a, b, settings)
-}
-
-// Whether over `max_gap` is missing between two parts, with no near position to break it up.
-spec fn has_broken_loss(trial: Trial, a: Fixation, b: Fixation, settings: Settings) -> Bool {
-  opaque
-  any end in a.end_sample + 1..=b.first_sample {
-    any first in a.end_sample..end {
-      trial.missing_before(end) - trial.missing_before(first) > settings.max_gap
-        and every i in first + 1..end { not is_near(trial, a, b, settings.join_distance, i) }
-    }
-  }
-}
-
-spec fn is_near(trial: Trial, a: Fixation, b: Fixation, degrees: F64, i: Int) -> Bool {
-  trial.has_position(i)
-    and not trial.is_stray(i)
-    and (trial.screen.degrees_between(a.center, trial.point(i)) <= degrees
-      or trial.screen.degrees_between(b.center, trial.point(i)) <= degrees)
+    and not span_holds_broken_loss(trial, ending, a.end_sample, b.first_sample, settings.max_gap)
 }
 
 // Whether the only changes are from saccade to fixation, and none is at a fixation's edge.
@@ -89,7 +75,7 @@ spec fn fills_only_gaps(labels: [Label], joined: [Label]) -> Bool {
 spec fn keeps_broken_losses(trial: Trial, labels: [Label], max_gap: Int, joined: [Label]) -> Bool {
   every end in 0..=min(labels.size, joined.size) {
     every first in 0..end {
-      if trial.is_broken_loss(first, end, max_gap)
+      if is_broken_loss(trial, :anywhere, first, end, max_gap)
           and (every i in first..end { labels[i] != :fixation }) {
         every i in first..end { joined[i] != :fixation }
       }
@@ -125,13 +111,19 @@ pub fn join_fixations(recording: Recording, labels: [Label], settings: Settings)
     (a, b) = (parts[k - 1], parts[k])
     (first, end) = (a.end_sample, b.first_sample)
 
-    // No fixation may bridge a long loss, however close its two sides are.
+    // No fixation may bridge a long loss, however close its two sides are. A broken one is labeled
+    // a saccade, so looking for a blink isn't enough.
+    ending = Ending.near(a.center, b.center, settings.join_distance)
     if are_close(recording, a, b, settings)
         and not labels[first..end].has(:blink)
-        and not do_strays_hide_long_loss(recording, a, b, settings) {
+        and first_broken_loss(recording, ending, first, end, settings.max_gap) is none {
       prove labels[first - 1] == :fixation and labels[end] == :fixation
       prove every to in first + 1..=end {
-        every from in first..to { not trial.is_broken_loss(from, to, settings.max_gap) }
+        every from in first..to {
+          not is_broken_loss(trial, :anywhere, from, to, settings.max_gap)
+        }
+      } by {
+        strays_end_no_loss(trial, ending, from, to, settings.max_gap)
       }
 
       joined[first..end].fill(:fixation)
@@ -147,56 +139,6 @@ fn are_close(recording: Recording, a: Fixation, b: Fixation, settings: Settings)
 
   recording.duration(a.end_sample, b.first_sample) <= settings.join_time
     and recording.trial.screen.degrees_between(a.center, b.center) <= settings.join_distance
-}
-
-// Short losses with far positions between them are a saccade, however much they add up to. Only a
-// position that's no stray, and is within `join_distance` of either part, ends such a loss.
-fn do_strays_hide_long_loss(
-  recording: Recording,
-  a: Fixation,
-  b: Fixation,
-  settings: Settings,
-) -> Bool {
-  spec trial = recording.trial
-
-  require a.end_sample <= b.first_sample <= recording.size()
-  claim result == has_broken_loss(trial, a, b, settings)
-
-  screen = recording.trial.screen
-  var missing = 0
-  spec var since = a.end_sample
-  for i in a.end_sample..b.first_sample {
-    // `missing` is all that was lost since the last near position, and no loss so far is long.
-    invariant a.end_sample <= since <= i
-    invariant since == a.end_sample
-      or (since < i and is_near(trial, a, b, settings.join_distance, since))
-    invariant every j in since + 1..i { not is_near(trial, a, b, settings.join_distance, j) }
-    invariant missing == trial.missing_before(i) - trial.missing_before(since)
-    invariant 0 <= missing <= trial.time_at(i) - trial.time_at(0)
-    invariant every j in 0..=i { trial.missing_before(j) <= trial.missing_before(i) }
-    invariant every j in since..=i { trial.missing_before(since) <= trial.missing_before(j) }
-    invariant every end in a.end_sample + 1..=i {
-      every first in a.end_sample..end {
-        if every j in first + 1..end { not is_near(trial, a, b, settings.join_distance, j) } {
-          trial.missing_before(end) - trial.missing_before(first) <= settings.max_gap
-        }
-      }
-    }
-
-    if recording.position(i) is some(point)
-        and (screen.degrees_between(a.center, point) <= settings.join_distance
-          or screen.degrees_between(b.center, point) <= settings.join_distance)
-        and not is_stray(recording, i) {
-      missing = 0
-      spec since = i
-    }
-
-    missing += recording.missing_in(i)
-    prove missing == trial.missing_before(i + 1) - trial.missing_before(since)
-    if missing > settings.max_gap { return true }
-  }
-
-  false
 }
 
 // A joined fixation begins with the whole of its first part.

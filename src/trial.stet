@@ -91,16 +91,6 @@ pub spec fn Trial.is_long_loss(self, first: Int, last: Int, max_gap: Int) -> Boo
     and @missing_in(first) + @time_at(last + 1) - @time_at(first + 1) > max_gap
 }
 
-// Whether `first..end` begins and ends with missing time, has over `max_gap` of it, and has only
-// strays to break it up.
-pub spec fn Trial.is_broken_loss(self, first: Int, end: Int, max_gap: Int) -> Bool {
-  0 <= first < end <= @times.size
-    and @missing_in(first) > 0
-    and @missing_in(end - 1) > 0
-    and @missing_before(end) - @missing_before(first) > max_gap
-    and every i in first + 1..end { not @has_position(i) or @is_stray(i) }
-}
-
 // Whether two samples are neighboring positions, with at most `max_gap` missing between them.
 pub spec fn Trial.is_bridge(self, from: Int, to: Int, max_gap: Int) -> Bool {
   @has_position(from)
