@@ -17,7 +17,7 @@ import ./src/fixations {
 import ./src/items { are_items_for, count_items, is_item_count }
 import ./src/joins { is_joined, join_fixations }
 import ./src/labels { Label, LabelTimes, is_run, label_samples, time_labeled, total_by_label }
-import ./src/looking { LookingTimes, time_in, total_by_region, total_wide }
+import ./src/looking { LookingTimes, time_in, total_by_region }
 import ./src/losses { Loss, are_losses_of, find_lost, is_in_long_chain, list_losses }
 import ./src/motion { classify, is_rest, is_slow }
 import ./src/moves { Move, are_moves_of, count_moves }
@@ -31,6 +31,7 @@ import ./src/settings { Settings }
 import ./src/speeds { measure_speeds, own_speeds, speeds_at_positions }
 import ./src/strays { hangs_on_stray }
 import ./src/trial { Trial }
+import ./src/usability { judge_usability }
 import ./src/visits { Visit, are_same_but_width, are_visits_of, list_visits, width_keeps_visits }
 
 // What was found in one trial. Times are in microseconds.
@@ -472,24 +473,16 @@ export fn analyze_with_items(
   totals = total_by_item(path, visits, item_count)
   proof times_agree(path, looking_times, visits, totals)
 
-  length = recording.duration(0, recording.size())
-  missing_time = recording.missing_time()
-  has_too_much_missing =
-    100 * i128(missing_time) > i128(settings.max_missing_percent) * i128(length)
-  has_too_much_wide = total_wide(fixations) > label_times.fixation / 4
-  has_too_much_long_saccade = long_saccades.time > length / 20
-  has_no_fixation = fixations.is_empty()
+  usability =
+    judge_usability(recording, fixations, long_saccades.time, settings.max_missing_percent)
   Analysis {
-    is_usable: not (has_too_much_missing
-      or has_too_much_wide
-      or has_too_much_long_saccade
-      or has_no_fixation),
-    has_too_much_missing,
-    has_too_much_wide,
-    has_too_much_long_saccade,
-    has_no_fixation,
-    length,
-    missing_time,
+    is_usable: usability.is_usable(),
+    has_too_much_missing: usability.has_too_much_missing,
+    has_too_much_wide: usability.has_too_much_wide,
+    has_too_much_long_saccade: usability.has_too_much_long_saccade,
+    has_no_fixation: usability.has_no_fixation,
+    length: usability.length,
+    missing_time: usability.missing_time,
     long_saccade_time: long_saccades.time,
     noise,
     labels,

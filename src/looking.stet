@@ -1,4 +1,4 @@
-// Totals the fixations' time by region, and the part of it that's wide.
+// Totals the fixations' time by region.
 import ./fixations { Fixation }
 
 // How long the eye rested on each part of the screen, in microseconds.
@@ -33,17 +33,4 @@ pub fn total_by_region(rows: [Fixation], region_count: Size) -> LookingTimes {
   }
 
   LookingTimes { by_region, elsewhere }
-}
-
-pub fn total_wide(rows: [Fixation]) -> Int {
-  proved require every row in rows { row.duration >= 0 }
-  proved require rows.sum(row => row.duration) <= Int.max_value()
-  claim result == rows.sum(row => if row.is_wide { row.duration } else { 0 })
-
-  var total = 0
-  for row in rows {
-    if row.is_wide { total += row.duration }
-  }
-
-  total
 }
