@@ -16,9 +16,15 @@ import ./src/fixations {
 }
 import ./src/items { are_items_for, count_items, is_item_count }
 import ./src/joins { is_joined, join_fixations }
+import ./src/label_rules {
+  are_blinks_clear_of_saccades, are_broken_losses_kept_out, are_safe_rests_fixations,
+  are_unbridged_losses_blinks, do_blinks_hold_unbridged_losses, is_one_still_look,
+  plain_losses_are_kept_out, speeds_of,
+}
+import ./src/labeling { label_trial }
 import ./src/labels { Label, LabelTimes, is_run, label_samples, time_labeled, total_by_label }
 import ./src/looking { LookingTimes, time_in, total_by_region }
-import ./src/losses { Loss, are_losses_of, find_lost, is_in_long_chain, list_losses }
+import ./src/losses { Loss, are_losses_of, is_in_long_chain, list_losses }
 import ./src/motion { classify, is_rest, is_slow }
 import ./src/moves { Move, are_moves_of, count_moves }
 import ./src/noise { Noise, is_noise_of, learn_noise }
@@ -163,26 +169,12 @@ export fn analyze_with_items(
   // Every such rest that lasts the minimum is labeled a fixation, unless strays could spoil it.
   claim if succeeds {
     speeds = speeds_in(trial, settings)
-    every end in 0..=result.labels.size {
-      every first in 0..end {
-        if is_rest(trial, speeds, result.noise.threshold, first, end)
-            and trial.time_at(end) - trial.time_at(first) >= settings.min_fixation
-            and is_safe_from_strays(trial, first, end, settings.max_gap) {
-          every i in first..end { result.labels[i] == :fixation }
-        }
-      }
-    }
+    are_safe_rests_fixations(trial, speeds, result.noise.threshold, settings, result.labels)
   }
 
-  // The same without the library's speeds: an eye that holds one point, with only losses that may
-  // be bridged, is in one fixation for the whole trial.
-  claim if succeeds and trial.is_still() {
-    losses = losses_in(trial)
-    if trial.times.size > 1
-        and trial.end - trial.times[0] >= settings.min_fixation
-        and every i in 0..trial.times.size { not is_unbridged(trial, losses, settings, i) } {
-      every label in result.labels { label == :fixation }
-    }
+  // The same without the library's speeds: a still eye is in one fixation for the whole trial.
+  claim if succeeds and is_one_still_look(trial, losses_in(trial), settings) {
+    every label in result.labels { label == :fixation }
   }
 
   // No fixation bridges a long loss of tracking.
@@ -211,13 +203,7 @@ export fn analyze_with_items(
 
   // No fixation includes any part of a long loss that only strays break up.
   claim if succeeds {
-    every end in 0..=result.labels.size {
-      every first in 0..end {
-        if is_broken_loss(trial, :anywhere, first, end, settings.max_gap) {
-          every i in first..end { result.labels[i] != :fixation }
-        }
-      }
-    }
+    are_broken_losses_kept_out(trial, settings.max_gap, result.labels)
   }
 
   // No fixation includes any part of a long chain of losses.
@@ -232,32 +218,16 @@ export fn analyze_with_items(
 
   // A loss that's long, or at either end of the trial, is a blink. So is all of a long chain.
   claim if succeeds {
-    losses = losses_in(trial)
-    every i, label in result.labels {
-      if is_unbridged(trial, losses, settings, i) { label == :blink }
-    }
-  }
-
-  // No saccade borders a blink, so none of the eyelid's movement is taken for the eye's.
-  claim if succeeds {
-    every i, label in result.labels {
-      if label == :blink {
-        result.labels.get(i - 1) != :saccade and result.labels.get(i + 1) != :saccade
-      }
-    }
+    are_unbridged_losses_blinks(trial, losses_in(trial), settings, result.labels)
   }
 
   // Every blink has such a loss in it.
   claim if succeeds {
-    losses = losses_in(trial)
-    every first in 0..result.labels.size {
-      every end in first + 1..=result.labels.size {
-        if is_run(result.labels, :blink, first, end) {
-          any i in first..end { is_unbridged(trial, losses, settings, i) }
-        }
-      }
-    }
+    do_blinks_hold_unbridged_losses(trial, losses_in(trial), settings, result.labels)
   }
+
+  // No saccade borders a blink, so none of the eyelid's movement is taken for the eye's.
+  claim if succeeds { are_blinks_clear_of_saccades(result.labels) }
 
   // A fixation's center is the median of its positions, and nothing else counts toward it.
   claim if succeeds {
@@ -348,101 +318,8 @@ export fn analyze_with_items(
   settings.check_max_pause()
   item_count = count_items(items, regions.size)
 
-  is_lost = find_lost(recording, settings.max_gap, settings.min_fixation)
-  spec all_losses = losses_in(trial)
-  prove every i in 0..is_lost.size { is_lost[i] == is_unbridged(trial, all_losses, settings, i) }
-  speeds = measure_speeds(recording, is_lost, settings.speed_window, settings.max_gap)
-  noise = learn_noise(
-    speeds_at_positions(recording, speeds),
-    settings.noise_factor,
-    settings.min_threshold,
-  )
-
-  // A still eye's speeds are all 0, and the threshold is no less.
-  prove if trial.is_still()
-      and trial.times.size > 1
-      and every i in 0..is_lost.size { not is_lost[i] } {
-    is_rest(trial, speeds, noise.threshold, 0, speeds.size)
-      and is_safe_from_strays(trial, 0, speeds.size, settings.max_gap)
-  } by {
-    prove trial.missing_in(speeds.size - 1) == 0
-    still_is_safe(recording, settings.max_gap)
-    prove trial.has_position(speeds.size - 1)
-    prove every speed in speeds_at_positions(recording, speeds) { speed == 0.0 }
-    prove noise.threshold >= 0.0
-  }
-
-  by_speed = classify(recording, speeds, noise.threshold)
-  motions = without_broken_losses(recording, by_speed, settings.min_fixation, settings.max_gap)
-  unjoined = label_samples(recording, motions, settings.min_fixation)
-
-  // Without this, the prover takes a long search to find it at the end.
-  prove every end in 0..=unjoined.size {
-    every first in 0..end {
-      if is_rest(trial, speeds, noise.threshold, first, end)
-          and trial.time_at(end) - trial.time_at(first) >= settings.min_fixation
-          and is_safe_from_strays(trial, first, end, settings.max_gap) {
-        every i in first..end { unjoined[i] == :fixation }
-      }
-    }
-  } by {
-    prove every i in first..end { by_speed[i] == :resting }
-    prove every i in first..end { motions[i] == :resting }
-  }
-
-  // A blink has a sample with no speed. If none of it were lost, all of it would have been
-  // measured.
-  prove every first in 0..unjoined.size {
-    every end in first + 1..=unjoined.size {
-      if is_run(unjoined, :blink, first, end) {
-        any i in first..end { is_lost[i] }
-      }
-    }
-  } by {
-    spec to = min(end, unjoined.size - 1)
-    prove any i in first..end { motions[i] == :lost }
-    prove is_lost[to] or trial.has_position(to) or speeds[to] is not none
-  }
-
-  // A rest ends at a position, so a fixation that holds an empty sample goes on past it.
-  prove every i in 0..unjoined.size {
-    if unjoined[i] == :fixation {
-      is_slow(trial, speeds, noise.threshold, i)
-        and (trial.has_position(i) or unjoined.get(i + 1) == :fixation)
-    }
-  }
-
-  labels = join_fixations(recording, unjoined, settings)
-
-  // Joining changes no blink, and leaves each fixation ending where one of its parts did.
-  prove every first in 0..labels.size {
-    every end in first + 1..=labels.size {
-      if is_run(labels, :blink, first, end) {
-        any i in first..end { is_lost[i] }
-      }
-    }
-  } by {
-    prove is_run(unjoined, :blink, first, end)
-  }
-
-  prove every i, label in labels {
-    if is_lost[i] { label == :blink }
-  }
-
-  prove every i, label in labels {
-    if label == :fixation { trial.has_position(i) or labels.get(i + 1) == :fixation }
-  }
-
-  prove every end in 0..=labels.size {
-    every first in 0..end {
-      if is_broken_loss(trial, :anywhere, first, end, settings.max_gap) {
-        every i in first..end { labels[i] != :fixation }
-      }
-    }
-  } by {
-    prove every i in first..end { unjoined[i] != :fixation }
-  }
-
+  (labels, noise) = label_trial(recording, settings)
+  proof plain_losses_are_kept_out(recording, settings.max_gap, labels)
   label_times = total_by_label(recording, labels)
   long_saccades = find_long_saccades(recording, labels, settings.max_saccade)
   unmarked = list_fixations(recording, labels, regions)
@@ -499,13 +376,7 @@ export fn analyze_with_items(
 fn speeds_in(trial: Trial, settings: Settings) -> List<F64?> {
   require settings.max_gap >= 0, settings.speed_window >= 0
 
-  recording = Recording.new(trial)
-  measure_speeds(
-    recording,
-    find_lost(recording, settings.max_gap, settings.min_fixation),
-    settings.speed_window,
-    settings.max_gap,
-  )
+  speeds_of(Recording.new(trial), settings)
 }
 
 // The losses that it finds, likewise.
@@ -522,13 +393,6 @@ spec fn path_in(trial: Trial, settings: Settings, items: [Int], analysis: Analys
     max_pause: settings.max_pause,
     first_long_saccade_sample: first_long_saccade(trial, labels, settings.max_saccade, count),
   }
-}
-
-// Whether sample `i` is in a loss, or a chain of them, that no fixation may bridge.
-spec fn is_unbridged(trial: Trial, losses: [Loss], settings: Settings, i: Int) -> Bool {
-  opaque
-  trial.is_lost(i, settings.max_gap)
-    or is_in_long_chain(losses, i, settings.max_gap, settings.min_fixation)
 }
 
 // Says what was wrong, in English.

@@ -369,7 +369,7 @@ pub proof fn still_is_safe(recording: Recording, max_gap: Int) {
   }
 }
 
-proof fn missing_in_one_loss(trial: Trial, first: Int, end: Int) {
+pub proof fn missing_in_one_loss(trial: Trial, first: Int, end: Int) {
   require 0 <= first < end
   claim if every i in first + 1..end { not trial.has_position(i) } {
     trial.missing_before(end) - trial.missing_before(first)
