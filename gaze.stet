@@ -7,35 +7,31 @@ import ./src/attention {
   Item, agree_on_time, are_same_but_doubt, are_totals_of, doubt_keeps_items, times_agree,
   total_by_item,
 }
-import ./src/broken_losses {
-  is_broken_loss, is_safe_from_strays, still_is_safe, without_broken_losses,
-}
 import ./src/fixations {
-  Fixation, are_in_order, differ_only_in_width, is_center_of, is_placed_without, is_row_for,
-  is_width_marked, list_fixations, mark_wide, median_outvotes_one,
+  Fixation, are_in_order, are_placed_without_strays, differ_only_in_width, is_center_of, is_row_for,
+  is_width_marked, list_fixations, mark_wide, strays_are_outvoted,
 }
 import ./src/items { are_items_for, count_items, is_item_count }
-import ./src/joins { is_joined, join_fixations }
+import ./src/joins { is_joined }
 import ./src/label_rules {
   are_blinks_clear_of_saccades, are_broken_losses_kept_out, are_safe_rests_fixations,
   are_unbridged_losses_blinks, do_blinks_hold_unbridged_losses, is_one_still_look,
   plain_losses_are_kept_out, speeds_of,
 }
-import ./src/labeling { label_trial }
-import ./src/labels { Label, LabelTimes, is_run, label_samples, time_labeled, total_by_label }
+import ./src/labeling { label_trial, later_settings_keep_labels }
+import ./src/labels { Label, LabelTimes, time_labeled, total_by_label }
 import ./src/looking { LookingTimes, time_in, total_by_region }
 import ./src/losses { Loss, are_losses_of, is_in_long_chain, list_losses }
-import ./src/motion { classify, is_rest, is_slow }
+import ./src/motion { is_rest }
 import ./src/moves { Move, are_moves_of, count_moves }
-import ./src/noise { Noise, is_noise_of, learn_noise }
+import ./src/noise { Noise, is_noise_of }
 import ./src/problem { Problem }
 import ./src/recording { Recording }
 import ./src/regions { Region, check_regions, is_region_of }
 import ./src/saccades { find_long_saccades, first_long_saccade, long_saccade_time }
 import ./src/scanpath { Scanpath }
 import ./src/settings { Settings }
-import ./src/speeds { measure_speeds, own_speeds, speeds_at_positions }
-import ./src/strays { hangs_on_stray }
+import ./src/speeds { own_speeds }
 import ./src/trial { Trial }
 import ./src/usability { judge_usability }
 import ./src/visits { Visit, are_same_but_width, are_visits_of, list_visits, width_keeps_visits }
@@ -113,6 +109,8 @@ export fn analyze_with_items(
   settings: Settings,
   items: [Int],
 ) -> Analysis fails Problem {
+  // --- Which calls succeed ---
+
   // A call that hung would stop the experiment, as a panic would.
   claim terminates
 
@@ -122,6 +120,8 @@ export fn analyze_with_items(
       and settings.are_in_range()
       and are_items_for(items, regions.size)
       and every region in regions { region.left < region.right and region.top < region.bottom })
+
+  // --- The labels and the fixation table ---
 
   // Every sample gets one label, and the labeled durations add up to the trial's length.
   claim if succeeds { result.labels.size == trial.times.size }
@@ -152,6 +152,8 @@ export fn analyze_with_items(
     every row in result.fixations { row.duration >= settings.min_fixation }
   }
 
+  // --- Which samples are in a fixation ---
+
   // The threshold is learned from this trial's speeds, by the caller's settings.
   claim if succeeds {
     speeds = own_speeds(trial, speeds_in(trial, settings), trial.times.size)
@@ -177,17 +179,26 @@ export fn analyze_with_items(
     every label in result.labels { label == :fixation }
   }
 
-  // No fixation bridges a long loss of tracking.
+  // --- No fixation has a long loss ---
+
+  // It has no part of one, even if strays break it up. That covers a plain long loss, as
+  // `plain_losses_are_kept_out` proves.
   claim if succeeds {
-    every row in result.fixations {
-      every last in row.first_sample..row.end_sample {
-        every first in 0..=last { not trial.is_long_loss(first, last, settings.max_gap) }
+    are_broken_losses_kept_out(trial, settings.max_gap, result.labels)
+  }
+
+  // Nor of a long chain. This adds flicker, whose positions are on the look and so aren't strays.
+  claim if succeeds {
+    losses = losses_in(trial)
+    are_losses_of(trial, losses) and every row in result.fixations {
+      every i in row.first_sample..row.end_sample {
+        not is_in_long_chain(losses, i, settings.max_gap, settings.min_fixation)
       }
     }
   }
 
-  // The same from the raw times alone: a fixation never waits much longer than `max_gap` for its
-  // next position.
+  // It never waits much longer than `max_gap` for its next position. This is from the raw times
+  // alone, so it would catch a mistake in what the other two count as missing.
   claim if succeeds {
     every row in result.fixations {
       every from in row.first_sample..row.end_sample {
@@ -201,20 +212,7 @@ export fn analyze_with_items(
     }
   }
 
-  // No fixation includes any part of a long loss that only strays break up.
-  claim if succeeds {
-    are_broken_losses_kept_out(trial, settings.max_gap, result.labels)
-  }
-
-  // No fixation includes any part of a long chain of losses.
-  claim if succeeds {
-    losses = losses_in(trial)
-    are_losses_of(trial, losses) and every row in result.fixations {
-      every i in row.first_sample..row.end_sample {
-        not is_in_long_chain(losses, i, settings.max_gap, settings.min_fixation)
-      }
-    }
-  }
+  // --- Blinks ---
 
   // A loss that's long, or at either end of the trial, is a blink. So is all of a long chain.
   claim if succeeds {
@@ -229,6 +227,8 @@ export fn analyze_with_items(
   // No saccade borders a blink, so none of the eyelid's movement is taken for the eye's.
   claim if succeeds { are_blinks_clear_of_saccades(result.labels) }
 
+  // --- Where a fixation is, and where its time goes ---
+
   // A fixation's center is the median of its positions, and nothing else counts toward it.
   claim if succeeds {
     every row in result.fixations {
@@ -237,13 +237,7 @@ export fn analyze_with_items(
   }
 
   // One stray position never takes a fixation to where its other positions aren't.
-  claim if succeeds {
-    every row in result.fixations {
-      every i in row.first_sample..row.end_sample {
-        if trial.is_stray(i) { is_placed_without(trial, row, i) }
-      }
-    }
-  }
+  claim if succeeds { are_placed_without_strays(trial, result.fixations) }
 
   // A fixation is wide exactly when over a quarter of its positions are far from that center.
   claim if succeeds {
@@ -259,6 +253,8 @@ export fn analyze_with_items(
       and looking.elsewhere == time_in(rows, none)
       and looking.by_region.sum() + looking.elsewhere == result.label_times.fixation
   }
+
+  // --- Whether the trial is usable ---
 
   // A trial is unusable exactly when one of the reasons applies, and the result says which do.
   claim if succeeds {
@@ -281,6 +277,8 @@ export fn analyze_with_items(
 
   // A usable trial never adds only looking times of 0 to an average.
   claim if succeeds and result.is_usable { result.label_times.fixation > 0 }
+
+  // --- Visits, items and moves ---
 
   // The visits are the whole runs of fixations in one place, with no long pause inside.
   claim if succeeds {
@@ -312,6 +310,9 @@ export fn analyze_with_items(
     are_moves_of(path_in(trial, settings, items, result), result.visits, result.moves)
   }
 
+  // --- The steps ---
+
+  // The order of these checks decides which fault is named.
   settings.check_all_but_max_pause()
   check_regions(regions)
   recording = Recording.new(trial)
@@ -319,21 +320,12 @@ export fn analyze_with_items(
   item_count = count_items(items, regions.size)
 
   (labels, noise) = label_trial(recording, settings)
-  proof plain_losses_are_kept_out(recording, settings.max_gap, labels)
   label_times = total_by_label(recording, labels)
   long_saccades = find_long_saccades(recording, labels, settings.max_saccade)
   unmarked = list_fixations(recording, labels, regions)
   looking_times = total_by_region(unmarked, regions.size)
   fixations = mark_wide(recording, unmarked, settings.max_radius)
-
-  prove every row in fixations {
-    every i in row.first_sample..row.end_sample {
-      if trial.is_stray(i) { is_placed_without(trial, row, i) }
-    }
-  } by {
-    prove not hangs_on_stray(trial, row.first_sample, row.end_sample)
-    median_outvotes_one(trial, row, i)
-  }
+  usability = judge_usability(recording, fixations, long_saccades.time, settings)
 
   path = Scanpath {
     rows: fixations,
@@ -344,14 +336,13 @@ export fn analyze_with_items(
     first_long_saccade_sample: long_saccades.first_sample,
   }
 
-  prove path.is_well_formed()
-  prove every row in fixations { row.region is not some(region) or region < regions.size }
   visits = list_visits(path)
   totals = total_by_item(path, visits, item_count)
-  proof times_agree(path, looking_times, visits, totals)
+  moves = count_moves(path, visits)
 
-  usability =
-    judge_usability(recording, fixations, long_saccades.time, settings.max_missing_percent)
+  proof plain_losses_are_kept_out(recording, settings.max_gap, labels)
+  proof strays_are_outvoted(trial, labels, settings.min_fixation, fixations)
+  proof times_agree(path, looking_times, visits, totals)
   Analysis {
     is_usable: usability.is_usable(),
     has_too_much_missing: usability.has_too_much_missing,
@@ -368,7 +359,7 @@ export fn analyze_with_items(
     looking_times,
     visits,
     items: totals,
-    moves: count_moves(path, visits),
+    moves,
   }
 }
 
@@ -415,6 +406,11 @@ pub proof fn max_radius_only_warns(
       and (a.length, a.missing_time) == (b.length, b.missing_time)
       and differ_only_in_width(a.fixations, b.fixations)
       and a.looking_times == b.looking_times
+  }
+
+  // Without this, the prover takes a long search to find that the labels are the same.
+  if trial.is_well_formed() and settings.are_in_range() and other.are_in_range() {
+    later_settings_keep_labels(Recording.new(trial), settings, other)
   }
 }
 

@@ -2,7 +2,7 @@
 import ./fixations { Fixation }
 import ./items { item_of }
 import ./looking { LookingTimes, time_in }
-import ./scanpath { Scanpath, place_of, time_on }
+import ./scanpath { Scanpath, place_of }
 import ./visits {
   Visit, are_same_but_width, are_visits_of, held_by, time_visited, visits_keep_time,
 }

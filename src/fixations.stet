@@ -1,10 +1,11 @@
 // Builds the fixation table from the labels, so that the two can't disagree.
-import ./labels { Label, is_run, time_labeled }
+import ./labels { Label, are_fixations_valid, is_run, time_labeled }
 import ./median { is_median, median }
 import ./recording { Recording }
 import ./regions { Region, find_region, is_region_of }
 import ./runs { run_end }
 import ./screen { Point }
+import ./strays { hangs_on_stray }
 import ./trial { Trial }
 
 // One row of the fixation table. Times are in microseconds.
@@ -40,8 +41,16 @@ spec fn at_positions(trial: Trial, axis: [F64], first: Int, end: Int) -> [F64] {
   range_list(first, end).filter(i => trial.has_position(i)).map(i => axis.get(i) else 0.0)
 }
 
+pub spec fn are_placed_without_strays(trial: Trial, rows: [Fixation]) -> Bool {
+  every row in rows {
+    every i in row.first_sample..row.end_sample {
+      if trial.is_stray(i) { is_placed_without(trial, row, i) }
+    }
+  }
+}
+
 // Whether, on each axis, a row's center is within the range of its positions other than `stray`.
-pub spec fn is_placed_without(trial: Trial, row: Fixation, stray: Int) -> Bool {
+spec fn is_placed_without(trial: Trial, row: Fixation, stray: Int) -> Bool {
   opaque
   (first, end) = (row.first_sample, row.end_sample)
   is_among_others(trial, trial.xs, first, end, stray, row.center.x)
@@ -205,7 +214,32 @@ proof fn fixation_time_of_run(trial: Trial, labels: [Label], first: Int, end: In
   if first < end { fixation_time_of_run(trial, labels, first, end - 1) }
 }
 
-pub proof fn median_outvotes_one(trial: Trial, row: Fixation, stray: Int) {
+// A valid fixation with a stray in it has at least three positions.
+pub proof fn strays_are_outvoted(
+  trial: Trial,
+  labels: [Label],
+  min_fixation: Int,
+  rows: [Fixation],
+) {
+  require are_fixations_valid(trial, labels, min_fixation)
+  require every row in rows {
+    is_row_for(trial, labels, row)
+      and is_center_of(trial, row.first_sample, row.end_sample, row.center)
+  }
+
+  claim are_placed_without_strays(trial, rows)
+
+  prove every row in rows {
+    every i in row.first_sample..row.end_sample {
+      if trial.is_stray(i) { is_placed_without(trial, row, i) }
+    }
+  } by {
+    prove not hangs_on_stray(trial, row.first_sample, row.end_sample)
+    median_outvotes_one(trial, row, i)
+  }
+}
+
+proof fn median_outvotes_one(trial: Trial, row: Fixation, stray: Int) {
   spec first = row.first_sample
   spec end = row.end_sample
 

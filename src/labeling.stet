@@ -1,5 +1,5 @@
 // Takes a trial from its positions to a label for each sample.
-import ./broken_losses { is_broken_loss, is_safe_from_strays, still_is_safe, without_broken_losses }
+import ./broken_losses { is_safe_from_strays, still_is_safe, without_broken_losses }
 import ./joins { join_fixations }
 import ./label_rules {
   are_blinks_clear_of_saccades, are_broken_losses_kept_out, are_safe_rests_fixations,
@@ -101,4 +101,17 @@ pub fn label_trial(recording: Recording, settings: Settings) -> (List<Label>, No
 
   prove are_broken_losses_kept_out(trial, settings.max_gap, unjoined)
   (labels, noise)
+}
+
+// The settings that come into play after the labels have no bearing on them.
+pub proof fn later_settings_keep_labels(recording: Recording, settings: Settings, other: Settings) {
+  require settings.are_in_range(), other.are_in_range()
+  require identical(other, Settings {
+    ..settings,
+    max_radius: other.max_radius,
+    max_pause: other.max_pause,
+    max_saccade: other.max_saccade,
+  })
+
+  claim identical(label_trial(recording, settings), label_trial(recording, other))
 }

@@ -1,6 +1,7 @@
 // Decides whether a trial is good enough to use.
 import ./fixations { Fixation }
 import ./recording { Recording }
+import ./settings { Settings }
 
 // The reasons that a trial may be unusable, which `Analysis` describes, and the times behind them.
 pub data Usability {
@@ -23,7 +24,7 @@ pub fn judge_usability(
   recording: Recording,
   rows: [Fixation],
   long_saccade_time: Int,
-  max_missing_percent: Int,
+  settings: Settings,
 ) -> Usability {
   proved require every row in rows { row.duration >= 0 }
   proved require rows.sum(row => row.duration) <= Int.max_value()
@@ -31,7 +32,8 @@ pub fn judge_usability(
   length = recording.duration(0, recording.size())
   missing_time = recording.missing_time()
   Usability {
-    has_too_much_missing: 100 * i128(missing_time) > i128(max_missing_percent) * i128(length),
+    has_too_much_missing: 100 * i128(missing_time)
+      > i128(settings.max_missing_percent) * i128(length),
     has_too_much_wide: total_wide(rows) > rows.sum(row => row.duration) / 4,
     has_too_much_long_saccade: long_saccade_time > length / 20,
     has_no_fixation: rows.is_empty(),

@@ -9,7 +9,7 @@ import ../src/sketch {
 import ./helpers {
   Rate, Several, analyzed, doubtful, durations, joined_or_not, narrow_rows, reasons, spans,
 }
-import ./reader { Reader, ShortLoss, FarCount, menu }
+import ./reader { FarCount, Reader, ShortLoss, menu }
 
 test "a stray position in the middle of a long loss doesn't let a fixation bridge it" {
   (loss, before) = each((".......", 80_000), ("_______", 70_000))

@@ -6,7 +6,7 @@ import ../src/screen { Point }
 import ../src/settings { Settings }
 import ../src/sketch { Run, Samples, at, lost, ms, recorded, sketch }
 import ./helpers { analyzed, durations, labels_of, move, reasons, spans }
-import ./reader { Reader, ShortLoss, FarCount, menu, pixels_per_degree }
+import ./reader { FarCount, Reader, ShortLoss, menu, pixels_per_degree }
 
 test "empty samples and dropped ones both count as missing" {
   analysis = analyzed(sketch("11..11___1"))
