@@ -16,12 +16,13 @@ readme_block() { sed -n '/^```'"$1"'$/,/^```$/p' README.md | sed '1d;$d'; }
 compile hosts/cpp/tests.cpp
 dist/tests
 
-# README.md shows what the demo prints.
+# menu_study.txt shows what the demo prints.
 compile hosts/cpp/menu_study.cpp
 dist/menu_study > dist/menu_study.txt
-readme_block text | diff - dist/menu_study.txt
+diff hosts/cpp/menu_study.txt dist/menu_study.txt
 
-# Callers start from README.md's example.
+# Callers start from README.md's example, which has to print what README.md shows.
 readme_block cpp > dist/example.cpp
 compile dist/example.cpp
-test "$(dist/example)" = "100 ms"
+dist/example > dist/example.txt
+readme_block text | diff - dist/example.txt
