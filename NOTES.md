@@ -25,7 +25,8 @@
     applies.
 12. A setting changes only what it's for:
     - `max_radius` and `max_saccade` only warn. Neither changes a label, a center, a looking time or
-      a move, nor anything in a fixation or a visit but whether `max_radius` makes it wide.
+      a move. Of a fixation or a visit, `max_radius` changes only whether it's wide, and `max_saccade`
+      nothing.
     - `max_pause` and the list of items change only the visits, the items and the moves.
     - Joining only turns the samples between two fixations into fixation, and never changes the
       threshold or the missing time. With `join_time` at 0, nothing is joined, and `join_distance`
@@ -36,41 +37,28 @@
 
 ## Other rules that a user would notice
 - A trial begins at its first sample. To begin it earlier, pass a NaN sample at that time.
-- A trial is refused, and not repaired, if it has no samples, if a time repeats or goes back, or if
-  it doesn't end after its last sample's time. So is a screen with a length under 1 mm or over 1 km.
-- Three reasons for a refusal are given only if nothing else is wrong, and among them in this order: a
-  period that doesn't fit the times, a negative `max_pause`, and a bad list of items.
-- A position that's NaN, or more than a whole screen past an edge, is missing. The lab's tracker sends
-  NaN for a loss, so (0, 0) is a position. One that reports a loss as (0, 0), or by repeating its
-  last position, needs those turned into NaN first.
-- There's no label for "unknown". A rest that's too short for a fixation is part of the jump or blink
-  around it, and a long loss of tracking is a blink however long it lasts.
+- A refusal names the first fault in this order: any setting but `max_pause`, a region, the samples and
+  the screen, a period that doesn't fit the times, `max_pause`, and the list of items.
+- The lab's tracker sends NaN for a loss, so (0, 0) is a position. One that reports a loss as (0, 0),
+  or by repeating its last position, needs those turned into NaN first.
 - Samples were dropped if the next one is over half a period late. All but one period of that time is
   missing. The sample before it takes the loss's label. If that's a blink, its position isn't used,
   so a short loss just before that sample is part of the blink too. A fixation can thus be shorter
   than if empty samples had been sent, or fall under the minimum. That one position can also decide
   whether a rest has too few positions to outvote a stray, or whether strays break up a long loss.
-- A loss at either end of a trial is a blink, however short. So is a lone position between blinks.
-- A loss at either end links into a chain like any other, but doesn't make a blink of a short chain.
-- The positions inside a long chain aren't used for speeds or noise, but aren't missing time either.
-- A trial of just one position has no speed, so it is labeled a saccade, like any other short rest.
-- A fixation's first and last samples have positions. A short loss counts toward its duration only if
-  the eye is at rest on both sides, or it's between two parts that are joined. Otherwise it's part of
-  the jump. It's missing time either way.
-- Movement that stays under the threshold, such as slow drift, is one fixation, which may be wide.
-  Drift during a short loss counts as a sudden step, so 3 deg/s across 70 ms can split one.
-- Short losses with a far position between them are part of a saccade, and not a blink, unless they
-  link into a long chain. That saccade can become part of a joined fixation if they add up to at most
-  `max_gap`.
 - The position that follows the samples dropped at a fixation's end counts as in it for ending a loss,
   unless it's a stray.
+- A loss at either end links into a chain like any other, but doesn't make a blink of a short chain.
+- The positions inside a long chain aren't used for speeds or noise, but aren't missing time either.
+- A lone position has no speed. It's part of the blink if it lies between two, and a saccade if it's
+  the whole trial.
+- A short loss counts toward a fixation's duration only if the eye is at rest on both sides, or it's
+  between two parts that are joined. Otherwise it's part of the jump, as when a far position lies
+  between two short losses. It's missing time either way.
+- Movement that stays under the threshold, such as slow drift, is one fixation, which may be wide.
+  Drift during a short loss counts as a sudden step, so 3 deg/s across 70 ms can split one.
 - The median of three doesn't remove a position if it's a trial's first or last, or is beside a
   blink's loss.
-- A limit itself is allowed: a fixation of exactly the minimum, a bridged loss or chain of exactly
-  `max_gap`, a pause of exactly `max_pause` inside a visit or a move, a join over exactly `join_time`
-  or `join_distance`, a saccade of exactly `max_saccade`, and a usable trial with exactly the allowed
-  share missing or in long saccades.
 - An unusable trial still gets its labels, totals and every table.
-- A wide fixation later in an item's first visit doesn't make its first look doubtful.
-- A region has its left and top edges, but not its right and bottom ones. An empty one is refused.
+- A region has its left and top edges, but not its right and bottom ones.
 - The eye is taken to face the center of the screen, from one distance for the whole trial.
