@@ -181,13 +181,14 @@ export fn analyze_with_items(
 
   // --- No fixation has a long loss ---
 
-  // It has no part of one, even if strays break it up. That covers a plain long loss, as
-  // `plain_losses_are_kept_out` proves.
+  // No fixation has any part of a long loss, even if strays break it up. That covers a plain long
+  // loss, as `plain_losses_are_kept_out` proves.
   claim if succeeds {
     are_broken_losses_kept_out(trial, settings.max_gap, result.labels)
   }
 
-  // Nor of a long chain. This adds flicker, whose positions are on the look and so aren't strays.
+  // Nor has it any part of a long chain. This adds flicker, whose positions are on the look and so
+  // aren't strays.
   claim if succeeds {
     losses = losses_in(trial)
     are_losses_of(trial, losses) and every row in result.fixations {
@@ -197,8 +198,8 @@ export fn analyze_with_items(
     }
   }
 
-  // It never waits much longer than `max_gap` for its next position. This is from the raw times
-  // alone, so it would catch a mistake in what the other two count as missing.
+  // A fixation never waits much longer than `max_gap` for its next position. This is from the raw
+  // times alone, so it would catch a mistake in what the other two count as missing.
   claim if succeeds {
     every row in result.fixations {
       every from in row.first_sample..row.end_sample {
