@@ -10,8 +10,8 @@ import ./trial { Trial }
 
 // Which positions end a loss, by showing that the eye is back on its look. A stray never does.
 pub type Ending =
-  // Every other position does. The promise to callers is in these terms, as they depend on no label
-  // or setting. Fewer positions end a loss in the two cases below, so each keeps that promise.
+  // Any position that's no stray does. The promise to callers is in these terms, as they depend on
+  // no label or setting. Fewer positions end a loss in the two cases below, so each keeps it.
   | anywhere
   // Only one that's in a fixation, by these labels. Labeling uses this. It can't go by nearness as
   // joining does, since a look may drift and `join_distance` alone mustn't change a label.
